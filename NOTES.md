@@ -1,0 +1,15 @@
+# Notes
+
+## Open questions about the spec
+- **What if a component's size isn't a multiple of its alignment?** Each value is padded to the next multiple, the last of an array included, as in C. So 12 bytes aligned to 16 take 16, and "the largest number that the layout permits" counts that padding.
+- **What is an alignment measured from?** From the start of the chunk. Stet code can't see or choose an address, so nothing is promised about where the chunk itself lies.
+- **Where does a reset return chunks to?** To a pool that any number of scenes share, and not to the operating system.
+
+## Rules that must always hold
+1. A chunk holds as many objects as its aligned layout has room for.
+2. Every value is aligned, lies inside its chunk, and shares no byte with another.
+3. A mix has at most one partly filled chunk in a scene, and no empty one.
+4. Moving an object keeps its handle and the bytes of its remaining components, and changes no other object.
+5. A scan meets each object that has the component exactly once, in slices with no holes.
+6. A reset returns all of the scene's chunks without visiting its objects, and leaves other scenes alone.
+7. A handle never finds any object but its own, even after a destroy or a reset.
