@@ -1,0 +1,124 @@
+// Works out how a chunk is carved into one array for each component of a mix.
+
+import ./problem { Problem }
+
+pub type ChunkSize = Size where it >= 1
+pub type Alignment = Int where it.is_power_of_two()
+
+// A kind of data that an object can carry, such as its position. One of size 0 is a tag.
+pub type Component {
+  internal id: u32,
+  pub readonly size: Size,
+  pub readonly alignment: Alignment,
+  // The distance from one value to the next in an array, which is the size plus any padding.
+  pub readonly stride: Size,
+}
+  claim @stride % @alignment == 0 and @size <= @stride < @size + @alignment
+
+internal fn Component.new(id: u32, size: Int, alignment: Int, chunk_size: ChunkSize) -> Component
+    fails Problem {
+  claim succeeds
+    == (0 <= size <= chunk_size
+      and alignment.is_power_of_two()
+      and size.round_up(alignment) <= chunk_size)
+  claim if succeeds {
+    result.id == id and result.size == size and result.alignment == alignment
+  }
+
+  if size < 0 { fail :negative_size(size) }
+  if not alignment.is_power_of_two() { fail :bad_alignment(alignment) }
+
+  // The size is tested first, so that rounding it up can't overflow.
+  if size > chunk_size or size.round_up(alignment) > chunk_size {
+    fail :too_large_for_chunk(chunk_size)
+  }
+
+  Component { id, size, alignment, stride: size.round_up(alignment) }
+}
+
+// One component's array, which starts `offset` bytes into each chunk of its mix.
+internal data Column { component: Component, offset: Size }
+
+internal data Layout {
+  columns: List<Column>,
+  // The number of objects in a full chunk. It's none if they have no bytes, and so need no chunk.
+  capacity: Size?,
+}
+
+internal fn Layout.new(components: [Component], chunk_size: ChunkSize) -> Layout fails Problem {
+  claim fails == (bytes_per_object(components) > chunk_size)
+  claim if succeeds {
+    is_permutation(result.columns.map(column => column.component), components)
+  }
+
+  // One more object wouldn't fit, however the arrays were arranged.
+  claim if succeeds {
+    if result.capacity is some(capacity) {
+      capacity >= 1 and (capacity + 1) * bytes_per_object(components) > chunk_size
+    } else {
+      bytes_per_object(components) == 0
+    }
+  }
+
+  claim if succeeds and result.capacity is some(capacity) {
+    are_aligned(result.columns) and fit_apart(result.columns, capacity, chunk_size)
+  }
+
+  size = object_size(components, chunk_size)
+  capacity: Size? = if size == 0 { none } else { chunk_size / size }
+  strictest_first = components.sorted_by(component => -component.alignment)
+  Layout { columns: end_to_end(strictest_first, capacity else 0), capacity }
+}
+
+fn object_size(components: [Component], chunk_size: ChunkSize) -> Size fails Problem {
+  claim fails == (bytes_per_object(components) > chunk_size)
+  claim if succeeds { result == bytes_per_object(components) }
+
+  var size = 0
+  for component in components {
+    size += component.stride
+    if size > chunk_size { fail :too_large_for_chunk(chunk_size) }
+  }
+
+  size
+}
+
+// With the strictest alignment first, each array ends at a multiple of the next one's alignment.
+// So there's no padding between them, and no other order could hold more objects.
+fn end_to_end(components: [Component], capacity: Size) -> List<Column> {
+  proved require every i in 1..components.size {
+    components[i - 1].alignment >= components[i].alignment
+  }
+
+  claim result.map(column => column.component) == components
+  claim are_aligned(result) and fit_apart(result, capacity, capacity * bytes_per_object(components))
+
+  var columns = List<Column>(), offset = 0
+  for at, component in components {
+    invariant columns.map(column => column.component) == components[..at]
+    invariant offset == capacity * bytes_per_object(components[..at])
+    invariant if at < components.size { offset % components[at].alignment == 0 }
+    invariant are_aligned(columns) and fit_apart(columns, capacity, offset)
+
+    columns.push(Column { component, offset })
+    offset += capacity * component.stride
+  }
+
+  columns
+}
+
+spec fn bytes_per_object(components: [Component]) -> Int {
+  components.sum(component => component.stride)
+}
+
+spec fn are_aligned(columns: [Column]) -> Bool {
+  every column in columns { column.offset % column.component.alignment == 0 }
+}
+
+// Whether arrays of `count` values all end within `size` bytes, each before any later one starts.
+spec fn fit_apart(columns: [Column], count: Int, size: Int) -> Bool {
+  every i, column in columns {
+    end = column.offset + count * column.component.stride
+    end <= size and every j in i + 1..columns.size { end <= columns[j].offset }
+  }
+}
