@@ -3,9 +3,12 @@
 pub module
 
 import ./src/layout
+import ./src/pool
 import ./src/problem
 
-pub type Alignment = layout.Alignment
-
+pub type Pool = pool.Pool
+pub type Mix = pool.Mix
 pub type Component = layout.Component
+pub type Alignment = layout.Alignment
+pub type ChunkSize = layout.ChunkSize
 pub type Problem = problem.Problem

@@ -15,6 +15,8 @@ pub type Component {
 }
   claim @stride % @alignment == 0 and @size <= @stride < @size + @alignment
 
+pub Component is Equal
+
 internal fn Component.new(id: u32, size: Int, alignment: Int, chunk_size: ChunkSize) -> Component
     fails Problem {
   claim succeeds
@@ -43,6 +45,8 @@ internal data Layout {
   columns: List<Column>,
   // The number of objects in a full chunk. It's none if they have no bytes, and so need no chunk.
   capacity: Size?,
+  // Each component's position in columns, by its id.
+  positions: List<u32?>,
 }
 
 internal fn Layout.new(components: [Component], chunk_size: ChunkSize) -> Layout fails Problem {
@@ -67,7 +71,13 @@ internal fn Layout.new(components: [Component], chunk_size: ChunkSize) -> Layout
   size = object_size(components, chunk_size)
   capacity: Size? = if size == 0 { none } else { chunk_size / size }
   strictest_first = components.sorted_by(component => -component.alignment)
-  Layout { columns: end_to_end(strictest_first, capacity else 0), capacity }
+  columns = end_to_end(strictest_first, capacity else 0)
+  Layout { columns, capacity, positions: positions_by_id(columns) }
+}
+
+internal fn Layout.column(self, component: Component) -> Column? {
+  position = try @positions.get(component.id)
+  @columns[try position]
 }
 
 fn object_size(components: [Component], chunk_size: ChunkSize) -> Size fails Problem {
@@ -105,6 +115,16 @@ fn end_to_end(components: [Component], capacity: Size) -> List<Column> {
   }
 
   columns
+}
+
+fn positions_by_id(columns: [Column]) -> List<u32?> {
+  var positions = List<u32?>()
+  for position, column in columns {
+    positions.grow_to(Int(column.component.id) + 1, none)
+    positions[column.component.id] = u32(position)
+  }
+
+  positions
 }
 
 spec fn bytes_per_object(components: [Component]) -> Int {

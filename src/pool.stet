@@ -1,0 +1,73 @@
+// What scenes share: the components, the layout of each mix, and the chunks that aren't in use.
+
+import ./layout { ChunkSize, Component, Layout }
+import ./problem { Problem }
+
+// A chunk this size fits in a processor's first-level cache, with room to spare.
+const default_chunk_size = 16 * 1024
+
+// A set of components. A pool gives equal values for equal sets.
+pub type Mix { internal id: u32 }
+
+pub Mix is Equal
+
+// A Component or a Mix only has a meaning in the pool that made it.
+pub unique type Pool {
+  pub readonly chunk_size: ChunkSize,
+  component_count: u32 = 0,
+  mixes: List<KnownMix> = [],
+  mix_by_component_ids: Map<List<u32>, Mix> = Map(),
+  free_chunks: List<List<u8>> = [],
+}
+  claim every chunk in @free_chunks { chunk.size == @chunk_size }
+
+type KnownMix { layout: Frozen<Layout> }
+
+pub fn Pool.new(chunk_size: ChunkSize = default_chunk_size) -> Pool { Pool { chunk_size } }
+
+// Declares a new component. This can be done at any time, even while scenes are in use.
+pub fn Pool.register(edit self, size: Int, alignment: Int) -> Component fails Problem {
+  component = Component.new(@component_count, size, alignment, @chunk_size)
+  @component_count += 1
+  component
+}
+
+// Returns the mix of these components, ignoring their order and any repeats.
+pub fn Pool.mix(edit self, components: [Component]) -> Mix fails Problem {
+  var members = components.sorted_by(component => component.id)
+  members.dedup()
+  ids = members.map(component => component.id)
+  if @mix_by_component_ids.get(ids) is some(known) { return known }
+
+  layout = Layout.new(members, @chunk_size)
+  mix = Mix { id: u32(@mixes.size) }
+  @mixes.push(KnownMix { layout: Frozen.of(layout) })
+  @mix_by_component_ids[ids] = mix
+  mix
+}
+
+// The number of objects in a full chunk, or none if they have no bytes and so need no chunk.
+pub fn Pool.capacity(self, mix: Mix) -> Size? { @layout(mix).capacity }
+
+// Where a component's array starts in each of a mix's chunks, or none if it isn't in the mix.
+pub fn Pool.offset(self, mix: Mix, component: Component) -> Size? {
+  @layout(mix).column(component)?.offset
+}
+
+// The number of chunks that scenes have returned, and that are waiting to be used again.
+pub fn Pool.free_chunk_count(self) -> Size { @free_chunks.size }
+
+internal fn Pool.layout(self, mix: Mix) -> read Frozen<Layout> { @mixes[mix.id].layout }
+
+// A chunk that was used before still holds its old bytes.
+internal fn Pool.take_chunk(edit self) -> List<u8> {
+  claim result.size == @chunk_size
+
+  @free_chunks.pop() else List.filled(@chunk_size, u8(0))
+}
+
+internal fn Pool.return_chunk(edit self, take chunk: List<u8>) {
+  require chunk.size == @chunk_size
+
+  @free_chunks.push(chunk)
+}

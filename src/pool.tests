@@ -1,0 +1,37 @@
+test "a mix is a set" {
+  var pool = Pool.new()
+  position = pool.register(12, 4)
+  velocity = pool.register(12, 4)
+  both = pool.mix([position, velocity])
+  expect pool.mix([velocity, position, velocity]) == both
+  expect pool.mix([position]) != pool.mix([velocity])
+}
+
+test "a mix's layout can be looked up" {
+  var pool = Pool.new()
+  mass = pool.register(4, 4)
+  sensor = pool.register(3, 1)
+  position = pool.register(12, 16)
+  mix = pool.mix([mass, position])
+  late = pool.register(1, 1)
+  expect pool.capacity(mix) == 819
+  expect pool.offset(mix, position) == 0 and pool.offset(mix, mass) == 819 * 16
+  expect pool.offset(mix, sensor) is none and pool.offset(mix, late) is none
+}
+
+test "a mix that's too large is refused each time" {
+  var pool = Pool.new(chunk_size: 64)
+  parts = [pool.register(40, 8), pool.register(25, 1)]
+  expect pool.mix(parts) fails :too_large_for_chunk(64)
+  expect pool.mix(parts) fails :too_large_for_chunk(64)
+}
+
+test "a returned chunk is used before a new one is made" {
+  var pool = Pool.new(chunk_size: 2)
+  var chunk = pool.take_chunk()
+  chunk[0] = 7
+  pool.return_chunk(chunk)
+  expect pool.free_chunk_count() == 1
+  expect pool.take_chunk() == [7, 0]
+  expect pool.take_chunk() == [0, 0]
+}
