@@ -2,11 +2,13 @@
 
 pub module
 
+import ./src/directory
 import ./src/layout
 import ./src/pool
 import ./src/problem
 
 pub type Pool = pool.Pool
+pub type Handle = directory.Handle
 pub type Mix = pool.Mix
 pub type Component = layout.Component
 pub type Alignment = layout.Alignment
