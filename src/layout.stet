@@ -41,6 +41,8 @@ internal fn Component.new(id: u32, size: Int, alignment: Int, chunk_size: ChunkS
 // One component's array, which starts `offset` bytes into each chunk of its mix.
 internal data Column { component: Component, offset: Size }
 
+internal fn Column.start_of(self, index: Size) -> Int { @offset + index * @component.stride }
+
 internal data Layout {
   columns: List<Column>,
   // The number of objects in a full chunk. It's none if they have no bytes, and so need no chunk.
@@ -74,6 +76,8 @@ internal fn Layout.new(components: [Component], chunk_size: ChunkSize) -> Layout
   columns = end_to_end(strictest_first, capacity else 0)
   Layout { columns, capacity, positions: positions_by_id(columns) }
 }
+
+internal fn Layout.has_bytes(self) -> Bool { @capacity is not none }
 
 internal fn Layout.column(self, component: Component) -> Column? {
   position = try @positions.get(component.id)
