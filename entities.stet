@@ -6,8 +6,10 @@ import ./src/directory
 import ./src/layout
 import ./src/pool
 import ./src/problem
+import ./src/scene
 
 pub type Pool = pool.Pool
+pub type Scene = scene.Scene
 pub type Handle = directory.Handle
 pub type Mix = pool.Mix
 pub type Component = layout.Component

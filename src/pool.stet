@@ -1,5 +1,6 @@
 // What scenes share: the components, the layout of each mix, and the chunks that aren't in use.
 
+import ./directory { Serial }
 import ./layout { ChunkSize, Component, Layout }
 import ./problem { Problem }
 
@@ -18,6 +19,7 @@ pub unique type Pool {
   mixes: List<KnownMix> = [],
   mix_by_component_ids: Map<List<u32>, Mix> = Map(),
   free_chunks: List<List<u8>> = [],
+  internal readonly last_serial: Int = 0,
 }
   claim every chunk in @free_chunks { chunk.size == @chunk_size }
 
@@ -58,6 +60,11 @@ pub fn Pool.offset(self, mix: Mix, component: Component) -> Size? {
 pub fn Pool.free_chunk_count(self) -> Size { @free_chunks.size }
 
 internal fn Pool.layout(self, mix: Mix) -> read Frozen<Layout> { @mixes[mix.id].layout }
+
+internal fn Pool.next_serial(edit self) -> Serial {
+  @last_serial += 1
+  @last_serial
+}
 
 // A chunk that was used before still holds its old bytes.
 internal fn Pool.take_chunk(edit self) -> List<u8> {

@@ -1,5 +1,11 @@
 // Why a call was refused. A refused call changes nothing.
-pub type Problem = negative_size(Int) | bad_alignment(Int) | too_large_for_chunk(Int)
+pub type Problem =
+  | negative_size(Int)
+  | bad_alignment(Int)
+  | too_large_for_chunk(Int)
+  | no_such_object
+  | component_absent
+  | wrong_size(Int, Int)  // The component's size, and the number of bytes that were given.
 
 Problem is Shown {
   fn text(self) -> Text {
@@ -7,6 +13,9 @@ Problem is Shown {
       :negative_size(size) => "a component can't have a size of {size} bytes"
       :bad_alignment(alignment) => "an alignment has to be a power of two, and {alignment} isn't"
       :too_large_for_chunk(chunk_size) => "one object wouldn't fit in a chunk_size of {chunk_size}"
+      :no_such_object => "the object isn't in this scene"
+      :component_absent => "the object doesn't have that component"
+      :wrong_size(size, given) => "the component has {size} bytes, but {given} were given"
     }
   }
 }

@@ -1,0 +1,83 @@
+// A scene ties the directory of its objects to the tables that hold their bytes.
+
+import ./directory { Directory, Handle, Location }
+import ./layout { Component }
+import ./pool { Mix, Pool }
+import ./problem { Problem }
+import ./table { Table }
+
+// A set of objects, which owns the chunks that they're in. Always use it with the same pool.
+pub unique type Scene {
+  directory: Directory,
+  tables: List<Table> = [],
+  // Each mix's position in tables, by its id.
+  table_of_mix: List<u32?> = [],
+}
+
+pub fn Scene.new() -> Scene { Scene { directory: Directory.new() } }
+
+pub fn Scene.object_count(self) -> Size { @directory.count() }
+
+pub fn Scene.chunk_count(self) -> Int { @tables.sum(rows => rows.chunk_count()) }
+
+pub fn Scene.has(self, object: Handle) -> Bool { @directory.find(object) is not none }
+
+pub fn Scene.mix_of(self, object: Handle) -> Mix? {
+  location = try @directory.find(object)
+  @tables[location.table].mix
+}
+
+// Returns a component's bytes where they lie, so "if edit scene.get(…) is some(bytes)" can change
+// them. It returns none if the object is gone or doesn't have the component.
+pub fn Scene.get(self, object: Handle, component: Component) -> edit [u8]? {
+  location = try @directory.find(object)
+  @tables[location.table].value(location.row, component)
+}
+
+// Overwrites a component that the object already has.
+pub fn Scene.set(edit self, object: Handle, component: Component, bytes: [u8]) fails Problem {
+  location = @locate(object)
+  check_size(component, bytes)
+  edit value = @tables[location.table].value(location.row, component) else fail :component_absent
+  value.copy_from(bytes)
+}
+
+// Creates an object whose components are all zeros.
+pub fn Scene.create(edit self, edit pool: Pool, mix: Mix) -> ignorable Handle {
+  position = @table_for(pool, mix)
+  edit rows = @tables[position]
+  object = @directory.insert(pool.next_serial(), Location { table: position, row: rows.next_row() })
+  rows.zero_row(rows.push(edit pool, object))
+  object
+}
+
+pub fn Scene.destroy(edit self, edit pool: Pool, object: Handle) fails Problem {
+  @vacate(edit pool, @locate(object))
+  @directory.remove(object)
+}
+
+fn Scene.locate(self, object: Handle) -> Location fails Problem {
+  @directory.find(object) else fail :no_such_object
+}
+
+// Removes a row, and records the new location of the object that fills the hole.
+fn Scene.vacate(edit self, edit pool: Pool, hole: Location) {
+  if @tables[hole.table].swap_remove(edit pool, hole.row) is some(filler) {
+    @directory.relocate(filler, hole)
+  }
+}
+
+// Returns the position of a mix's table, and adds the table if there isn't one.
+fn Scene.table_for(edit self, pool: Pool, mix: Mix) -> u32 {
+  @table_of_mix.grow_to(Int(mix.id) + 1, none)
+  if @table_of_mix[mix.id] is some(known) { return known }
+
+  position = u32(@tables.size)
+  @tables.push(Table.new(pool, mix))
+  @table_of_mix[mix.id] = position
+  position
+}
+
+fn check_size(component: Component, bytes: [u8]) fails Problem {
+  if bytes.size != component.size { fail :wrong_size(component.size, bytes.size) }
+}
