@@ -43,3 +43,36 @@ test "set refuses an absent component, and the wrong number of bytes" {
   expect scene.set(robot, mass, [1]) fails :wrong_size(2, 1)
   expect scene.set(robot, mass, [1, 2, 3]) fails :wrong_size(2, 3)
 }
+
+test "a move keeps the handle and the remaining bytes, of the mover and of the last occupant" {
+  var pool = Pool.new(chunk_size: 12), scene = Scene.new()
+  mass = pool.register(2, 2)
+  sensor = pool.register(3, 4)
+  robots = List.filled_by(8, _ => scene.create(edit pool, pool.mix([mass])))
+  for i, robot in robots { scene.set(robot, mass, [u8(i), 7]) }
+
+  mover = robots[each(0..8)]
+  scene.add(edit pool, mover, sensor, [1, 2, 3])
+  expect scene.mix_of(mover) == pool.mix([mass, sensor])
+  for i, robot in robots { expect (try scene.get(robot, mass)) == [u8(i), 7] }
+
+  scene.remove(edit pool, mover, mass)
+  expect (try scene.get(mover, sensor)) == [1, 2, 3] and scene.get(mover, mass) is none
+
+  scene.remove(edit pool, mover, sensor)
+  expect scene.has(mover) and scene.chunk_count() == 2
+}
+
+test "a refused move leaves the object as it was" {
+  var pool = Pool.new(chunk_size: 4), scene = Scene.new()
+  mass = pool.register(2, 2)
+  sensor = pool.register(3, 1)
+  robot = scene.create(edit pool, pool.mix([mass]))
+  scene.set(robot, mass, [4, 5])
+
+  expect scene.add(edit pool, robot, sensor, [1, 2, 3]) fails :too_large_for_chunk(4)
+  expect scene.add(edit pool, robot, sensor, [1]) fails :wrong_size(3, 1)
+  expect scene.add(edit pool, robot, mass, [1, 2]) fails :component_present
+  expect scene.remove(edit pool, robot, sensor) fails :component_absent
+  expect (try scene.get(robot, mass)) == [4, 5] and scene.mix_of(robot) == pool.mix([mass])
+}

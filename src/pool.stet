@@ -23,7 +23,11 @@ pub unique type Pool {
 }
   claim every chunk in @free_chunks { chunk.size == @chunk_size }
 
-type KnownMix { layout: Frozen<Layout> }
+type KnownMix {
+  layout: Frozen<Layout>,
+  // The mixes that differ from this one by a single component, by its id, as far as they're known.
+  neighbors: List<Mix?> = [],
+}
 
 pub fn Pool.new(chunk_size: ChunkSize = default_chunk_size) -> Pool { Pool { chunk_size } }
 
@@ -60,6 +64,20 @@ pub fn Pool.offset(self, mix: Mix, component: Component) -> Size? {
 pub fn Pool.free_chunk_count(self) -> Size { @free_chunks.size }
 
 internal fn Pool.layout(self, mix: Mix) -> read Frozen<Layout> { @mixes[mix.id].layout }
+
+// Returns the mix with the component added if it was absent, or removed if it was present.
+internal fn Pool.toggled(edit self, mix: Mix, component: Component) -> Mix fails Problem {
+  if @mixes[mix.id].neighbors.get(component.id) is some(some(known)) { return known }
+
+  var members = @layout(mix).columns.map(column => column.component)
+  if members.find(component) is some(at) { members.remove(at) } else { members.push(component) }
+  neighbor = @mix(members)
+
+  edit neighbors = @mixes[mix.id].neighbors
+  neighbors.grow_to(Int(component.id) + 1, none)
+  neighbors[component.id] = neighbor
+  neighbor
+}
 
 internal fn Pool.next_serial(edit self) -> Serial {
   @last_serial += 1

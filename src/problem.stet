@@ -5,6 +5,7 @@ pub type Problem =
   | too_large_for_chunk(Int)
   | no_such_object
   | component_absent
+  | component_present
   | wrong_size(Int, Int)  // The component's size, and the number of bytes that were given.
 
 Problem is Shown {
@@ -15,6 +16,7 @@ Problem is Shown {
       :too_large_for_chunk(chunk_size) => "one object wouldn't fit in a chunk_size of {chunk_size}"
       :no_such_object => "the object isn't in this scene"
       :component_absent => "the object doesn't have that component"
+      :component_present => "the object already has that component"
       :wrong_size(size, given) => "the component has {size} bytes, but {given} were given"
     }
   }

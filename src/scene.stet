@@ -56,6 +56,41 @@ pub fn Scene.destroy(edit self, edit pool: Pool, object: Handle) fails Problem {
   @directory.remove(object)
 }
 
+// Gives an object another component, which moves it to a chunk of its new mix.
+pub fn Scene.add(edit self, edit pool: Pool, object: Handle, component: Component, bytes: [u8])
+    fails Problem {
+  location = @locate(object)
+  check_size(component, bytes)
+  if @tables[location.table].has(component) { fail :component_present }
+
+  @toggle(edit pool, object, location, component)
+  edit value = @get(object, component) else panic("the component was just added")
+  value.copy_from(bytes)
+}
+
+// Takes a component from an object, which moves it to a chunk of its new mix. An object that loses
+// its last component still exists.
+pub fn Scene.remove(edit self, edit pool: Pool, object: Handle, component: Component)
+    fails Problem {
+  location = @locate(object)
+  if not @tables[location.table].has(component) { fail :component_absent }
+
+  @toggle(edit pool, object, location, component)
+}
+
+// Moves an object to the mix that differs from its own by one component.
+fn Scene.toggle(edit self, edit pool: Pool, object: Handle, from: Location, component: Component)
+    fails Problem {
+  // Only this can fail, so it comes before any change.
+  mix = pool.toggled(@tables[from.table].mix, component)
+
+  position = @table_for(pool, mix)
+  row = @tables[position].push(edit pool, object)
+  @tables.edit_two(position, from.table, (target, source) => target.copy_row(row, source, from.row))
+  @directory.relocate(object, Location { table: position, row })
+  @vacate(edit pool, from)
+}
+
 fn Scene.locate(self, object: Handle) -> Location fails Problem {
   @directory.find(object) else fail :no_such_object
 }

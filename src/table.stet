@@ -31,6 +31,8 @@ internal fn Table.chunk_count(self) -> Size {
   if @layout.has_bytes() { @chunks.size } else { 0 }
 }
 
+internal fn Table.has(self, component: Component) -> Bool { @layout.column(component) is not none }
+
 // Returns which chunk a row is in, and its index in that chunk's arrays.
 fn Table.locate(self, row: u32) -> (Size, Size) {
   (Int(row) / @rows_per_chunk, Int(row) % @rows_per_chunk)
@@ -64,6 +66,22 @@ internal fn Table.zero_row(edit self, row: u32) {
   (chunk, index) = @locate(row)
   edit bytes = @chunks[chunk]
   for column in @layout.columns { cell(edit bytes, column, index).fill(0) }
+}
+
+// Fills a row from a row of another mix. Components that the source lacks become zeros.
+internal fn Table.copy_row(edit self, row: u32, source: Table, source_row: u32) {
+  (to_chunk, to_index) = @locate(row)
+  (from_chunk, from_index) = source.locate(source_row)
+  edit to = @chunks[to_chunk]
+  from = source.chunks[from_chunk]
+  for column in @layout.columns {
+    edit value = cell(edit to, column, to_index)
+    if source.layout.column(column.component) is some(from_column) {
+      value.copy_from(cell(from, from_column, from_index))
+    } else {
+      value.fill(0)
+    }
+  }
 }
 
 // Removes a row. If the last row had to fill the hole, it returns that one's handle.
