@@ -2,6 +2,7 @@
 
 pub module
 
+import ./src/batch
 import ./src/directory
 import ./src/layout
 import ./src/pool
@@ -11,6 +12,7 @@ import ./src/scene
 pub type Pool = pool.Pool
 pub type Scene = scene.Scene
 pub type Handle = directory.Handle
+pub type Batch = batch.Batch
 pub type Mix = pool.Mix
 pub type Component = layout.Component
 pub type Alignment = layout.Alignment

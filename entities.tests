@@ -1,3 +1,6 @@
+import sim
+import tasks
+
 test "a component can be set, read and edited in place" {
   var pool = Pool.new(), scene = Scene.new()
   mass = pool.register(2, 2)
@@ -75,4 +78,89 @@ test "a refused move leaves the object as it was" {
   expect scene.add(edit pool, robot, mass, [1, 2]) fails :component_present
   expect scene.remove(edit pool, robot, sensor) fails :component_absent
   expect (try scene.get(robot, mass)) == [4, 5] and scene.mix_of(robot) == pool.mix([mass])
+}
+
+test "a scan gives a dense slice for each chunk" {
+  var pool = Pool.new(chunk_size: 4), scene = Scene.new()
+  charge = pool.register(1, 2)
+  robots = List.filled_by(4, _ => scene.create(edit pool, pool.mix([charge])))
+  for i, robot in robots { scene.set(robot, charge, [u8(10 + i)]) }
+  scene.remove(edit pool, robots[0], charge)
+
+  var slices = List<List<u8>>(), handles = List<Handle>()
+  scene.scan(charge, (charges, batch) => {
+    slices.push(charges)
+    handles.extend(batch.handles)
+  })
+
+  expect slices == [[13, 0, 11, 0], [12, 0]]
+  expect handles == [robots[3], robots[1], robots[2]]
+}
+
+test "an update reads the arrays on both sides of the one that it edits" {
+  var pool = Pool.new(), scene = Scene.new()
+  force = pool.register(4, 4)
+  velocity = pool.register(2, 2)
+  mass = pool.register(1, 1)
+  asleep = pool.register(0, 1)
+  robots = List.filled_by(3, _ => scene.create(edit pool, pool.mix([force, velocity, mass])))
+  for i, robot in robots {
+    scene.set(robot, force, u32(60).le_bytes())
+    scene.set(robot, mass, [u8(i + 1)])
+  }
+
+  scene.add(edit pool, robots[0], asleep, [])
+  scene.update(velocity, (velocities, batch) => {
+    if batch.has(asleep) { return }
+    forces = batch.values(force) else return
+    masses = batch.values(mass) else return
+    for i in 0..batch.handles.size {
+      velocities.store_le16(2 * i, u16(forces.load_le32(4 * i) / masses[i]))
+    }
+  })
+
+  for i, expected in [0, 30, 20] {
+    expect (try scene.get(robots[i], velocity)).load_le16(0) == expected
+  }
+}
+
+data Enough {}
+
+test "a scan or an update stops at its closure's first failure" {
+  var pool = Pool.new(chunk_size: 1), scene = Scene.new(), calls = 0
+  charge = pool.register(1, 1)
+  for _ in 0..3 { scene.create(edit pool, pool.mix([charge])) }
+
+  expect scene.scan(charge, (_, _) => {
+    calls += 1
+    fail Enough {}
+  }) fails Enough {}
+
+  expect scene.update(charge, (_, _) => {
+    calls += 1
+    fail Enough {}
+  }) fails Enough {}
+
+  expect calls == 2
+}
+
+test "scenes of one pool can be updated at the same time" {
+  var pool = Pool.new(), scenes = List.filled_by(8, _ => Scene.new()), robots = List<Handle>()
+  charge = pool.register(1, 1)
+  for edit scene in scenes { robots.push(scene.create(edit pool, pool.mix([charge]))) }
+
+  scenes.parallel_each((i, scene) => scene.update(charge, (charges, _) => charges.fill(u8(i))))
+  for i, scene in scenes { expect (try scene.get(robots[i], charge)) == [u8(i)] }
+}
+
+fn read_the_edited_component() {
+  var pool = Pool.new(), scene = Scene.new()
+  charge = pool.register(1, 1)
+  scene.create(edit pool, pool.mix([charge]))
+  scene.update(charge, (_, batch) => { _ = batch.values(charge) })
+}
+
+test "an update can't also read its component from the batch" {
+  sim.allow_panics(1)
+  expect tasks.isolated(() => read_the_edited_component()) fails tasks.StopReport { .. }
 }

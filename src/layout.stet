@@ -43,6 +43,9 @@ internal data Column { component: Component, offset: Size }
 
 internal fn Column.start_of(self, index: Size) -> Int { @offset + index * @component.stride }
 
+// Where the first `count` values start and end.
+internal fn Column.span_of(self, count: Size) -> (Int, Int) { (@offset, @start_of(count)) }
+
 internal data Layout {
   columns: List<Column>,
   // The number of objects in a full chunk. It's none if they have no bytes, and so need no chunk.
@@ -78,6 +81,8 @@ internal fn Layout.new(components: [Component], chunk_size: ChunkSize) -> Layout
 }
 
 internal fn Layout.has_bytes(self) -> Bool { @capacity is not none }
+
+internal fn Layout.has(self, component: Component) -> Bool { @column(component) is not none }
 
 internal fn Layout.column(self, component: Component) -> Column? {
   position = try @positions.get(component.id)

@@ -1,5 +1,6 @@
 // A scene ties the directory of its objects to the tables that hold their bytes.
 
+import ./batch { Batch }
 import ./directory { Directory, Handle, Location }
 import ./layout { Component }
 import ./pool { Mix, Pool }
@@ -61,7 +62,7 @@ pub fn Scene.add(edit self, edit pool: Pool, object: Handle, component: Componen
     fails Problem {
   location = @locate(object)
   check_size(component, bytes)
-  if @tables[location.table].has(component) { fail :component_present }
+  if @tables[location.table].layout.has(component) { fail :component_present }
 
   @toggle(edit pool, object, location, component)
   edit value = @get(object, component) else panic("the component was just added")
@@ -73,7 +74,7 @@ pub fn Scene.add(edit self, edit pool: Pool, object: Handle, component: Componen
 pub fn Scene.remove(edit self, edit pool: Pool, object: Handle, component: Component)
     fails Problem {
   location = @locate(object)
-  if not @tables[location.table].has(component) { fail :component_absent }
+  if not @tables[location.table].layout.has(component) { fail :component_absent }
 
   @toggle(edit pool, object, location, component)
 }
@@ -89,6 +90,18 @@ fn Scene.toggle(edit self, edit pool: Pool, object: Handle, from: Location, comp
   @tables.edit_two(position, from.table, (target, source) => target.copy_row(row, source, from.row))
   @directory.relocate(object, Location { table: position, row })
   @vacate(edit pool, from)
+}
+
+// Calls visit for each chunk that has the component, with a dense slice of its values. The value
+// of `batch.handles[i]` starts at `i * component.stride`. It stops at the first call that fails.
+pub fn Scene.scan<E>(self, component: Component, visit: fn([u8], Batch) fails E) fails E {
+  for rows in @tables { rows.scan(component, visit) }
+}
+
+// Like scan, but visit can change the values while it reads other components from the batch.
+pub fn Scene.update<E>(edit self, component: Component, visit: fn(edit [u8], Batch) fails E)
+    fails E {
+  for edit rows in @tables { rows.update(component, visit) }
 }
 
 fn Scene.locate(self, object: Handle) -> Location fails Problem {

@@ -1,5 +1,6 @@
 // Stores a scene's objects of one mix. Each object is a row, and the rows fill the chunks in order.
 
+import ./batch { Batch }
 import ./directory { Handle }
 import ./layout { Column, Component, Layout }
 import ./pool { Mix, Pool }
@@ -30,8 +31,6 @@ internal fn Table.new(pool: Pool, mix: Mix) -> Table {
 internal fn Table.chunk_count(self) -> Size {
   if @layout.has_bytes() { @chunks.size } else { 0 }
 }
-
-internal fn Table.has(self, component: Component) -> Bool { @layout.column(component) is not none }
 
 // Returns which chunk a row is in, and its index in that chunk's arrays.
 fn Table.locate(self, row: u32) -> (Size, Size) {
@@ -123,6 +122,29 @@ fn Table.overwrite_row(edit self, to_row: u32, from_row: u32) {
         cell(edit to, column, to_index).copy_from(cell(from, column, from_index))
       }
     })
+  }
+}
+
+internal fn Table.scan<E>(self, component: Component, visit: fn([u8], Batch) fails E) fails E {
+  column = @layout.column(component) else return
+  for number, chunk in @chunks {
+    handles = @handles.chunk_up_to(number, @rows_per_chunk)
+    (start, end) = column.span_of(handles.size)
+    batch = Batch { handles, layout: @layout, before: chunk, lent_size: 0, after: [] }
+    visit(chunk[start..end], batch)
+  }
+}
+
+internal fn Table.update<E>(edit self, component: Component, visit: fn(edit [u8], Batch) fails E)
+    fails E {
+  column = @layout.column(component) else return
+  for number, edit chunk in @chunks {
+    handles = @handles.chunk_up_to(number, @rows_per_chunk)
+    (start, end) = column.span_of(handles.size)
+    chunk.edit_split(end, (front, after) => front.edit_split(start, (before, values) => {
+      batch = Batch { handles, layout: @layout, before, lent_size: values.size, after }
+      visit(edit values, batch)
+    }))
   }
 }
 

@@ -1,0 +1,29 @@
+import ./directory { Handle }
+import ./layout { Component, Layout }
+
+// The objects of one chunk, as a scan sees them. They all have the same mix.
+pub type Batch {
+  // There's at least one, and they're in the same order as each component's values.
+  pub handles: [Handle],
+  internal layout: read Layout,
+  // The chunk is `before`, then the `lent_size` bytes that an update is editing, and then `after`.
+  internal before: [u8],
+  internal lent_size: Size,
+  internal after: [u8],
+}
+
+pub fn Batch.has(self, component: Component) -> Bool { @layout.has(component) }
+
+// Returns a component's values, `stride` bytes for each object, or none if these objects lack it.
+// It panics if that's the component which an update is editing.
+pub fn Batch.values(self, component: Component) -> [u8]? {
+  (start, end) = (try @layout.column(component)).span_of(@handles.size)
+  if end <= @before.size { return @before[start..end] }
+
+  skipped = @before.size + @lent_size
+  if start < skipped {
+    panic("an update has to read its own component from the slice that it edits")
+  }
+
+  @after[start - skipped..end - skipped]
+}
