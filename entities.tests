@@ -164,3 +164,28 @@ test "an update can't also read its component from the batch" {
   sim.allow_panics(1)
   expect tasks.isolated(() => read_the_edited_component()) fails tasks.StopReport { .. }
 }
+
+test "a reset hands its chunks to other scenes, and leaves their objects alone" {
+  var pool = Pool.new(chunk_size: 4), kitchen = Scene.new(), garage = Scene.new()
+  mass = pool.register(2, 2)
+  mix = pool.mix([mass])
+  wrench = garage.create(edit pool, mix)
+  garage.set(wrench, mass, [4, 5])
+  for _ in 0..5 { kitchen.create(edit pool, mix) }
+
+  kitchen.reset(edit pool)
+  expect kitchen.chunk_count() == 0 and pool.free_chunk_count() == 3
+
+  for _ in 0..7 { garage.create(edit pool, mix) }
+  expect garage.chunk_count() == 4 and pool.free_chunk_count() == 0
+  expect (try garage.get(wrench, mass)) == [4, 5]
+}
+
+test "a handle from before a reset finds nothing after it" {
+  var pool = Pool.new(), scene = Scene.new()
+  mix = pool.mix([])
+  before = scene.create(edit pool, mix)
+  scene.reset(edit pool)
+  after = scene.create(edit pool, mix)
+  expect scene.has(after) and not scene.has(before)
+}

@@ -19,7 +19,11 @@ pub fn Scene.new() -> Scene { Scene { directory: Directory.new() } }
 
 pub fn Scene.object_count(self) -> Size { @directory.count() }
 
-pub fn Scene.chunk_count(self) -> Int { @tables.sum(rows => rows.chunk_count()) }
+pub fn Scene.chunk_count(self) -> Int {
+  claim result == chunks_in(@tables)
+
+  @tables.sum(rows => rows.chunk_count())
+}
 
 pub fn Scene.has(self, object: Handle) -> Bool { @directory.find(object) is not none }
 
@@ -104,6 +108,24 @@ pub fn Scene.update<E>(edit self, component: Component, visit: fn(edit [u8], Bat
   for edit rows in @tables { rows.update(component, visit) }
 }
 
+// Destroys every object, and returns the chunks to the pool. Its time depends on the number of
+// chunks and mixes, and not on the number of objects.
+pub fn Scene.reset(edit self, edit pool: Pool) {
+  spec total_chunks = (old pool).free_chunk_count() + chunks_in(old @tables)
+
+  claim @object_count() == 0 and every object: Handle { not @has(object) }
+  claim @chunk_count() == 0 and pool.free_chunk_count() == total_chunks
+
+  while @tables.pop() is some(rows) {
+    invariant pool.free_chunk_count() + chunks_in(@tables) == total_chunks
+
+    @table_of_mix[rows.mix.id] = none
+    rows.release(edit pool)
+  }
+
+  @directory.clear()
+}
+
 fn Scene.locate(self, object: Handle) -> Location fails Problem {
   @directory.find(object) else fail :no_such_object
 }
@@ -129,3 +151,5 @@ fn Scene.table_for(edit self, pool: Pool, mix: Mix) -> u32 {
 fn check_size(component: Component, bytes: [u8]) fails Problem {
   if bytes.size != component.size { fail :wrong_size(component.size, bytes.size) }
 }
+
+spec fn chunks_in(tables: [Table]) -> Int { tables.sum(rows => rows.chunk_count()) }

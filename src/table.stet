@@ -148,6 +148,14 @@ internal fn Table.update<E>(edit self, component: Component, visit: fn(edit [u8]
   }
 }
 
+// Gives every chunk back to the pool, without looking at the rows.
+internal fn Table.release(take self, edit pool: Pool) {
+  claim pool.free_chunk_count() == (old pool).free_chunk_count() + (old self).chunk_count()
+
+  if not @layout.has_bytes() { return }
+  for chunk in take @chunks { pool.return_chunk(chunk) }
+}
+
 // One value in a chunk, with its padding.
 fn cell(chunk: [u8], column: Column, index: Size) -> edit [u8] {
   start = column.start_of(index)
