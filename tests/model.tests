@@ -1,0 +1,251 @@
+// Runs generated steps on two scenes of one pool, and compares them with plain maps after each.
+
+import entities { Component, Handle, Pool, Problem, Scene }
+import random
+
+const kinds = 5
+
+type Kind = Int where 0 <= it < kinds
+type SceneNumber = Int where 0 <= it <= 1
+type SmallChunk = Int where 16 <= it <= 96
+data Shape { size: Int, shift: Int } where 0 <= size <= 16 and 0 <= shift <= 4
+
+// A u8 picks a handle, which may be of the other scene or of an object that's gone.
+type Step =
+  | create([Bool; kinds])
+  | destroy(u8)
+  | add(u8, Kind)
+  | remove(u8, Kind)
+  | set(u8, Kind)
+  | invert(Kind)
+  | reset
+
+// The bytes of each kind of component that an object has.
+type Object = Map<Int, List<u8>>
+type Model = Map<Handle, Object>
+
+type Trial {
+  shapes: [Shape; kinds],
+  components: List<Component>,
+  pool: Pool,
+  scenes: List<Scene>,
+  models: List<Model>,
+  gone: List<Handle> = [],
+  peak_chunks: Int = 0,
+  next_byte: u8 = 0,
+}
+
+fn Shape.stride(self) -> Int {
+  var stride = @size
+  while stride % (1 << @shift) != 0 { stride += 1 }
+  stride
+}
+
+fn Trial.new(shapes: [Shape; kinds], chunk_size: Int) -> Trial {
+  var pool = Pool.new(chunk_size)
+  components = shapes.map(shape => pool.register(shape.size, 1 << shape.shift))
+  Trial { shapes, components, pool, scenes: [Scene.new(), Scene.new()], models: [Map(), Map()] }
+}
+
+fn Trial.object_size(self, mix: [Int]) -> Int { mix.sum(kind => @shapes[kind].stride()) }
+
+fn Trial.fresh_bytes(edit self, kind: Kind) -> List<u8> {
+  List.filled_by(@shapes[kind].size, _ => {
+    @next_byte = @next_byte +% 1
+    @next_byte
+  })
+}
+
+// Most picks are of a live object, so that a long run keeps moving things.
+fn Trial.picked(self, number: SceneNumber, pick: u8) -> Handle? {
+  choices = if pick % 8 == 7 { @gone + @models[1 - number].keys() } else { @models[number].keys() }
+  if choices.is_empty() { none } else { choices[Int(pick) % choices.size] }
+}
+
+fn Trial.create(edit self, number: SceneNumber, wanted: [Bool; kinds]) {
+  var object = Object(), components = List<Component>()
+  for kind in 0..kinds {
+    if not wanted[kind] { continue }
+    object[kind] = List.filled(@shapes[kind].size, u8(0))
+    components.push(@components[kind])
+  }
+
+  if @object_size(object.keys()) > @pool.chunk_size {
+    expect @pool.mix(components) fails :too_large_for_chunk(_)
+    return
+  }
+
+  handle = @scenes[number].create(edit @pool, @pool.mix(components))
+  expect not @gone.has(handle) and not @models.any(model => model.has(handle))
+  @models[number][handle] = object
+}
+
+fn Trial.change_scene(
+  edit self,
+  number: SceneNumber,
+  step: Step,
+  handle: Handle,
+  bytes: [u8],
+) -> Problem? {
+  edit scene = @scenes[number]
+  match step {
+    :add(_, kind) => scene.add(edit @pool, handle, @components[kind], bytes)
+    :remove(_, kind) => scene.remove(edit @pool, handle, @components[kind])
+    :set(_, kind) => scene.set(handle, @components[kind], bytes)
+    else => scene.destroy(edit @pool, handle)
+  } catch problem {
+    return problem
+  }
+
+  none
+}
+
+fn Trial.change_model(
+  edit self,
+  number: SceneNumber,
+  step: Step,
+  handle: Handle,
+  bytes: [u8],
+) -> Problem? {
+  var object = copy (@models[number].get(handle) else return :no_such_object)
+  match step {
+    :add(_, kind) if object.has(kind) => return :component_present
+    :remove(_, kind) | :set(_, kind) if not object.has(kind) => return :component_absent
+    :add(_, kind) | :set(_, kind) => object[kind] = bytes
+    :remove(_, kind) => _ = object.swap_remove(kind)
+    else => {
+      _ = @models[number].swap_remove(handle)
+      @gone.push(handle)
+      return none
+    }
+  }
+
+  if @object_size(object.keys()) > @pool.chunk_size {
+    return :too_large_for_chunk(@pool.chunk_size)
+  }
+
+  // While an object moves, it has a place in both of its mixes.
+  if step is not :set(..) {
+    here = @chunks_needed(@models[number].values() + [object])
+    @peak_chunks = max(@peak_chunks, here + @chunks_needed(@models[1 - number].values()))
+  }
+
+  @models[number][handle] = object
+  none
+}
+
+fn invert(edit bytes: [u8]) {
+  for edit byte in bytes { byte = ~byte }
+}
+
+fn Trial.run(edit self, number: SceneNumber, step: Step) {
+  match step {
+    :create(wanted) => @create(number, wanted)
+    :destroy(pick) | :add(pick, _) | :remove(pick, _) | :set(pick, _) => {
+      handle = @picked(number, pick) else return
+      bytes = if step is :add(_, kind) | :set(_, kind) { @fresh_bytes(kind) } else { List<u8>() }
+      expect @change_scene(number, step, handle, bytes)
+        == @change_model(number, step, handle, bytes)
+    }
+    :invert(kind) => {
+      @scenes[number].update(@components[kind], (values, _) => invert(edit values))
+      for _, edit object in @models[number] {
+        if edit object.get(kind) is some(bytes) { invert(edit bytes) }
+      }
+    }
+    :reset => {
+      @scenes[number].reset(edit @pool)
+      @gone.extend(@models[number].keys())
+      @models[number].clear()
+    }
+  }
+
+  for i, scene in @scenes {
+    @expect_same_objects(scene, @models[i])
+    expect scene.chunk_count() == @chunks_needed(@models[i].values())
+    for kind in 0..kinds { @expect_dense_scan(scene, @models[i], kind) }
+  }
+
+  // No chunk is lost, and none is made while another is free.
+  in_use = @scenes.sum(scene => scene.chunk_count())
+  @peak_chunks = max(@peak_chunks, in_use)
+  expect in_use + @pool.free_chunk_count() == @peak_chunks
+}
+
+fn Trial.expect_same_objects(self, scene: Scene, model: Model) {
+  expect scene.object_count() == model.size and not @gone.any(handle => scene.has(handle))
+  for handle, object in model {
+    for kind, component in @components {
+      expect copy scene.get(handle, component) == object.get(kind)
+    }
+  }
+}
+
+fn Trial.chunks_needed(self, objects: [Object]) -> Int {
+  var counts = Map<List<Int>, Int>(), needed = 0
+  for object in objects { counts.increment(object.keys().sorted()) }
+  for mix, count in counts {
+    size = @object_size(mix)
+    if size > 0 { needed += count.ceil_div(@pool.chunk_size / size) }
+  }
+
+  needed
+}
+
+fn Trial.expect_dense_scan(self, scene: Scene, model: Model, kind: Kind) {
+  var seen = Set<Handle>(), mixes_with_room = Set<List<Int>>()
+  scene.scan(@components[kind], (values, batch) => {
+    expect values.size == batch.handles.size * @shapes[kind].stride()
+    expect batch.values(@components[kind]) == values
+
+    for i, handle in batch.handles {
+      expect seen.add(handle) and model[handle].has(kind)
+      for other, shape in @shapes {
+        value =
+          batch.values(@components[other]).map(all => copy all[i * shape.stride()..][..shape.size])
+        expect value == model[handle].get(other)
+      }
+    }
+
+    mix = model[batch.handles[0]].keys().sorted()
+    if (batch.handles.size + 1) * @object_size(mix) <= @pool.chunk_size {
+      expect mixes_with_room.add(mix)
+    }
+  })
+
+  expect seen.size == model.count((_, object) => object.has(kind))
+}
+
+test "scenes agree with plain maps" (
+  shapes: [Shape; kinds],
+  chunk_size: SmallChunk,
+  steps: List<(SceneNumber, Step)>,
+) {
+  var trial = Trial.new(shapes, chunk_size)
+  for (number, step) in steps { trial.run(number, step) }
+}
+
+// Generated lists are short and often reset, so their mixes seldom fill several chunks.
+test "they still agree as scenes grow and shrink over a long run" (
+  shapes: [Shape; kinds],
+  chunk_size: SmallChunk,
+  seed: u32,
+) {
+  set_time_limit(120s)
+  var trial = Trial.new(shapes, chunk_size), rng = random.new(seed)
+  for turn in 0..400 {
+    pick = u8(rng.below(256))
+    kind = rng.below(kinds)
+    step: Step = match rng.below(100) {
+      0..=34 if turn < 250 => :create([true, rng.below(2) == 0, false, false, false])
+      0..=39 => :destroy(pick)
+      40..=59 => :add(pick, kind)
+      60..=79 => :remove(pick, kind)
+      80..=95 => :set(pick, kind)
+      96 if turn > 300 => :reset
+      else => :invert(kind)
+    }
+
+    trial.run(Int(rng.below(4) == 0), step)
+  }
+}
