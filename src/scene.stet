@@ -14,6 +14,12 @@ pub unique type Scene {
   // Each mix's position in tables, by its id.
   table_of_mix: List<u32?> = [],
 }
+  // No mix has a second table, which could have a second partly filled chunk.
+  claim every position, rows in @tables {
+    rows.mix.id < @table_of_mix.size
+      and @table_of_mix[rows.mix.id] is some(known)
+      and known == position
+  }
 
 pub fn Scene.new() -> Scene { Scene { directory: Directory.new() } }
 
@@ -41,6 +47,8 @@ pub fn Scene.get(self, object: Handle, component: Component) -> edit [u8]? {
 
 // Overwrites a component that the object already has.
 pub fn Scene.set(edit self, object: Handle, component: Component, bytes: [u8]) fails Problem {
+  claim if fails { identical(self, old self) }
+
   location = @locate(object)
   check_size(component, bytes)
   edit value = @tables[location.table].value(location.row, component) else fail :component_absent
@@ -49,6 +57,9 @@ pub fn Scene.set(edit self, object: Handle, component: Component, bytes: [u8]) f
 
 // Creates an object whose components are all zeros.
 pub fn Scene.create(edit self, edit pool: Pool, mix: Mix) -> ignorable Handle {
+  claim @has(result) and same_objects_except(self, old self, result)
+  claim (old pool).last_serial < result.serial <= pool.last_serial
+
   position = @table_for(pool, mix)
   edit rows = @tables[position]
   object = @directory.insert(pool.next_serial(), Location { table: position, row: rows.next_row() })
@@ -57,6 +68,10 @@ pub fn Scene.create(edit self, edit pool: Pool, mix: Mix) -> ignorable Handle {
 }
 
 pub fn Scene.destroy(edit self, edit pool: Pool, object: Handle) fails Problem {
+  claim succeeds == (old self).has(object)
+  claim not @has(object) and same_objects_except(self, old self, object)
+  claim if fails { identical(self, old self) }
+
   @vacate(edit pool, @locate(object))
   @directory.remove(object)
 }
@@ -64,6 +79,9 @@ pub fn Scene.destroy(edit self, edit pool: Pool, object: Handle) fails Problem {
 // Gives an object another component, which moves it to a chunk of its new mix.
 pub fn Scene.add(edit self, edit pool: Pool, object: Handle, component: Component, bytes: [u8])
     fails Problem {
+  claim every handle: Handle { @has(handle) == (old self).has(handle) }
+  claim if fails { identical(self, old self) }
+
   location = @locate(object)
   check_size(component, bytes)
   if @tables[location.table].layout.has(component) { fail :component_present }
@@ -77,6 +95,9 @@ pub fn Scene.add(edit self, edit pool: Pool, object: Handle, component: Componen
 // its last component still exists.
 pub fn Scene.remove(edit self, edit pool: Pool, object: Handle, component: Component)
     fails Problem {
+  claim every handle: Handle { @has(handle) == (old self).has(handle) }
+  claim if fails { identical(self, old self) }
+
   location = @locate(object)
   if not @tables[location.table].layout.has(component) { fail :component_absent }
 
@@ -153,3 +174,7 @@ fn check_size(component: Component, bytes: [u8]) fails Problem {
 }
 
 spec fn chunks_in(tables: [Table]) -> Int { tables.sum(rows => rows.chunk_count()) }
+
+spec fn same_objects_except(a: Scene, b: Scene, changed: Handle) -> Bool {
+  every other: Handle { other == changed or a.has(other) == b.has(other) }
+}
