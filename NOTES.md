@@ -13,3 +13,13 @@
 5. A scan meets each object that has the component exactly once, in slices with no holes.
 6. A reset returns all of the scene's chunks without visiting its objects, and leaves other scenes alone.
 7. A handle never finds any object but its own, even after a destroy or a reset.
+
+## Other rules
+- Adding a component that an object already has is refused, and so is removing or setting one that it lacks.
+- An object may have no components, or only tags. Such objects use no chunk, their mix's capacity is none, and a scan gives all of one mix in a single batch.
+- The order of a mix's components, and any repeats, don't matter.
+- Components can be registered at any time.
+- A chunk's arrays go from the strictest alignment to the loosest, and ties go in the order of registration.
+- A chunk returns to the pool as soon as it's empty. A move takes its new chunk before it returns the old one.
+- A scan's order is the same for the same calls, but changes as objects move.
+- If an update's closure fails, the changes that it has already made stay.
