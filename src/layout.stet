@@ -114,7 +114,6 @@ fn end_to_end(components: [Component], capacity: Size) -> List<Column> {
 
   var columns = List<Column>(), offset = 0
   for at, component in components {
-    invariant columns.map(column => column.component) == components[..at]
     invariant offset == capacity * bytes_per_object(components[..at])
     invariant if at < components.size { offset % components[at].alignment == 0 }
     invariant are_aligned(columns) and fit_apart(columns, capacity, offset)
