@@ -22,6 +22,7 @@ internal type Table {
 }
   // Every row has a place, and the last chunk has at least one. So the other chunks are full.
   claim (@chunks.size - 1) * @rows_per_chunk < @handles.size <= @chunks.size * @rows_per_chunk
+  claim if @layout.capacity is some(capacity) { @rows_per_chunk == capacity }
 
 internal fn Table.new(pool: Pool, mix: Mix) -> Table {
   rows_per_chunk = pool.capacity(mix) else max_rows
