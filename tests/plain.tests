@@ -1,0 +1,147 @@
+// A plain version of a scene, which gives each value a list of its own. Unlike the maps in
+// model.tests, it also says what order a scan goes in, and what the padding holds.
+
+import entities { Component, Handle, Pool, Scene }
+import random { Rng }
+
+// The values are padded, and are kept by their component's position in Pair.components.
+data Row { handle: Handle, values: Map<Int, List<u8>> }
+
+// Each mix's rows. The mixes are in the order of their first use since the last reset.
+type PlainScene { mixes: Map<List<Int>, List<Row>> = Map() }
+
+fn PlainScene.insert(edit self, take row: Row) {
+  @mixes.get_or_insert(row.values.keys().sorted(), []).push(row)
+}
+
+fn PlainScene.extract(edit self, handle: Handle) -> Row {
+  for _, edit rows in @mixes {
+    if rows.find_where(row => row.handle == handle) is some(at) { return rows.swap_remove(at) }
+  }
+
+  panic("the test only extracts live objects")
+}
+
+// The two versions, side by side.
+type Pair {
+  pool: Pool,
+  components: List<Component>,
+  scene: Scene,
+  plain: PlainScene = PlainScene {},
+  live: List<Handle> = [],
+  gone: List<Handle> = [],
+  rng: Rng,
+}
+
+fn Pair.create(edit self) {
+  var values = Map<Int, List<u8>>()
+  for kind in 0..@rng.below(@components.size + 1) {
+    values[kind] = List.filled(@components[kind].stride, u8(0))
+  }
+
+  handle = @scene.create(edit @pool, @pool.mix(@components[..values.size]))
+  @plain.insert(Row { handle, values })
+  @live.push(handle)
+}
+
+fn Pair.destroy(edit self) {
+  handle = @live.swap_remove(@rng.below(@live.size))
+  @scene.destroy(edit @pool, handle)
+  _ = @plain.extract(handle)
+  @gone.push(handle)
+}
+
+fn Pair.toggle(edit self, kind: Int) {
+  component = @components[kind]
+  var row = @plain.extract(@live[@rng.below(@live.size)])
+  if row.values.swap_remove(kind) is none {
+    var bytes = List.filled_by(component.size, _ => u8(@rng.below(256)))
+    @scene.add(edit @pool, row.handle, component, bytes)
+    bytes.grow_to(component.stride, 0)
+    row.values[kind] = bytes
+  } else {
+    @scene.remove(edit @pool, row.handle, component)
+  }
+
+  @plain.insert(row)
+}
+
+// Gives every value of a component new padding by an update, and then new bytes by its handle.
+fn Pair.overwrite(edit self, kind: Int) {
+  component = @components[kind]
+  padding = u8(@rng.below(256))
+  @scene.update(component, (values, _) => values.fill(padding))
+  for _, edit rows in @plain.mixes {
+    for edit row in rows {
+      edit bytes = row.values.get(kind) else continue
+      first = @rng.below(256)
+      bytes = List.filled_by(component.size, i => u8.wrap(first + i))
+      @scene.set(row.handle, component, bytes)
+      bytes.grow_to(component.stride, padding)
+    }
+  }
+}
+
+fn Pair.reset(edit self) {
+  @scene.reset(edit @pool)
+  @plain.mixes.clear()
+  @gone.append(@live.take())
+}
+
+fn Pair.expect_same(self) {
+  expect @scene.object_count() == @live.size and not @gone.any(handle => @scene.has(handle))
+  for kind, component in @components {
+    var expected = List<(List<Handle>, List<u8>)>(), scanned = List<(List<Handle>, List<u8>)>()
+    for mix, rows in @plain.mixes {
+      if not mix.has(kind) or rows.is_empty() { continue }
+      size = mix.sum(member => @components[member].stride)
+      for batch in rows.chunks(if size == 0 { rows.size } else { @pool.chunk_size / size }) {
+        expected.push((batch.map(row => row.handle), batch.flat_map(row => row.values[kind])))
+      }
+
+      for row in rows {
+        expect @scene.get(row.handle, component) == row.values[kind][..component.size]
+      }
+    }
+
+    @scene.scan(component, (values, batch) => scanned.push((copy batch.handles, copy values)))
+    expect scanned == expected
+  }
+}
+
+// Each shape is a size and an alignment.
+fn compare(shapes: [(Int, Int)], chunk_size: Int, turns: Int, seed: Int) {
+  var pool = Pool.new(chunk_size)
+  components = shapes.map(((size, alignment)) => pool.register(size, alignment))
+  var pair = Pair { pool, components, scene: Scene.new(), rng: random.new(seed) }
+  for turn in 1..=turns {
+    kind = pair.rng.below(shapes.size)
+    match if pair.live.is_empty() { 0 } else { pair.rng.below(20) } {
+      0..=6 => pair.create()
+      7..=10 => pair.destroy()
+      11..=18 => pair.toggle(kind)
+      else => pair.overwrite(kind)
+    }
+
+    if turn % (turns / 10) == 0 { pair.expect_same() }
+    if turn == turns / 2 { pair.reset() }
+  }
+}
+
+test "a scene agrees with the plain version on a robot's components" {
+  shapes = [(12, 4), (12, 4), (4, 4), (96, 32), (256, 64), (0, 1), (40, 16), (1, 1)]
+  compare(shapes, chunk_size: each(1024, 16 * 1024), turns: 2000, seed: 1)
+}
+
+test "it agrees on values of every small size" {
+  size = each(0..=70)
+  compare([(size, 1), (1, 1)], chunk_size: 5 * size + 7, turns: 100, seed: size)
+}
+
+data Shape { size: Int, shift: Int } where 0 <= size <= 300 and 0 <= shift <= 6
+
+test "it agrees on generated components" (drawn: [Shape; 3], spare: u8, seed: u32) {
+  shapes = drawn.map(shape => (shape.size, 1 << shape.shift))
+  largest = shapes.sum(((size, alignment)) => size.round_up(alignment))
+  compare(shapes, chunk_size: 1 + largest + 7 * Int(spare), turns: 200, seed)
+}
