@@ -12,7 +12,8 @@ pub type Handle { slot: u32, internal serial: Serial }
 
 pub Handle is Equal
 
-internal data Location { table: u32, row: u32 }
+// The scene's number for a chunk, and a row of that chunk.
+internal data Location { chunk: u32, row: u32 }
 
 type Slot { serial: Int, location: Location }
 

@@ -1,5 +1,5 @@
-const here = Location { table: 0, row: 3 }
-const there = Location { table: 2, row: 0 }
+const here = Location { chunk: 0, row: 3 }
+const there = Location { chunk: 2, row: 0 }
 
 test "a handle follows its object" {
   var directory = Directory.new()

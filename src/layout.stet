@@ -46,12 +46,17 @@ internal fn Column.start_of(self, index: Size) -> Int { @offset + index * @compo
 // Where the first `count` values start and end.
 internal fn Column.span_of(self, count: Size) -> (Int, Int) { (@offset, @start_of(count)) }
 
+// Unlike an optional, this takes only one load to read.
+internal type Offset = Int where absent <= it <= 1 << 56
+
+const absent = -1
+
 internal data Layout {
   columns: List<Column>,
   // The number of objects in a full chunk. It's none if they have no bytes, and so need no chunk.
   capacity: Size?,
-  // Each component's position in columns, by its id.
-  positions: List<u32?>,
+  // Each component's offset, by its id, or `absent`.
+  offsets: List<Offset>,
 }
 
 internal fn Layout.new(components: [Component], chunk_size: ChunkSize) -> Layout fails Problem {
@@ -77,16 +82,20 @@ internal fn Layout.new(components: [Component], chunk_size: ChunkSize) -> Layout
   capacity: Size? = if size == 0 { none } else { chunk_size / size }
   strictest_first = components.sorted_by(component => -component.alignment)
   columns = end_to_end(strictest_first, capacity else 0)
-  Layout { columns, capacity, positions: positions_by_id(columns) }
+  Layout { columns, capacity, offsets: offsets_by_id(columns) }
 }
 
 internal fn Layout.has_bytes(self) -> Bool { @capacity is not none }
 
-internal fn Layout.has(self, component: Component) -> Bool { @column(component) is not none }
+internal fn Layout.has(self, component: Component) -> Bool { @offset(component) is not none }
+
+internal fn Layout.offset(self, component: Component) -> Size? {
+  offset = try @offsets.get(component.id)
+  if offset == absent { none } else { offset }
+}
 
 internal fn Layout.column(self, component: Component) -> Column? {
-  position = try @positions.get(component.id)
-  @columns[try position]
+  Column { component, offset: try @offset(component) }
 }
 
 fn object_size(components: [Component], chunk_size: ChunkSize) -> Size fails Problem {
@@ -125,14 +134,14 @@ fn end_to_end(components: [Component], capacity: Size) -> List<Column> {
   columns
 }
 
-fn positions_by_id(columns: [Column]) -> List<u32?> {
-  var positions = List<u32?>()
-  for position, column in columns {
-    positions.grow_to(Int(column.component.id) + 1, none)
-    positions[column.component.id] = u32(position)
+fn offsets_by_id(columns: [Column]) -> List<Offset> {
+  var offsets = List<Offset>()
+  for column in columns {
+    offsets.grow_to(Int(column.component.id) + 1, absent)
+    offsets[column.component.id] = column.offset
   }
 
-  positions
+  offsets
 }
 
 spec fn bytes_per_object(components: [Component]) -> Int {

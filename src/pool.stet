@@ -56,9 +56,7 @@ pub fn Pool.mix(edit self, components: [Component]) -> Mix fails Problem {
 pub fn Pool.capacity(self, mix: Mix) -> Size? { @layout(mix).capacity }
 
 // Where a component's array starts in each of a mix's chunks, or none if it isn't in the mix.
-pub fn Pool.offset(self, mix: Mix, component: Component) -> Size? {
-  @layout(mix).column(component)?.offset
-}
+pub fn Pool.offset(self, mix: Mix, component: Component) -> Size? { @layout(mix).offset(component) }
 
 // The number of chunks that scenes have returned, and that are waiting to be used again.
 pub fn Pool.free_chunk_count(self) -> Size { @free_chunks.size }

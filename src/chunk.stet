@@ -1,0 +1,100 @@
+// A chunk that a scene is using. Each of its objects is a row, with a value in every column.
+
+import ./batch { Batch }
+import ./directory { Handle }
+import ./layout { Column, Component, Layout }
+import ./pool { Mix, Pool }
+
+// A row's number is a u32.
+const max_rows = 1 << 32
+
+// The fewest handles that a chunk makes room for.
+const first_handles = 16
+
+// If the mix has no bytes, an empty list stands in for them, which doesn't come from the pool.
+internal data Chunk {
+  bytes: List<u8>,
+  layout: Frozen<Layout>,
+  // Each row's handle. They're kept apart, so that they take no room from components.
+  handles: List<Handle> = [],
+  capacity: Size,
+  mix: Mix,
+  // The scene's numbers for the chunks of the same mix that come before and after this one.
+  previous: u32?,
+  next: u32? = none,
+}
+
+internal fn Chunk.new(edit pool: Pool, mix: Mix, previous: u32?) -> Chunk {
+  bytes: List<u8> = if pool.layout(mix).has_bytes() { pool.take_chunk() } else { [] }
+  capacity = pool.capacity(mix) else max_rows
+  var chunk = Chunk { bytes, layout: pool.layout(mix), capacity, mix, previous }
+
+  // A mix that has filled one chunk is likely to fill another.
+  chunk.handles.reserve_exact(
+    if previous is none { min(capacity, first_handles) } else { capacity }
+  )
+  chunk
+}
+
+// Gives the bytes back to the pool, without looking at the rows.
+internal fn Chunk.release(edit self, edit pool: Pool) {
+  @handles = []
+  if not @bytes.is_empty() { pool.return_chunk(@bytes.take()) }
+}
+
+internal fn Chunk.is_full(self) -> Bool { @handles.size == @capacity }
+
+// Returns a row's bytes for a component, without their padding.
+internal fn Chunk.value(self, row: u32, component: Component) -> edit [u8]? {
+  start = (try @layout.offset(component)) + Int(row) * component.stride
+  @bytes[start..start + component.size]
+}
+
+// Adds a row at the end. Its bytes are left over from earlier objects, so the caller has to write
+// all of them.
+internal fn Chunk.push(edit self, handle: Handle) { @handles.push(handle) }
+
+internal fn Chunk.zero_row(edit self, row: u32) {
+  for column in @layout.columns { cell(edit @bytes, column, row).fill(0) }
+}
+
+// Fills a row from a row of another chunk. Components that the source lacks become zeros.
+internal fn Chunk.copy_row(edit self, row: u32, source: Chunk, source_row: u32) {
+  for column in @layout.columns {
+    edit value = cell(edit @bytes, column, row)
+    if source.layout.offset(column.component) is some(offset) {
+      value.copy_from(cell(source.bytes, Column { ..column, offset }, source_row))
+    } else {
+      value.fill(0)
+    }
+  }
+}
+
+internal fn Chunk.overwrite_row(edit self, to: u32, from: u32) {
+  for column in @layout.columns {
+    @bytes.copy_items(column.start_of(from), column.start_of(to), column.component.stride)
+  }
+}
+
+internal fn Chunk.scan<E>(self, column: Column, visit: fn([u8], Batch) fails E) fails E {
+  (start, end) = column.span_of(@handles.size)
+  batch = Batch { handles: @handles, layout: @layout, before: @bytes, lent_size: 0, after: [] }
+  visit(@bytes[start..end], batch)
+}
+
+internal fn Chunk.update<E>(edit self, column: Column, visit: fn(edit [u8], Batch) fails E)
+    fails E {
+  (start, end) = column.span_of(@handles.size)
+  handles = @handles
+  layout = @layout
+  @bytes.edit_split(end, (front, after) => front.edit_split(start, (before, values) => {
+    batch = Batch { handles, layout, before, lent_size: values.size, after }
+    visit(edit values, batch)
+  }))
+}
+
+// One value in a chunk, with its padding.
+fn cell(bytes: [u8], column: Column, row: u32) -> edit [u8] {
+  start = column.start_of(row)
+  bytes[start..start + column.component.stride]
+}

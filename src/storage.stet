@@ -1,0 +1,162 @@
+// Packs a scene's objects into chunks. Each mix has a chain of them, and all but its last are full.
+
+import hint
+import ./batch { Batch }
+import ./chunk { Chunk }
+import ./directory { Handle, Location }
+import ./layout { Column, Component }
+import ./pool { Mix, Pool }
+
+// The numbers of a mix's first and last chunks, which are none while it has no objects.
+type Chain { first: u32? = none, last: u32? = none, is_listed: Bool = false }
+
+internal type Storage {
+  // The chunks of every mix are in one list, so that a Location leads straight to its bytes.
+  chunks: List<Chunk> = [],
+  // The numbers of the chunks that have been released.
+  vacant: List<u32> = [],
+  // Each mix's chain, by its id.
+  chains: List<Chain> = [],
+  // The mixes whose chains are listed, in the order of their first use since the last reset.
+  scan_order: List<Mix> = [],
+}
+
+internal fn Storage.new() -> Storage { Storage {} }
+
+internal fn Storage.chunk_count(self) -> Int { @chunks.count(chunk => not chunk.bytes.is_empty()) }
+
+internal fn Storage.mix_at(self, location: Location) -> Mix { @chunks[location.chunk].mix }
+
+internal fn Storage.has(self, location: Location, component: Component) -> Bool {
+  @chunks[location.chunk].layout.has(component)
+}
+
+internal fn Storage.value(self, location: Location, component: Component) -> edit [u8]? {
+  @chunks[location.chunk].value(location.row, component)
+}
+
+// Returns where a mix's next object goes. The caller has to put one there, by insert or move.
+internal fn Storage.make_room(edit self, edit pool: Pool, mix: Mix) -> Location {
+  if @chains.get(mix.id) is some(chain)
+      and chain.last is some(last)
+      and not @chunks[last].is_full() {
+    return Location { chunk: last, row: u32(@chunks[last].handles.size) }
+  }
+
+  Location { chunk: @extend_chain(edit pool, mix), row: 0 }
+}
+
+// Stores an object whose values are all zeros.
+internal fn Storage.insert(edit self, location: Location, object: Handle) {
+  edit chunk = @chunks[location.chunk]
+  chunk.push(object)
+  chunk.zero_row(location.row)
+}
+
+// Moves an object to another mix, and returns the one that fills its hole, if any.
+internal fn Storage.move(
+  edit self,
+  edit pool: Pool,
+  object: Handle,
+  from: Location,
+  to: Location,
+) -> Handle? {
+  @chunks[to.chunk].push(object)
+  @chunks.edit_two(
+    to.chunk,
+    from.chunk,
+    (target, source) => target.copy_row(to.row, source, from.row),
+  )
+  @remove(edit pool, from)
+}
+
+// Removes an object. If its mix's last object had to fill the hole, it returns that one's handle.
+internal fn Storage.remove(edit self, edit pool: Pool, hole: Location) -> Handle? {
+  last = @last_of(@mix_at(hole))
+  if hole.chunk == last.chunk {
+    @chunks[hole.chunk].overwrite_row(hole.row, last.row)
+  } else {
+    @chunks.edit_two(hole.chunk, last.chunk, (to, from) => to.copy_row(hole.row, from, last.row))
+  }
+
+  filler = @chunks[last.chunk].handles[last.row]
+  @chunks[hole.chunk].handles[hole.row] = filler
+  @chunks[last.chunk].handles.pop()
+  if last.row == 0 { @shorten_chain(edit pool, last.chunk) }
+  if hole == last { none } else { filler }
+}
+
+fn Storage.last_of(self, mix: Mix) -> Location {
+  chunk = @chains[mix.id].last else panic("a mix with an object has a chunk")
+  Location { chunk, row: u32(@chunks[chunk].handles.size - 1) }
+}
+
+// Adds an empty chunk to the end of a mix's chain, and returns its number.
+fn Storage.extend_chain(edit self, edit pool: Pool, mix: Mix) -> u32 {
+  hint.no_inline()
+  @chains.grow_to(Int(mix.id) + 1, Chain {})
+  edit chain = @chains[mix.id]
+  if not chain.is_listed {
+    @scan_order.push(mix)
+    chain.is_listed = true
+  }
+
+  chunk = Chunk.new(edit pool, mix, chain.last)
+  number = @vacant.pop() else u32(@chunks.size)
+  if number < @chunks.size { @chunks[number] = chunk } else { @chunks.push(chunk) }
+
+  if chain.last is some(last) { @chunks[last].next = number } else { chain.first = number }
+  chain.last = number
+  number
+}
+
+// Releases the last chunk of a chain.
+fn Storage.shorten_chain(edit self, edit pool: Pool, number: u32) {
+  hint.no_inline()
+  edit chain = @chains[@chunks[number].mix.id]
+  chain.last = @chunks[number].previous
+  if chain.last is some(last) { @chunks[last].next = none } else { chain.first = none }
+
+  @chunks[number].release(edit pool)
+  @vacant.push(number)
+}
+
+// Returns the number of a mix's first chunk and a component's column, if it has both.
+fn Storage.start_of_scan(self, mix: Mix, component: Component) -> (u32, Column)? {
+  first = try @chains[mix.id].first
+  (first, try @chunks[first].layout.column(component))
+}
+
+internal fn Storage.scan<E>(self, component: Component, visit: fn([u8], Batch) fails E) fails E {
+  for mix in @scan_order {
+    (first, column) = @start_of_scan(mix, component) else continue
+    var number = first
+    loop {
+      @chunks[number].scan(column, visit)
+      number = @chunks[number].next else break
+    }
+  }
+}
+
+internal fn Storage.update<E>(edit self, component: Component, visit: fn(edit [u8], Batch) fails E)
+    fails E {
+  for mix in @scan_order {
+    (first, column) = @start_of_scan(mix, component) else continue
+    var number = first
+    loop {
+      @chunks[number].update(column, visit)
+      number = @chunks[number].next else break
+    }
+  }
+}
+
+// Gives every chunk back to the pool, without looking at the rows.
+internal fn Storage.clear(edit self, edit pool: Pool) {
+  tested claim pool.free_chunk_count() == (old pool).free_chunk_count() + (old self).chunk_count()
+
+  for edit chunk in @chunks { chunk.release(edit pool) }
+  for mix in @scan_order { @chains[mix.id] = Chain {} }
+  @chunks.clear()
+  @vacant.clear()
+  @scan_order.clear()
+}

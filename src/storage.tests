@@ -1,0 +1,52 @@
+import ./directory { Directory }
+
+// Stores some objects, and returns the handle and the location of each.
+fn Storage.fill(edit self, edit pool: Pool, mix: Mix, count: Size) -> List<(Handle, Location)> {
+  var directory = Directory.new()
+  List.filled_by(count, i => {
+    location = @make_room(edit pool, mix)
+    handle = directory.insert(i + 1, location)
+    @insert(location, handle)
+    (handle, location)
+  })
+}
+
+test "the last row fills a hole, in its own chunk or another" {
+  var pool = Pool.new(chunk_size: 9), storage = Storage.new()
+  wide = pool.register(2, 2)
+  narrow = pool.register(1, 1)
+  objects = storage.fill(edit pool, pool.mix([wide, narrow]), 5)
+  for i, (_, location) in objects {
+    (try storage.value(location, wide)).fill(u8(10 + i))
+    (try storage.value(location, narrow)).fill(u8(20 + i))
+  }
+
+  hole = each(0..4)
+  expect storage.remove(edit pool, objects[hole].1) == objects[4].0
+  for i, (_, location) in objects[..4] {
+    origin = u8(if i == hole { 4 } else { i })
+    expect (try storage.value(location, wide)) == [10 + origin, 10 + origin]
+    expect (try storage.value(location, narrow)) == [20 + origin]
+  }
+}
+
+test "a chunk is taken when the last is full, and returned when it's empty" {
+  var pool = Pool.new(chunk_size: 8), storage = Storage.new(), counts = List<Int>()
+  mix = pool.mix([pool.register(4, 4)])
+  for _ in 0..3 {
+    _ = storage.fill(edit pool, mix, 1)
+    counts.push(storage.chunk_count())
+  }
+
+  expect counts == [1, 1, 2]
+  expect storage.remove(edit pool, storage.last_of(mix)) is none
+  expect storage.chunk_count() == 1 and pool.free_chunk_count() == 1
+}
+
+test "rows with no bytes use no chunk" {
+  var pool = Pool.new(chunk_size: 8), storage = Storage.new()
+  objects = storage.fill(edit pool, pool.mix([pool.register(0, 1)]), 20)
+  expect storage.chunk_count() == 0
+  for _ in 0..20 { _ = storage.remove(edit pool, objects[0].1) }
+  expect pool.free_chunk_count() == 0
+}
