@@ -1,11 +1,13 @@
 // What scenes share: the components, the layout of each mix, and the chunks that aren't in use.
 
-import ./directory { Serial }
 import ./layout { ChunkSize, Component, Layout }
 import ./problem { Problem }
 
 // A chunk this size fits in a processor's first-level cache, with room to spare.
 const default_chunk_size = 16 * 1024
+
+// Each object has a number that its pool never gives again.
+internal type Serial = Int where it >= 0
 
 // A set of components. A pool gives equal values for equal sets.
 pub type Mix { internal id: u32 }
@@ -19,7 +21,7 @@ pub unique type Pool {
   mixes: List<KnownMix> = [],
   mix_by_component_ids: Map<List<u32>, Mix> = Map(),
   free_chunks: List<List<u8>> = [],
-  internal readonly last_serial: Int = 0,
+  internal readonly next_serial: Serial = 0,
 }
   claim every chunk in @free_chunks { chunk.size == @chunk_size }
 
@@ -77,9 +79,15 @@ internal fn Pool.toggled(edit self, mix: Mix, component: Component) -> Mix fails
   neighbor
 }
 
-internal fn Pool.next_serial(edit self) -> Serial {
-  @last_serial += 1
-  @last_serial
+// Returns the first of `count` unused numbers in a row.
+internal fn Pool.take_serials(edit self, count: Size) -> Serial {
+  require count > 0
+  tested claim result >= old @next_serial and @next_serial == result + count
+  tested claim result % count == 0
+
+  first = @next_serial.round_up(count)
+  @next_serial = first + count
+  first
 }
 
 // A chunk that was used before still holds its old bytes.

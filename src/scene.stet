@@ -1,5 +1,6 @@
 // A scene ties the directory of its objects to the storage that holds their bytes.
 
+import hint
 import ./batch { Batch }
 import ./directory { Directory, Handle, Location }
 import ./layout { Component }
@@ -12,18 +13,18 @@ pub unique type Scene { directory: Directory, storage: Storage }
 
 pub fn Scene.new() -> Scene { Scene { directory: Directory.new(), storage: Storage.new() } }
 
-pub fn Scene.object_count(self) -> Size { @directory.count() }
+pub fn Scene.object_count(self) -> Size { @directory.count }
 
 pub fn Scene.chunk_count(self) -> Int { @storage.chunk_count() }
 
-pub fn Scene.has(self, object: Handle) -> Bool { @directory.find(object) is not none }
+pub fn Scene.has(self, object: Handle) -> Bool { @find(object) is not none }
 
-pub fn Scene.mix_of(self, object: Handle) -> Mix? { @storage.mix_at(try @directory.find(object)) }
+pub fn Scene.mix_of(self, object: Handle) -> Mix? { @storage.mix_at(try @find(object)) }
 
 // Returns a component's bytes where they lie, so "if edit scene.get(…) is some(bytes)" can change
 // them. It returns none if the object is gone or doesn't have the component.
 pub fn Scene.get(self, object: Handle, component: Component) -> edit [u8]? {
-  location = try @directory.find(object)
+  location = try @find(object)
   @storage.value(location, component)
 }
 
@@ -40,10 +41,11 @@ pub fn Scene.set(edit self, object: Handle, component: Component, bytes: [u8]) f
 // Creates an object whose components are all zeros.
 pub fn Scene.create(edit self, edit pool: Pool, mix: Mix) -> ignorable Handle {
   tested claim @has(result) and same_objects_except(self, old self, result)
-  tested claim (old pool).last_serial < result.serial <= pool.last_serial
+  tested claim not (old self).has(result)
 
+  if @directory.is_full() { @grow_directory() }
   location = @storage.make_room(edit pool, mix)
-  object = @directory.insert(pool.next_serial(), location)
+  object = @directory.insert(edit pool, location)
   @storage.insert(location, object)
   object
 }
@@ -54,7 +56,7 @@ pub fn Scene.destroy(edit self, edit pool: Pool, object: Handle) fails Problem {
   tested claim if fails { identical(self, old self) }
 
   hole = @locate(object)
-  if @storage.remove(edit pool, hole) is some(filler) { @directory.relocate(filler, hole) }
+  if @storage.remove(edit pool, hole) is some(filler) { @directory.place(filler, hole) }
   @directory.remove(object)
 }
 
@@ -93,11 +95,9 @@ fn Scene.toggle(edit self, edit pool: Pool, object: Handle, from: Location, comp
   mix = pool.toggled(@storage.mix_at(from), component)
 
   to = @storage.make_room(edit pool, mix)
-  if @storage.move(edit pool, object, from, to) is some(filler) {
-    @directory.relocate(filler, from)
-  }
+  if @storage.move(edit pool, object, from, to) is some(filler) { @directory.place(filler, from) }
 
-  @directory.relocate(object, to)
+  @directory.place(object, to)
 }
 
 // Calls visit for each chunk that has the component, with a dense slice of its values. The value
@@ -124,8 +124,20 @@ pub fn Scene.reset(edit self, edit pool: Pool) {
   @directory.clear()
 }
 
+fn Scene.find(self, object: Handle) -> Location? {
+  location = try @directory.find(object)
+  if @directory.is_exact() or @storage.handle_at(location) == object { location } else { none }
+}
+
+fn Scene.grow_directory(edit self) {
+  hint.no_inline()
+  edit directory = @directory
+  directory.grow()
+  @storage.for_each_object((object, location) => directory.place(object, location))
+}
+
 fn Scene.locate(self, object: Handle) -> Location fails Problem {
-  @directory.find(object) else fail :no_such_object
+  @find(object) else fail :no_such_object
 }
 
 fn check_size(component: Component, bytes: [u8]) fails Problem {

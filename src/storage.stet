@@ -27,6 +27,18 @@ internal fn Storage.chunk_count(self) -> Int { @chunks.count(chunk => not chunk.
 
 internal fn Storage.mix_at(self, location: Location) -> Mix { @chunks[location.chunk].mix }
 
+internal fn Storage.handle_at(self, location: Location) -> Handle {
+  @chunks[location.chunk].handles[location.row]
+}
+
+internal fn Storage.for_each_object(self, visit: fn(Handle, Location)) {
+  for number, chunk in @chunks {
+    for row, object in chunk.handles {
+      visit(object, Location { chunk: u32(number), row: u32(row) })
+    }
+  }
+}
+
 internal fn Storage.has(self, location: Location, component: Component) -> Bool {
   @chunks[location.chunk].layout.has(component)
 }

@@ -2,10 +2,10 @@ import ./directory { Directory }
 
 // Stores some objects, and returns the handle and the location of each.
 fn Storage.fill(edit self, edit pool: Pool, mix: Mix, count: Size) -> List<(Handle, Location)> {
-  var directory = Directory.new()
-  List.filled_by(count, i => {
+  List.filled_by(count, _ => {
+    var directory = Directory.new()
     location = @make_room(edit pool, mix)
-    handle = directory.insert(i + 1, location)
+    handle = directory.insert(edit pool, location)
     @insert(location, handle)
     (handle, location)
   })
