@@ -11,6 +11,10 @@ const max_rows = 1 << 32
 // The fewest handles that a chunk makes room for.
 const first_handles = 16
 
+// Rows are zeroed in batches, which start small so that a mix of one object stays cheap.
+const min_batch = 2
+const max_batch = 64
+
 // If the mix has no bytes, an empty list stands in for them, which doesn't come from the pool.
 internal data Chunk {
   bytes: List<u8>,
@@ -18,6 +22,8 @@ internal data Chunk {
   // Each row's handle. They're kept apart, so that they take no room from components.
   handles: List<Handle> = [],
   capacity: Size,
+  // The unused rows before this one hold zeros. Later ones hold whatever the pool gave.
+  ready_rows: Size = 0,
   mix: Mix,
   // The scene's numbers for the chunks of the same mix that come before and after this one.
   previous: u32?,
@@ -50,30 +56,13 @@ internal fn Chunk.value(self, row: u32, component: Component) -> edit [u8]? {
   @bytes[start..start + component.size]
 }
 
-// Adds a row at the end. Its bytes are left over from earlier objects, so the caller has to write
-// all of them.
-internal fn Chunk.push(edit self, handle: Handle) { @handles.push(handle) }
-
-internal fn Chunk.zero_row(edit self, row: u32) {
-  for column in @layout.columns { cell(edit @bytes, column, row).fill(0) }
-}
-
-// Fills a row from a row of another chunk. Components that the source lacks become zeros.
-internal fn Chunk.copy_row(edit self, row: u32, source: Chunk, source_row: u32) {
-  for column in @layout.columns {
-    edit value = cell(edit @bytes, column, row)
-    if source.layout.offset(column.component) is some(offset) {
-      value.copy_from(cell(source.bytes, Column { ..column, offset }, source_row))
-    } else {
-      value.fill(0)
-    }
+internal fn Chunk.prepare_rows(edit self) {
+  end = min(@capacity, @ready_rows + @ready_rows.clamp(min_batch, max_batch))
+  for strip in @layout.strips {
+    @bytes[strip.start_of(@ready_rows)..strip.start_of(end)].fill(0)
   }
-}
 
-internal fn Chunk.overwrite_row(edit self, to: u32, from: u32) {
-  for column in @layout.columns {
-    @bytes.copy_items(column.start_of(from), column.start_of(to), column.component.stride)
-  }
+  @ready_rows = end
 }
 
 internal fn Chunk.scan<E>(self, column: Column, visit: fn([u8], Batch) fails E) fails E {
@@ -91,10 +80,4 @@ internal fn Chunk.update<E>(edit self, column: Column, visit: fn(edit [u8], Batc
     batch = Batch { handles, layout, before, lent_size: values.size, after }
     visit(edit values, batch)
   }))
-}
-
-// One value in a chunk, with its padding.
-fn cell(bytes: [u8], column: Column, row: u32) -> edit [u8] {
-  start = column.start_of(row)
-  bytes[start..start + column.component.stride]
 }

@@ -46,6 +46,20 @@ internal fn Column.start_of(self, index: Size) -> Int { @offset + index * @compo
 // Where the first `count` values start and end.
 internal fn Column.span_of(self, count: Size) -> (Int, Int) { (@offset, @start_of(count)) }
 
+// A column that has bytes, cut down to what's needed to move them.
+internal data Strip { offset: Size, stride: Size }
+
+internal fn Strip.start_of(self, row: Size) -> Int { @offset + row * @stride }
+
+fn Column.strip(self) -> Strip? {
+  if @component.stride == 0 { none } else { Strip { offset: @offset, stride: @component.stride } }
+}
+
+// An array that two mixes both have, and where it starts in the second one's chunks.
+internal data Transfer { from: Strip, to_offset: Size }
+
+internal fn Transfer.to(self) -> Strip { Strip { ..@from, offset: @to_offset } }
+
 // Unlike an optional, this takes only one load to read.
 internal type Offset = Int where absent <= it <= 1 << 56
 
@@ -57,6 +71,7 @@ internal data Layout {
   capacity: Size?,
   // Each component's offset, by its id, or `absent`.
   offsets: List<Offset>,
+  strips: List<Strip>,
 }
 
 internal fn Layout.new(components: [Component], chunk_size: ChunkSize) -> Layout fails Problem {
@@ -82,7 +97,12 @@ internal fn Layout.new(components: [Component], chunk_size: ChunkSize) -> Layout
   capacity: Size? = if size == 0 { none } else { chunk_size / size }
   strictest_first = components.sorted_by(component => -component.alignment)
   columns = end_to_end(strictest_first, capacity else 0)
-  Layout { columns, capacity, offsets: offsets_by_id(columns) }
+  Layout {
+    columns,
+    capacity,
+    offsets: offsets_by_id(columns),
+    strips: columns.filter_map(column => column.strip()),
+  }
 }
 
 internal fn Layout.has_bytes(self) -> Bool { @capacity is not none }
@@ -96,6 +116,21 @@ internal fn Layout.offset(self, component: Component) -> Size? {
 
 internal fn Layout.column(self, component: Component) -> Column? {
   Column { component, offset: try @offset(component) }
+}
+
+// Divides the arrays into those that an object takes with it to another layout, and the rest.
+internal fn Layout.plan_move(self, target: Layout) -> (List<Transfer>, List<Strip>) {
+  var kept = List<Transfer>(), dropped = List<Strip>()
+  for column in @columns {
+    from = column.strip() else continue
+    if target.offset(column.component) is some(to_offset) {
+      kept.push(Transfer { from, to_offset })
+    } else {
+      dropped.push(from)
+    }
+  }
+
+  (kept, dropped)
 }
 
 fn object_size(components: [Component], chunk_size: ChunkSize) -> Size fails Problem {

@@ -1,6 +1,7 @@
 // What scenes share: the components, the layout of each mix, and the chunks that aren't in use.
 
-import ./layout { ChunkSize, Component, Layout }
+import hint
+import ./layout { ChunkSize, Component, Layout, Strip, Transfer }
 import ./problem { Problem }
 
 // A chunk this size fits in a processor's first-level cache, with room to spare.
@@ -25,10 +26,13 @@ pub unique type Pool {
 }
   claim every chunk in @free_chunks { chunk.size == @chunk_size }
 
+// The mix that an object moves to when it gains or loses a component, and how its values go.
+internal data Route { mix: Mix, kept: List<Transfer>, dropped: List<Strip> }
+
 type KnownMix {
   layout: Frozen<Layout>,
-  // The mixes that differ from this one by a single component, by its id, as far as they're known.
-  neighbors: List<Mix?> = [],
+  // The route for adding or removing each component, by its id, as far as they're known.
+  routes: List<Box<Route>?> = [],
 }
 
 pub fn Pool.new(chunk_size: ChunkSize = default_chunk_size) -> Pool { Pool { chunk_size } }
@@ -66,16 +70,26 @@ pub fn Pool.free_chunk_count(self) -> Size { @free_chunks.size }
 internal fn Pool.layout(self, mix: Mix) -> read Frozen<Layout> { @mixes[mix.id].layout }
 
 // Returns the mix with the component added if it was absent, or removed if it was present.
-internal fn Pool.toggled(edit self, mix: Mix, component: Component) -> Mix fails Problem {
-  if @mixes[mix.id].neighbors.get(component.id) is some(some(known)) { return known }
+internal inline fn Pool.toggled(edit self, mix: Mix, component: Component) -> Mix fails Problem {
+  if @mixes[mix.id].routes.get(component.id) is some(some(known)) { return known.mix }
 
+  @add_route(mix, component)
+}
+
+internal inline fn Pool.route(self, mix: Mix, component: Component) -> read Box<Route> {
+  @mixes[mix.id].routes[component.id] else panic("`toggled` has worked out the route")
+}
+
+fn Pool.add_route(edit self, mix: Mix, component: Component) -> Mix fails Problem {
+  hint.no_inline()
   var members = @layout(mix).columns.map(column => column.component)
   if members.find(component) is some(at) { members.remove(at) } else { members.push(component) }
   neighbor = @mix(members)
+  (kept, dropped) = @layout(mix).plan_move(@layout(neighbor))
 
-  edit neighbors = @mixes[mix.id].neighbors
-  neighbors.grow_to(Int(component.id) + 1, none)
-  neighbors[component.id] = neighbor
+  edit routes = @mixes[mix.id].routes
+  routes.grow_to(Int(component.id) + 1, none)
+  routes[component.id] = Box.of(Route { mix: neighbor, kept, dropped })
   neighbor
 }
 

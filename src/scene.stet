@@ -56,8 +56,9 @@ pub fn Scene.destroy(edit self, edit pool: Pool, object: Handle) fails Problem {
   tested claim if fails { identical(self, old self) }
 
   hole = @locate(object)
-  if @storage.remove(edit pool, hole) is some(filler) { @directory.place(filler, hole) }
-  @directory.remove(object)
+  edit directory = @directory
+  @storage.remove(edit pool, hole, filler => directory.place(filler, hole))
+  directory.remove(object)
 }
 
 // Gives an object another component, which moves it to a chunk of its new mix.
@@ -70,8 +71,8 @@ pub fn Scene.add(edit self, edit pool: Pool, object: Handle, component: Componen
   check_size(component, bytes)
   if @storage.has(location, component) { fail :component_present }
 
-  @toggle(edit pool, object, location, component)
-  edit value = @get(object, component) else panic("the component was just added")
+  moved_to = @toggle(edit pool, object, location, component)
+  edit value = @storage.value(moved_to, component) else panic("the component was just added")
   value.copy_from(bytes)
 }
 
@@ -88,16 +89,22 @@ pub fn Scene.remove(edit self, edit pool: Pool, object: Handle, component: Compo
   @toggle(edit pool, object, location, component)
 }
 
-// Moves an object to the mix that differs from its own by one component.
-fn Scene.toggle(edit self, edit pool: Pool, object: Handle, from: Location, component: Component)
-    fails Problem {
+// Moves an object to the mix that differs from its own by one component, and says where it is.
+fn Scene.toggle(
+  edit self,
+  edit pool: Pool,
+  object: Handle,
+  from: Location,
+  component: Component,
+) -> ignorable Location fails Problem {
   // Only this can fail, so it comes before any change.
   mix = pool.toggled(@storage.mix_at(from), component)
 
   to = @storage.make_room(edit pool, mix)
-  if @storage.move(edit pool, object, from, to) is some(filler) { @directory.place(filler, from) }
-
-  @directory.place(object, to)
+  edit directory = @directory
+  @storage.move(edit pool, object, component, from, to, filler => directory.place(filler, from))
+  directory.place(object, to)
+  to
 }
 
 // Calls visit for each chunk that has the component, with a dense slice of its values. The value

@@ -6,6 +6,7 @@ import ./chunk { Chunk }
 import ./directory { Handle, Location }
 import ./layout { Column, Component }
 import ./pool { Mix, Pool }
+import ./rows
 
 // The numbers of a mix's first and last chunks, which are none while it has no objects.
 type Chain { first: u32? = none, last: u32? = none, is_listed: Bool = false }
@@ -48,57 +49,72 @@ internal fn Storage.value(self, location: Location, component: Component) -> edi
 }
 
 // Returns where a mix's next object goes. The caller has to put one there, by insert or move.
-internal fn Storage.make_room(edit self, edit pool: Pool, mix: Mix) -> Location {
-  if @chains.get(mix.id) is some(chain)
-      and chain.last is some(last)
-      and not @chunks[last].is_full() {
-    return Location { chunk: last, row: u32(@chunks[last].handles.size) }
+internal inline fn Storage.make_room(edit self, edit pool: Pool, mix: Mix) -> Location {
+  if @chains.get(mix.id)?.last is some(last) {
+    row = @chunks[last].handles.size
+    if row < @chunks[last].ready_rows { return Location { chunk: last, row: u32(row) } }
   }
 
-  Location { chunk: @extend_chain(edit pool, mix), row: 0 }
+  @prepare_rows(edit pool, mix)
+}
+
+fn Storage.prepare_rows(edit self, edit pool: Pool, mix: Mix) -> Location {
+  hint.no_inline()
+  number = if @chains.get(mix.id)?.last is some(last) and not @chunks[last].is_full() {
+    last
+  } else {
+    @extend_chain(edit pool, mix)
+  }
+
+  @chunks[number].prepare_rows()
+  Location { chunk: number, row: u32(@chunks[number].handles.size) }
 }
 
 // Stores an object whose values are all zeros.
 internal fn Storage.insert(edit self, location: Location, object: Handle) {
-  edit chunk = @chunks[location.chunk]
-  chunk.push(object)
-  chunk.zero_row(location.row)
+  @chunks[location.chunk].handles.push(object)
 }
 
-// Moves an object to another mix, and returns the one that fills its hole, if any.
-internal fn Storage.move(
+// Moves an object that gains or loses a component. Its old mix's last object, which may be the same
+// one, is passed to on_fill, and takes its place.
+internal inline fn Storage.move(
   edit self,
   edit pool: Pool,
   object: Handle,
+  component: Component,
   from: Location,
   to: Location,
-) -> Handle? {
-  @chunks[to.chunk].push(object)
-  @chunks.edit_two(
-    to.chunk,
-    from.chunk,
-    (target, source) => target.copy_row(to.row, source, from.row),
-  )
-  @remove(edit pool, from)
+  on_fill: fn(Handle),
+) {
+  mix = @mix_at(from)
+  last = @last_of(mix)
+  @insert(to, object)
+  on_fill(@shift_handle(from, last))
+
+  // The bytes come last. They're seldom in the cache, and the caller can run on while they load.
+  route = pool.route(mix, component)
+  rows.transfer(edit @chunks, route.kept, to, from, last)
+  if not route.dropped.is_empty() { rows.discard(edit @chunks, route.dropped, from, last) }
+  if last.row == 0 { @shorten_chain(edit pool, last.chunk) }
 }
 
-// Removes an object. If its mix's last object had to fill the hole, it returns that one's handle.
-internal fn Storage.remove(edit self, edit pool: Pool, hole: Location) -> Handle? {
-  last = @last_of(@mix_at(hole))
-  if hole.chunk == last.chunk {
-    @chunks[hole.chunk].overwrite_row(hole.row, last.row)
-  } else {
-    @chunks.edit_two(hole.chunk, last.chunk, (to, from) => to.copy_row(hole.row, from, last.row))
-  }
+// Removes an object. Its mix's last object, which may be the same one, is passed to on_fill.
+internal inline fn Storage.remove(edit self, edit pool: Pool, hole: Location, on_fill: fn(Handle)) {
+  mix = @mix_at(hole)
+  last = @last_of(mix)
+  on_fill(@shift_handle(hole, last))
+  rows.discard(edit @chunks, pool.layout(mix).strips, hole, last)
+  if last.row == 0 { @shorten_chain(edit pool, last.chunk) }
+}
 
-  filler = @chunks[last.chunk].handles[last.row]
+inline fn Storage.shift_handle(edit self, hole: Location, last: Location) -> Handle {
+  filler = @handle_at(last)
   @chunks[hole.chunk].handles[hole.row] = filler
   @chunks[last.chunk].handles.pop()
-  if last.row == 0 { @shorten_chain(edit pool, last.chunk) }
-  if hole == last { none } else { filler }
+  filler
 }
 
-fn Storage.last_of(self, mix: Mix) -> Location {
+inline fn Storage.last_of(self, mix: Mix) -> Location {
   chunk = @chains[mix.id].last else panic("a mix with an object has a chunk")
   Location { chunk, row: u32(@chunks[chunk].handles.size - 1) }
 }

@@ -11,6 +11,17 @@ fn Storage.fill(edit self, edit pool: Pool, mix: Mix, count: Size) -> List<(Hand
   })
 }
 
+// Returns the object that fills the hole, unless the last one was removed.
+fn Storage.vacate(edit self, edit pool: Pool, hole: Location) -> Handle? {
+  removed = @handle_at(hole)
+  var filler: Handle? = none
+  @remove(edit pool, hole, last => {
+    if last != removed { filler = last }
+  })
+
+  filler
+}
+
 test "the last row fills a hole, in its own chunk or another" {
   var pool = Pool.new(chunk_size: 9), storage = Storage.new()
   wide = pool.register(2, 2)
@@ -22,7 +33,7 @@ test "the last row fills a hole, in its own chunk or another" {
   }
 
   hole = each(0..4)
-  expect storage.remove(edit pool, objects[hole].1) == objects[4].0
+  expect storage.vacate(edit pool, objects[hole].1) == objects[4].0
   for i, (_, location) in objects[..4] {
     origin = u8(if i == hole { 4 } else { i })
     expect (try storage.value(location, wide)) == [10 + origin, 10 + origin]
@@ -39,7 +50,7 @@ test "a chunk is taken when the last is full, and returned when it's empty" {
   }
 
   expect counts == [1, 1, 2]
-  expect storage.remove(edit pool, storage.last_of(mix)) is none
+  expect storage.vacate(edit pool, storage.last_of(mix)) is none
   expect storage.chunk_count() == 1 and pool.free_chunk_count() == 1
 }
 
@@ -47,6 +58,6 @@ test "rows with no bytes use no chunk" {
   var pool = Pool.new(chunk_size: 8), storage = Storage.new()
   objects = storage.fill(edit pool, pool.mix([pool.register(0, 1)]), 20)
   expect storage.chunk_count() == 0
-  for _ in 0..20 { _ = storage.remove(edit pool, objects[0].1) }
+  for _ in 0..20 { _ = storage.vacate(edit pool, objects[0].1) }
   expect pool.free_chunk_count() == 0
 }

@@ -1,0 +1,93 @@
+// Moves the bytes of an object that leaves a mix, and of that mix's last object, which fills the
+// hole. The row that the last object gives up is left as zeros, ready for the next one.
+
+import ./chunk { Chunk }
+import ./directory { Location }
+import ./layout { Strip, Transfer }
+import ./values { shift, shift_both }
+
+// Fills the hole in each array that both mixes have, and sends what was there to `to`.
+internal inline fn transfer(
+  edit chunks: [Chunk],
+  transfers: [Transfer],
+  to: Location,
+  hole: Location,
+  last: Location,
+) {
+  if hole.chunk != last.chunk {
+    chunks.edit_three(to.chunk, hole.chunk, last.chunk, (target, source, tail) => {
+      edit to_bytes = target.bytes[..]
+      edit bytes = source.bytes[..]
+      edit last_bytes = tail.bytes[..]
+      for array in transfers {
+        shift_both(
+          edit cell(edit to_bytes, array.to(), to.row),
+          edit cell(edit bytes, array.from, hole.row),
+          edit cell(edit last_bytes, array.from, last.row),
+        )
+      }
+    })
+  } else {
+    chunks.edit_two(to.chunk, hole.chunk, (target, source) => {
+      edit to_bytes = target.bytes[..]
+      edit bytes = source.bytes[..]
+      for array in transfers {
+        edit value = cell(edit to_bytes, array.to(), to.row)
+        if hole.row == last.row {
+          shift(edit value, edit cell(edit bytes, array.from, hole.row))
+        } else {
+          two_cells(edit bytes, array.from, hole.row, last.row, (in_hole, in_last) => {
+            shift_both(edit value, edit in_hole, edit in_last)
+          })
+        }
+      }
+    })
+  }
+}
+
+// Fills the hole in some arrays, and drops what was there.
+internal inline fn discard(edit chunks: [Chunk], strips: [Strip], hole: Location, last: Location) {
+  if hole.chunk != last.chunk {
+    chunks.edit_two(hole.chunk, last.chunk, (source, tail) => {
+      edit bytes = source.bytes[..]
+      edit last_bytes = tail.bytes[..]
+      for strip in strips {
+        shift(edit cell(edit bytes, strip, hole.row), edit cell(edit last_bytes, strip, last.row))
+      }
+    })
+  } else {
+    edit bytes = chunks[hole.chunk].bytes[..]
+    for strip in strips {
+      if hole.row == last.row {
+        cell(edit bytes, strip, hole.row).fill(0)
+      } else {
+        two_cells(
+          edit bytes,
+          strip,
+          hole.row,
+          last.row,
+          (in_hole, in_last) => shift(edit in_hole, edit in_last),
+        )
+      }
+    }
+  }
+}
+
+// One value in a chunk, with its padding.
+inline fn cell(bytes: [u8], strip: Strip, row: u32) -> edit [u8] {
+  start = strip.start_of(row)
+  bytes[start..start + strip.stride]
+}
+
+// Lends two values of one array. The first row has to be the earlier.
+inline fn two_cells(
+  edit bytes: [u8],
+  strip: Strip,
+  first: u32,
+  second: u32,
+  visit: fn(edit [u8], edit [u8]),
+) {
+  bytes.edit_split(strip.start_of(second), (front, back) => {
+    visit(edit cell(edit front, strip, first), edit back[..strip.stride])
+  })
+}
