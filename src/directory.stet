@@ -22,6 +22,9 @@ type Slot { chunk: u32, key: u32 }
 const vacant = Slot { chunk: u32.max_value(), key: 0 }
 const min_slots = 8
 
+// A cache line has 64 bytes.
+const slots_per_line = 8
+
 internal type Directory {
   slots: List<Slot>,
   internal readonly count: Size = 0,
@@ -124,4 +127,10 @@ internal fn Directory.clear(edit self) {
   @first_serial = @next_serial
   @end_of_lap = @next_serial
   @unvisited = size
+}
+
+internal fn Directory.lines_to_prefetch(self) -> Size { @slots.size / slots_per_line }
+
+internal fn Directory.prefetch(self) {
+  for line in 0..@lines_to_prefetch() { @slots.prefetch(line * slots_per_line) }
 }

@@ -8,8 +8,19 @@ import ./pool { Mix, Pool }
 import ./problem { Problem }
 import ./storage { Storage }
 
+// About this many cache lines can be loaded in a row in the time that one miss takes.
+const lines_per_miss = 16
+
+// Any more wouldn't stay in a second-level cache until they were needed.
+const max_lines_to_prefetch = 8192
+
 // A set of objects, which owns the chunks that they're in. Always use it with the same pool.
-pub unique type Scene { directory: Directory, storage: Storage }
+pub unique type Scene {
+  directory: Directory,
+  storage: Storage,
+  // The number of calls that have changed an object by its handle since the last update.
+  recent_changes: Int = 0,
+}
 
 pub fn Scene.new() -> Scene { Scene { directory: Directory.new(), storage: Storage.new() } }
 
@@ -36,6 +47,7 @@ pub fn Scene.set(edit self, object: Handle, component: Component, bytes: [u8]) f
   check_size(component, bytes)
   edit value = @storage.value(location, component) else fail :component_absent
   value.copy_from(bytes)
+  @recent_changes += 1
 }
 
 // Creates an object whose components are all zeros.
@@ -59,6 +71,7 @@ pub fn Scene.destroy(edit self, edit pool: Pool, object: Handle) fails Problem {
   edit directory = @directory
   @storage.remove(edit pool, hole, filler => directory.place(filler, hole))
   directory.remove(object)
+  @recent_changes += 1
 }
 
 // Gives an object another component, which moves it to a chunk of its new mix.
@@ -104,6 +117,7 @@ fn Scene.toggle(
   edit directory = @directory
   @storage.move(edit pool, object, component, from, to, filler => directory.place(filler, from))
   directory.place(object, to)
+  @recent_changes += 1
   to
 }
 
@@ -116,7 +130,21 @@ pub fn Scene.scan<E>(self, component: Component, visit: fn([u8], Batch) fails E)
 // Like scan, but visit can change the values while it reads other components from the batch.
 pub fn Scene.update<E>(edit self, component: Component, visit: fn(edit [u8], Batch) fails E)
     fails E {
+  @prefetch_if_busy()
   @storage.update(component, visit)
+}
+
+// Scenes that take turns push each other out of the cache, and a call by handle then waits for
+// several misses, one after another. So a scene that had enough of those calls in its last step
+// loads what they need in bulk. That costs a bounded amount for each call.
+fn Scene.prefetch_if_busy(edit self) {
+  lines = @directory.lines_to_prefetch() + @storage.lines_to_prefetch()
+  if lines <= max_lines_to_prefetch and lines / lines_per_miss < @recent_changes {
+    @storage.prefetch()
+    @directory.prefetch()
+  }
+
+  @recent_changes = 0
 }
 
 // Destroys every object, and returns the chunks to the pool. Its time depends on the number of

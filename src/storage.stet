@@ -188,3 +188,12 @@ internal fn Storage.clear(edit self, edit pool: Pool) {
   @vacant.clear()
   @scan_order.clear()
 }
+
+// A chunk's record takes about two cache lines, and a chain less than one.
+internal fn Storage.lines_to_prefetch(self) -> Int { 2 * @chunks.size + @chains.size }
+
+// Loads the records that lead to an object's bytes, but not the bytes.
+internal fn Storage.prefetch(self) {
+  for number in 0..@chunks.size { @chunks.prefetch(number) }
+  for id in 0..@chains.size { @chains.prefetch(id) }
+}
