@@ -149,32 +149,45 @@ fn Storage.shorten_chain(edit self, edit pool: Pool, number: u32) {
   @vacant.push(number)
 }
 
-// Returns the number of a mix's first chunk and a component's column, if it has both.
-fn Storage.start_of_scan(self, mix: Mix, component: Component) -> (u32, Column)? {
-  first = try @chains[mix.id].first
-  (first, try @chunks[first].layout.column(component))
+// A chunk that a scan visits, with its mix's position in scan_order and the component's offset.
+type Stop { position: Size, chunk: u32, offset: Size }
+
+inline fn Storage.first_stop(self, start: Size, component: Component) -> Stop? {
+  for position in start..@scan_order.size {
+    chunk = @chains[@scan_order[position].id].first else continue
+    offset = @chunks[chunk].layout.offset(component) else continue
+    return Stop { position, chunk, offset }
+  }
+
+  none
+}
+
+// A scan looks one stop ahead, so that those values start to load while it visits this one.
+inline fn Storage.next_stop(self, stop: Stop, component: Component) -> Stop? {
+  next = if @chunks[stop.chunk].next is some(chunk) {
+    Stop { ..stop, chunk }
+  } else {
+    try @first_stop(stop.position + 1, component)
+  }
+
+  @chunks[next.chunk].bytes.prefetch(next.offset)
+  next
 }
 
 internal fn Storage.scan<E>(self, component: Component, visit: fn([u8], Batch) fails E) fails E {
-  for mix in @scan_order {
-    (first, column) = @start_of_scan(mix, component) else continue
-    var number = first
-    loop {
-      @chunks[number].scan(column, visit)
-      number = @chunks[number].next else break
-    }
+  var next = @first_stop(0, component)
+  while next is some(stop) {
+    next = @next_stop(stop, component)
+    @chunks[stop.chunk].scan(Column { component, offset: stop.offset }, visit)
   }
 }
 
 internal fn Storage.update<E>(edit self, component: Component, visit: fn(edit [u8], Batch) fails E)
     fails E {
-  for mix in @scan_order {
-    (first, column) = @start_of_scan(mix, component) else continue
-    var number = first
-    loop {
-      @chunks[number].update(column, visit)
-      number = @chunks[number].next else break
-    }
+  var next = @first_stop(0, component)
+  while next is some(stop) {
+    next = @next_stop(stop, component)
+    @chunks[stop.chunk].update(Column { component, offset: stop.offset }, visit)
   }
 }
 
