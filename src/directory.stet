@@ -35,12 +35,12 @@ internal type Directory {
   // On the first lap after a reset, this many slots lie ahead. They're vacant whatever they hold.
   unvisited: Size = min_slots,
 }
-  tested claim @slots.size >= min_slots and @slots.size.is_power_of_two()
-  tested claim @count <= @next_serial - @first_serial
-  tested claim @end_of_lap == @next_serial or @end_of_lap == @next_serial.round_up(@slots.size)
-  tested claim if @unvisited > 0 {
+  claim @slots.size >= min_slots and @slots.size.is_power_of_two()
+  claim @count <= @next_serial - @first_serial
+  claim @end_of_lap == @next_serial or @end_of_lap == @next_serial.round_up(@slots.size)
+  claim if @unvisited > 0 {
     @next_serial - @first_serial == @slots.size - @unvisited
-      and @end_of_lap - @next_serial == @unvisited % @slots.size
+      and @end_of_lap - @next_serial == if @unvisited == @slots.size { 0 } else { @unvisited }
   }
 
 internal fn Directory.new() -> Directory { Directory { slots: List.filled(min_slots, vacant) } }
@@ -81,9 +81,15 @@ internal fn Directory.insert(edit self, edit pool: Pool, location: Location) -> 
   loop {
     if @next_serial == @end_of_lap {
       hint.cold_path()
-      @next_serial = pool.take_serials(@slots.size)
-      @end_of_lap = @next_serial + @slots.size
-      if @count == 0 { @first_serial = @next_serial }
+      start = pool.take_serials(@slots.size)
+      if @unvisited > 0 {
+        @first_serial = start
+      } else if start < @next_serial {
+        panic("a scene has to be used with only one pool")
+      }
+
+      @next_serial = start
+      @end_of_lap = start + @slots.size
     }
 
     handle = Handle { serial: @next_serial }
@@ -108,7 +114,7 @@ internal fn Directory.place(edit self, handle: Handle, location: Location) {
 
 // The handle has to be that of one of the scene's objects.
 internal fn Directory.remove(edit self, handle: Handle) {
-  tested claim @find(handle) is none
+  claim @find(handle) is none
 
   @slots[@slot_of(handle.serial)] = vacant
   @count -= 1
@@ -116,7 +122,7 @@ internal fn Directory.remove(edit self, handle: Handle) {
 
 // This visits no slot. The next lap overwrites them, and find ignores those that it hasn't reached.
 internal fn Directory.clear(edit self) {
-  tested claim every handle: Handle { @find(handle) is none }
+  claim every handle: Handle { @find(handle) is none }
 
   // A lap uses up a number for each slot, so a scene only keeps the slots that it had a use for.
   var size = @slots.size

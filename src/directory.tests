@@ -1,4 +1,6 @@
 import random
+import sim
+import tasks
 
 const here = Location { chunk: 0, row: 3 }
 const there = Location { chunk: 2, row: 0 }
@@ -37,6 +39,17 @@ test "a directory that was once large doesn't go on using up serial numbers" {
   }
 
   expect pool.next_serial == 100 * min_slots
+}
+
+fn switch_pools() {
+  var pool = Pool.new(), other = Pool.new(), directory = Directory.new()
+  _ = directory.insert(edit pool, here)
+  for _ in 0..min_slots { directory.remove(directory.insert(edit other, there)) }
+}
+
+test "a second pool can't make the numbers run backward, which would lose objects" {
+  sim.allow_panics(1)
+  expect tasks.isolated(() => switch_pools()) fails tasks.StopReport { .. }
 }
 
 // This tries every number that the pool has given out, and not only those that became handles.

@@ -96,8 +96,8 @@ fn Pool.add_route(edit self, mix: Mix, component: Component) -> Mix fails Proble
 // Returns the first of `count` unused numbers in a row.
 internal fn Pool.take_serials(edit self, count: Size) -> Serial {
   require count > 0
-  tested claim result >= old @next_serial and @next_serial == result + count
-  tested claim result % count == 0
+  claim result >= old @next_serial and @next_serial == result + count
+  claim result % count == 0
 
   first = @next_serial.round_up(count)
   @next_serial = first + count

@@ -21,6 +21,8 @@ pub unique type Scene {
   // The number of calls that have changed an object by its handle since the last update.
   recent_changes: Int = 0,
 }
+  tested claim @storage.agrees_with(@directory)
+  tested claim @storage.is_packed()
 
 pub fn Scene.new() -> Scene { Scene { directory: Directory.new(), storage: Storage.new() } }
 
@@ -41,7 +43,7 @@ pub fn Scene.get(self, object: Handle, component: Component) -> edit [u8]? {
 
 // Overwrites a component that the object already has.
 pub fn Scene.set(edit self, object: Handle, component: Component, bytes: [u8]) fails Problem {
-  tested claim if fails { identical(self, old self) }
+  claim if fails { identical(self, old self) }
 
   location = @locate(object)
   check_size(component, bytes)
@@ -63,9 +65,10 @@ pub fn Scene.create(edit self, edit pool: Pool, mix: Mix) -> ignorable Handle {
 }
 
 pub fn Scene.destroy(edit self, edit pool: Pool, object: Handle) fails Problem {
-  tested claim succeeds == (old self).has(object)
-  tested claim not @has(object) and same_objects_except(self, old self, object)
-  tested claim if fails { identical(self, old self) }
+  claim succeeds == (old self).has(object)
+  claim not @has(object)
+  tested claim same_objects_except(self, old self, object)
+  claim if fails { identical(self, old self) }
 
   hole = @locate(object)
   edit directory = @directory
@@ -78,7 +81,7 @@ pub fn Scene.destroy(edit self, edit pool: Pool, object: Handle) fails Problem {
 pub fn Scene.add(edit self, edit pool: Pool, object: Handle, component: Component, bytes: [u8])
     fails Problem {
   tested claim every handle: Handle { @has(handle) == (old self).has(handle) }
-  tested claim if fails { identical(self, old self) }
+  claim if fails { identical(self, old self) }
 
   location = @locate(object)
   check_size(component, bytes)
@@ -94,7 +97,7 @@ pub fn Scene.add(edit self, edit pool: Pool, object: Handle, component: Componen
 pub fn Scene.remove(edit self, edit pool: Pool, object: Handle, component: Component)
     fails Problem {
   tested claim every handle: Handle { @has(handle) == (old self).has(handle) }
-  tested claim if fails { identical(self, old self) }
+  claim if fails { identical(self, old self) }
 
   location = @locate(object)
   if not @storage.has(location, component) { fail :component_absent }
@@ -152,8 +155,8 @@ fn Scene.prefetch_if_busy(edit self) {
 pub fn Scene.reset(edit self, edit pool: Pool) {
   spec total_chunks = (old pool).free_chunk_count() + (old self).chunk_count()
 
-  tested claim @object_count() == 0 and every object: Handle { not @has(object) }
-  tested claim @chunk_count() == 0 and pool.free_chunk_count() == total_chunks
+  claim @object_count() == 0 and every object: Handle { not @has(object) }
+  claim @chunk_count() == 0 and pool.free_chunk_count() == total_chunks
 
   @storage.clear(edit pool)
   @directory.clear()

@@ -3,7 +3,7 @@
 import hint
 import ./batch { Batch }
 import ./chunk { Chunk }
-import ./directory { Handle, Location }
+import ./directory { Directory, Handle, Location }
 import ./layout { Column, Component }
 import ./pool { Mix, Pool }
 import ./rows
@@ -193,7 +193,7 @@ internal fn Storage.update<E>(edit self, component: Component, visit: fn(edit [u
 
 // Gives every chunk back to the pool, without looking at the rows.
 internal fn Storage.clear(edit self, edit pool: Pool) {
-  tested claim pool.free_chunk_count() == (old pool).free_chunk_count() + (old self).chunk_count()
+  claim pool.free_chunk_count() == (old pool).free_chunk_count() + (old self).chunk_count()
 
   for edit chunk in @chunks { chunk.release(edit pool) }
   for mix in @scan_order { @chains[mix.id] = Chain {} }
@@ -209,4 +209,25 @@ internal fn Storage.lines_to_prefetch(self) -> Int { 2 * @chunks.size + @chains.
 internal fn Storage.prefetch(self) {
   for number in 0..@chunks.size { @chunks.prefetch(number) }
   for id in 0..@chains.size { @chains.prefetch(id) }
+}
+
+// Whether the directory counts the objects that are stored, and knows where each of them is.
+internal spec fn Storage.agrees_with(self, directory: Directory) -> Bool {
+  @chunks.sum(chunk => chunk.handles.size) == directory.count and every number, chunk in @chunks {
+    every row, object in chunk.handles {
+      directory.find(object) is some(found) and found.chunk == number and found.row == row
+    }
+  }
+}
+
+// Whether each chunk is full to its layout's capacity, unless it's its mix's last or is released.
+internal spec fn Storage.is_packed(self) -> Bool {
+  every number, chunk in @chunks {
+    is_last = @chains.get(chunk.mix.id)?.last is some(last) and last == number
+    if chunk.handles.is_empty() {
+      chunk.bytes.is_empty()
+    } else {
+      is_last or chunk.layout.capacity == chunk.handles.size
+    }
+  }
 }
