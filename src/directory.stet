@@ -4,7 +4,6 @@
 // in laps. Each lap has a fresh run of numbers from the pool, one for each slot, and a new object
 // gets the next number whose slot is vacant. So no number is used twice, in any scene.
 
-import hint
 import ./pool { Pool, Serial }
 
 // Refers to one object, wherever it moves, and to nothing once that object is gone.
@@ -80,7 +79,6 @@ internal fn Directory.insert(edit self, edit pool: Pool, location: Location) -> 
 
   loop {
     if @next_serial == @end_of_lap {
-      hint.cold_path()
       start = pool.take_serials(@slots.size)
       if @unvisited > 0 {
         @first_serial = start

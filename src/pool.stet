@@ -1,6 +1,5 @@
 // What scenes share: the components, the layout of each mix, and the chunks that aren't in use.
 
-import hint
 import ./layout { ChunkSize, Component, Layout, Strip, Transfer }
 import ./problem { Problem }
 
@@ -81,7 +80,6 @@ internal inline fn Pool.route(self, mix: Mix, component: Component) -> read Box<
 }
 
 fn Pool.add_route(edit self, mix: Mix, component: Component) -> Mix fails Problem {
-  hint.no_inline()
   var members = @layout(mix).columns.map(column => column.component)
   if members.find(component) is some(at) { members.remove(at) } else { members.push(component) }
   neighbor = @mix(members)

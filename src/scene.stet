@@ -1,6 +1,5 @@
 // A scene ties the directory of its objects to the storage that holds their bytes.
 
-import hint
 import ./batch { Batch }
 import ./directory { Directory, Handle, Location }
 import ./layout { Component }
@@ -168,7 +167,6 @@ fn Scene.find(self, object: Handle) -> Location? {
 }
 
 fn Scene.grow_directory(edit self) {
-  hint.no_inline()
   edit directory = @directory
   directory.grow()
   @storage.for_each_object((object, location) => directory.place(object, location))

@@ -1,6 +1,5 @@
 // Packs a scene's objects into chunks. Each mix has a chain of them, and all but its last are full.
 
-import hint
 import ./batch { Batch }
 import ./chunk { Chunk }
 import ./directory { Directory, Handle, Location }
@@ -59,7 +58,6 @@ internal inline fn Storage.make_room(edit self, edit pool: Pool, mix: Mix) -> Lo
 }
 
 fn Storage.prepare_rows(edit self, edit pool: Pool, mix: Mix) -> Location {
-  hint.no_inline()
   number = if @chains.get(mix.id)?.last is some(last) and not @chunks[last].is_full() {
     last
   } else {
@@ -121,7 +119,6 @@ inline fn Storage.last_of(self, mix: Mix) -> Location {
 
 // Adds an empty chunk to the end of a mix's chain, and returns its number.
 fn Storage.extend_chain(edit self, edit pool: Pool, mix: Mix) -> u32 {
-  hint.no_inline()
   @chains.grow_to(Int(mix.id) + 1, Chain {})
   edit chain = @chains[mix.id]
   if not chain.is_listed {
@@ -140,7 +137,6 @@ fn Storage.extend_chain(edit self, edit pool: Pool, mix: Mix) -> u32 {
 
 // Releases the last chunk of a chain.
 fn Storage.shorten_chain(edit self, edit pool: Pool, number: u32) {
-  hint.no_inline()
   edit chain = @chains[@chunks[number].mix.id]
   chain.last = @chunks[number].previous
   if chain.last is some(last) { @chunks[last].next = none } else { chain.first = none }
