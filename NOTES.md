@@ -23,3 +23,4 @@
 - A chunk returns to the pool as soon as it's empty. A move takes its new chunk before it returns the old one.
 - A scan's order is the same for the same calls, but changes as objects move.
 - If an update's closure fails, the changes that it has already made stay.
+- A pool has 2^63 serial numbers for handles, and panics if they run out. It skips some, but on average uses at most a few dozen for each object.
