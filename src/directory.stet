@@ -4,6 +4,8 @@
 // in laps. Each lap has a fresh run of numbers from the pool, one for each slot, and a new object
 // gets the next number whose slot is vacant. So no number is used twice, in any scene.
 
+part proofs/directory
+
 import ./pool { Pool, Serial }
 
 // Refers to one object, wherever it moves, and to nothing once that object is gone.
@@ -17,6 +19,13 @@ internal data Location { chunk: u32, row: u32 }
 // The key is the row, XORed with the low 32 bits of the serial number. Another handle for this slot
 // differs only in bits that are too high for a row, so it turns the key into an impossible row.
 type Slot { chunk: u32, key: u32 }
+
+inline fn Slot.new(handle: Handle, location: Location) -> Slot {
+  Slot { chunk: location.chunk, key: location.row ^ u32.wrap(handle.serial) }
+}
+
+// What a slot stands for. It has too few bits to say all of this.
+type Entry { handle: Handle, location: Location }
 
 const vacant = Slot { chunk: u32.max_value(), key: 0 }
 const min_slots = 8
@@ -33,6 +42,7 @@ internal type Directory {
   end_of_lap: Serial = 0,
   // On the first lap after a reset, this many slots lie ahead. They're vacant whatever they hold.
   unvisited: Size = min_slots,
+  entries: ProofOnly<List<Entry?>>,
 }
   claim @slots.size >= min_slots and @slots.size.is_power_of_two()
   claim @count <= @next_serial - @first_serial
@@ -41,16 +51,53 @@ internal type Directory {
     @next_serial - @first_serial == @slots.size - @unvisited
       and @end_of_lap - @next_serial == if @unvisited == @slots.size { 0 } else { @unvisited }
   }
+  claim @entries.size == @slots.size
+  claim every at in 0..@slots.size {
+    is_visited = at < @slots.size - @unvisited
+    if @entries[at] is some(entry) {
+      is_visited
+        and at == home_of(entry.handle, @slots.size)
+        and @first_serial <= entry.handle.serial < @next_serial
+        and @slots[at] == Slot.new(entry.handle, entry.location)
+        and entry.location.chunk != vacant.chunk
+        and entry.location.row < @slots.size
+    } else {
+      not is_visited or @slots[at].chunk == vacant.chunk
+    }
+  }
 
-internal fn Directory.new() -> Directory { Directory { slots: List.filled(min_slots, vacant) } }
+// Where an object was last placed, or none if it has been removed or forgotten since.
+internal spec fn Directory.location_of(self, handle: Handle) -> Location? {
+  if @entries.get(home_of(handle, @slots.size)) is some(some(entry)) and entry.handle == handle {
+    entry.location
+  } else {
+    none
+  }
+}
 
-fn Directory.slot_of(self, serial: Serial) -> Int { serial & (@slots.size - 1) }
+internal fn Directory.new() -> Directory {
+  claim result.count == 0 and result.is_blank()
+
+  Directory { slots: List.filled(min_slots, vacant), entries: proof_only(no_entries(min_slots)) }
+}
+
+inline fn slot_of(handle: Handle, slot_count: Size) -> Int {
+  proved require slot_count.is_power_of_two()
+  claim result == home_of(handle, slot_count)
+
+  handle.serial & (slot_count - 1)
+}
 
 // If the directory isn't exact, this may be the location of another object.
 internal fn Directory.find(self, handle: Handle) -> Location? {
+  claim if @location_of(handle) is some(location) { result == location }
+  claim if result is some(location) { @location_of(@occupant(handle)) == location }
+  claim if @is_exact() { result == @location_of(handle) }
+
   if not (@first_serial <= handle.serial < @next_serial) { return none }
 
-  slot = @slots[@slot_of(handle.serial)]
+  proof @check_key(handle)
+  slot = @slots[slot_of(handle, @slots.size)]
   row = slot.key ^ u32.wrap(handle.serial)
   if slot.chunk == vacant.chunk or row >= @slots.size { return none }
   Location { chunk: slot.chunk, row }
@@ -66,16 +113,22 @@ internal fn Directory.is_full(self) -> Bool { @count >= room_in(@slots.size) }
 
 // Doubles the slots. That forgets where the objects are, so the caller has to place each again.
 internal fn Directory.grow(edit self) {
+  claim @count == old @count and @slot_count() == 2 * (old self).slot_count() and @is_blank()
+
   size = 2 * @slots.size
   @slots.clear()
   @slots.reserve_exact(size)
   @slots.grow_to(size, vacant)
   @end_of_lap = @next_serial
   @unvisited = 0
+  @entries = proof_only(no_entries(size))
 }
 
 internal fn Directory.insert(edit self, edit pool: Pool, location: Location) -> Handle {
   require not @is_full()
+  proved require @can_store(location)
+  claim (old self).location_of(result) is none and @location_of(result) == location
+  claim @count == old @count + 1 and @is_same_except(old self, result)
 
   loop {
     if @next_serial == @end_of_lap {
@@ -91,14 +144,12 @@ internal fn Directory.insert(edit self, edit pool: Pool, location: Location) -> 
     }
 
     handle = Handle { serial: @next_serial }
+    at = slot_of(handle, @slots.size)
     @next_serial += 1
-    if @unvisited > 0 {
-      @unvisited -= 1
-    } else if @slots[@slot_of(handle.serial)].chunk != vacant.chunk {
-      continue
-    }
+    if @unvisited > 0 { @unvisited -= 1 } else if @slots[at].chunk != vacant.chunk { continue }
 
-    @place(handle, location)
+    @slots[at] = Slot.new(handle, location)
+    @entries = proof_only(@entries.with_item_at(at, Entry { handle, location }))
     @count += 1
     return handle
   }
@@ -106,21 +157,30 @@ internal fn Directory.insert(edit self, edit pool: Pool, location: Location) -> 
 
 // Records where one of the scene's objects is.
 internal fn Directory.place(edit self, handle: Handle, location: Location) {
-  key = location.row ^ u32.wrap(handle.serial)
-  @slots[@slot_of(handle.serial)] = Slot { chunk: location.chunk, key }
+  proved require @can_store(location) and @has_slot_for(handle)
+  claim @location_of(handle) == location
+  claim @count == old @count and @is_same_except(old self, handle)
+
+  at = slot_of(handle, @slots.size)
+  @slots[at] = Slot.new(handle, location)
+  @entries = proof_only(@entries.with_item_at(at, Entry { handle, location }))
 }
 
-// The handle has to be that of one of the scene's objects.
 internal fn Directory.remove(edit self, handle: Handle) {
-  claim @find(handle) is none
+  proved require @location_of(handle) is not none
+  claim @find(handle) is none and @location_of(handle) is none
+  claim @count == old @count - 1 and @is_same_except(old self, handle)
 
-  @slots[@slot_of(handle.serial)] = vacant
+  at = slot_of(handle, @slots.size)
+  @slots[at] = vacant
+  @entries = proof_only(@entries.with_item_at(at, none))
   @count -= 1
 }
 
 // This visits no slot. The next lap overwrites them, and find ignores those that it hasn't reached.
 internal fn Directory.clear(edit self) {
   claim every handle: Handle { @find(handle) is none }
+  claim @count == 0 and @is_blank()
 
   // A lap uses up a number for each slot, so a scene only keeps the slots that it had a use for.
   var size = @slots.size
@@ -131,10 +191,53 @@ internal fn Directory.clear(edit self) {
   @first_serial = @next_serial
   @end_of_lap = @next_serial
   @unvisited = size
+  @entries = proof_only(no_entries(size))
 }
 
 internal fn Directory.lines_to_prefetch(self) -> Size { @slots.size / slots_per_line }
 
 internal fn Directory.prefetch(self) {
   for line in 0..@lines_to_prefetch() { @slots.prefetch(line * slots_per_line) }
+}
+
+internal spec fn Directory.slot_count(self) -> Int { @slots.size }
+
+internal spec fn Directory.is_blank(self) -> Bool {
+  every handle: Handle { @location_of(handle) is none }
+}
+
+internal spec fn Directory.is_same_except(self, before: Directory, changed: Handle) -> Bool {
+  @slot_count() == before.slot_count() and every other: Handle {
+    other == changed or @location_of(other) == before.location_of(other)
+  }
+}
+
+internal spec fn Directory.can_store(self, location: Location) -> Bool {
+  location.chunk != vacant.chunk and location.row < @slots.size
+}
+
+// Whether find accepts a handle's number, and no other object has its slot.
+internal spec fn Directory.has_slot_for(self, handle: Handle) -> Bool {
+  @first_serial <= handle.serial < @next_serial and @occupant(handle) == handle
+}
+
+// The object that has a handle's slot, or that same handle if the slot is vacant.
+internal spec fn Directory.occupant(self, handle: Handle) -> Handle {
+  if @entries.get(home_of(handle, @slots.size)) is some(some(entry)) {
+    entry.handle
+  } else {
+    handle
+  }
+}
+
+spec fn home_of(handle: Handle, slot_count: Int) -> Int {
+  claim if slot_count > 0 { 0 <= result < slot_count }
+
+  if slot_count > 0 { handle.serial % slot_count } else { 0 }
+}
+
+spec fn no_entries(count: Size) -> [Entry?] {
+  claim result.size == count and every entry in result { entry is none }
+
+  range_list(0, count).map(_ => none)
 }

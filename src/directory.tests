@@ -25,8 +25,7 @@ test "a slot is used again, but its old handle finds nothing" {
   expect directory.count == 0
 
   second = directory.insert(edit pool, there)
-  expect directory.slot_of(second.serial) == directory.slot_of(first.serial)
-    and directory.count == 1
+  expect slot_of(second, min_slots) == slot_of(first, min_slots) and directory.count == 1
   expect directory.find(first) is none and directory.find(second) == there
 }
 
