@@ -1,5 +1,7 @@
 // Works out how a chunk is carved into one array for each component of a mix.
 
+part proofs/layout
+
 import ./problem { Problem }
 
 pub type ChunkSize = Size where it >= 1
@@ -65,19 +67,32 @@ internal type Offset = Int where absent <= it <= 1 << 56
 
 const absent = -1
 
-internal data Layout {
-  columns: List<Column>,
+internal type Layout {
+  internal readonly columns: List<Column>,
   // The number of objects in a full chunk. It's none if they have no bytes, and so need no chunk.
-  capacity: Size?,
+  internal readonly capacity: Size?,
+  internal readonly chunk_size: ChunkSize,
   // Each component's offset, by its id, or `absent`.
   offsets: List<Offset>,
-  strips: List<Strip>,
+  internal readonly strips: List<Strip>,
 }
+  claim @capacity == if @object_size() > 0 { some(@chunk_size / @object_size()) } else { none }
+  claim @capacity != 0 and @object_size() <= @chunk_size
+  claim @is_carved() and @is_indexed()
 
 internal fn Layout.new(components: [Component], chunk_size: ChunkSize) -> Layout fails Problem {
+  proved require have_distinct_ids(components)
   claim fails == (bytes_per_object(components) > chunk_size)
   claim if succeeds {
     is_permutation(result.columns.map(column => column.component), components)
+  }
+
+  claim if succeeds {
+    result.chunk_size == chunk_size and result.object_size() == bytes_per_object(components)
+  }
+
+  claim if succeeds {
+    every component: Component { result.holds(component) == components.has(component) }
   }
 
   // One more object wouldn't fit, however the arrays were arranged.
@@ -100,6 +115,7 @@ internal fn Layout.new(components: [Component], chunk_size: ChunkSize) -> Layout
   Layout {
     columns,
     capacity,
+    chunk_size,
     offsets: offsets_by_id(columns),
     strips: columns.filter_map(column => column.strip()),
   }
@@ -120,6 +136,8 @@ internal fn Layout.column(self, component: Component) -> Column? {
 
 // Divides the arrays into those that an object takes with it to another layout, and the rest.
 internal fn Layout.plan_move(self, target: Layout) -> (List<Transfer>, List<Strip>) {
+  claim result.0 == @kept_in(target) and result.1 == @dropped_by(target)
+
   var kept = List<Transfer>(), dropped = List<Strip>()
   for column in @columns {
     from = column.strip() else continue
@@ -170,8 +188,13 @@ fn end_to_end(components: [Component], capacity: Size) -> List<Column> {
 }
 
 fn offsets_by_id(columns: [Column]) -> List<Offset> {
+  proved require have_distinct_ids(columns.map(column => column.component))
+  claim is_index_of(result, columns)
+
   var offsets = List<Offset>()
-  for column in columns {
+  for at, column in columns {
+    invariant is_index_of(offsets, columns[..at])
+
     offsets.grow_to(Int(column.component.id) + 1, absent)
     offsets[column.component.id] = column.offset
   }
@@ -179,7 +202,7 @@ fn offsets_by_id(columns: [Column]) -> List<Offset> {
   offsets
 }
 
-spec fn bytes_per_object(components: [Component]) -> Int {
+internal spec fn bytes_per_object(components: [Component]) -> Int {
   components.sum(component => component.stride)
 }
 
@@ -193,4 +216,62 @@ spec fn fit_apart(columns: [Column], count: Int, size: Int) -> Bool {
     end = column.offset + count * column.component.stride
     end <= size and every j in i + 1..columns.size { end <= columns[j].offset }
   }
+}
+
+internal spec fn have_distinct_ids(components: [Component]) -> Bool {
+  every j in 0..components.size {
+    every i in 0..j { components[i].id != components[j].id }
+  }
+}
+
+// Whether `offsets` has each column's offset under its component's id, and nothing else.
+spec fn is_index_of(offsets: [Offset], columns: [Column]) -> Bool {
+  (every column in columns { offsets.get(column.component.id) == column.offset })
+    and every id, offset in offsets {
+      offset == absent or any column in columns { column.component.id == id }
+    }
+}
+
+spec fn Layout.is_indexed(self) -> Bool {
+  opaque
+  have_distinct_ids(@columns.map(column => column.component)) and is_index_of(@offsets, @columns)
+}
+
+spec fn Layout.is_carved(self) -> Bool {
+  opaque
+  are_aligned(@columns)
+    and fit_apart(@columns, @capacity else 0, @byte_count())
+    and @strips == @columns.filter_map(column => column.strip())
+}
+
+internal spec fn Layout.byte_count(self) -> Int {
+  if @has_bytes() { @chunk_size } else { 0 }
+}
+
+internal spec fn Layout.object_size(self) -> Int {
+  opaque
+
+  claim result >= 0
+
+  bytes_per_object(@columns.map(column => column.component))
+}
+
+// Whether it has an array for this very component. `has` only looks at the id.
+internal spec fn Layout.holds(self, component: Component) -> Bool {
+  opaque
+  any column in @columns { column.component == component }
+}
+
+internal spec fn Layout.kept_in(self, target: Layout) -> [Transfer] {
+  opaque
+  @columns.filter_map(column => column.transfer_to(target))
+}
+
+internal spec fn Layout.dropped_by(self, target: Layout) -> [Strip] {
+  opaque
+  @columns.filter_map(column => if target.has(column.component) { none } else { column.strip() })
+}
+
+spec fn Column.transfer_to(self, target: Layout) -> Transfer? {
+  Transfer { from: try @strip(), to_offset: try target.offset(@component) }
 }

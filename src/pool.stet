@@ -1,6 +1,10 @@
 // What scenes share: the components, the layout of each mix, and the chunks that aren't in use.
 
-import ./layout { ChunkSize, Component, Layout, Strip, Transfer }
+part proofs/pool
+
+import ./layout {
+  ChunkSize, Component, Layout, Strip, Transfer, bytes_per_object, have_distinct_ids,
+}
 import ./problem { Problem }
 
 // A chunk this size fits in a processor's first-level cache, with room to spare.
@@ -17,19 +21,25 @@ pub Mix is Equal
 // A Component or a Mix only has a meaning in the pool that made it.
 pub unique type Pool {
   pub readonly chunk_size: ChunkSize,
-  component_count: u32 = 0,
+  components: List<Component> = [],
   mixes: List<KnownMix> = [],
   mix_by_component_ids: Map<List<u32>, Mix> = Map(),
   free_chunks: List<List<u8>> = [],
   internal readonly next_serial: Serial = 0,
 }
   claim every chunk in @free_chunks { chunk.size == @chunk_size }
+  claim every id, component in @components { component.id == id }
+  claim every known in @mixes { known.is_made_from(@components, @chunk_size) }
+  claim is_index_of(@mix_by_component_ids, @mixes)
+  claim every method { @extends(old self) }
 
 // The mix that an object moves to when it gains or loses a component, and how its values go.
 internal data Route { mix: Mix, kept: List<Transfer>, dropped: List<Strip> }
 
 type KnownMix {
   layout: Frozen<Layout>,
+  // Its components, in the order of their ids.
+  members: ProofOnly<List<Component>>,
   // The route for adding or removing each component, by its id, as far as they're known.
   routes: List<Box<Route>?> = [],
 }
@@ -38,23 +48,65 @@ pub fn Pool.new(chunk_size: ChunkSize = default_chunk_size) -> Pool { Pool { chu
 
 // Declares a new component. This can be done at any time, even while scenes are in use.
 pub fn Pool.register(edit self, size: Int, alignment: Int) -> Component fails Problem {
-  component = Component.new(@component_count, size, alignment, @chunk_size)
-  @component_count += 1
+  claim if succeeds {
+    @has_component(result) and not (old self).has_component(result)
+  }
+
+  claim if succeeds { result.size == size and result.alignment == alignment }
+
+  component = Component.new(u32(@components.size), size, alignment, @chunk_size)
+  @components.push(component)
   component
 }
 
 // Returns the mix of these components, ignoring their order and any repeats.
 pub fn Pool.mix(edit self, components: [Component]) -> Mix fails Problem {
-  var members = components.sorted_by(component => component.id)
-  members.dedup()
+  claim every component in components { @has_component(component) }
+  claim if succeeds { @is_mix_of(result, components) }
+  claim if have_distinct_ids(components) {
+    fails == (bytes_per_object(components) > @chunk_size)
+      and if succeeds {
+        @layout(result).value.object_size() == bytes_per_object(components)
+      }
+  }
+
+  for component in components {
+    if @components.get(component.id) != component { panic("the component is another pool's") }
+  }
+
+  members = in_order(components)
+  prove every member in members { components.has(member) and @has_component(member) }
   ids = members.map(component => component.id)
-  if @mix_by_component_ids.get(ids) is some(known) { return known }
+  if @mix_by_component_ids.get(ids) is some(known) {
+    prove @mixes[known.id].members == members
+    return known
+  }
 
   layout = Layout.new(members, @chunk_size)
   mix = Mix { id: u32(@mixes.size) }
-  @mixes.push(KnownMix { layout: Frozen.of(layout) })
+  @mixes.push(KnownMix { layout: Frozen.of(layout), members: proof_only(members) })
   @mix_by_component_ids[ids] = mix
   mix
+}
+
+// Sorts components by their ids, and drops any repeats.
+fn in_order(components: [Component]) -> List<Component> {
+  proved require every a in components {
+    every b in components { a.id != b.id or a == b }
+  }
+
+  claim every component: Component { result.has(component) == components.has(component) }
+  claim are_in_order(result)
+  claim if have_distinct_ids(components) { is_permutation(result, components) }
+
+  var members = components.sorted_by(component => component.id)
+  spec sorted = members
+  members.dedup()
+  prove if have_distinct_ids(components) { members == sorted } by {
+    same_members_sorted(members, sorted, (a, b) => a.id < b.id)
+  }
+
+  members
 }
 
 // The number of objects in a full chunk, or none if they have no bytes and so need no chunk.
@@ -113,4 +165,29 @@ internal fn Pool.return_chunk(edit self, take chunk: List<u8>) {
   require chunk.size == @chunk_size
 
   @free_chunks.push(chunk)
+}
+
+internal spec fn Pool.has_component(self, component: Component) -> Bool {
+  @components.get(component.id) == component
+}
+
+// It's none if the pool has made no such mix.
+internal spec fn Pool.layout_of(self, mix: Mix) -> Layout? { (try @mixes.get(mix.id)).layout.value }
+
+// Whether a mix's layout has an array for each of these components, and no others.
+internal spec fn Pool.is_mix_of(self, mix: Mix, components: [Component]) -> Bool {
+  @layout_of(mix) is some(layout)
+    and every component: Component { layout.holds(component) == components.has(component) }
+}
+
+// Whether all that the pool gave out earlier still means the same.
+internal spec fn Pool.extends(self, earlier: Pool) -> Bool {
+  @chunk_size == earlier.chunk_size
+    and @next_serial >= earlier.next_serial
+    and (every component: Component {
+      if earlier.has_component(component) { @has_component(component) }
+    })
+    and every mix: Mix {
+      if earlier.layout_of(mix) is not none { identical(@layout_of(mix), earlier.layout_of(mix)) }
+    }
 }

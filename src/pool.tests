@@ -1,3 +1,6 @@
+import sim
+import tasks
+
 test "a mix is a set" {
   var pool = Pool.new()
   position = pool.register(12, 4)
@@ -34,4 +37,14 @@ test "a returned chunk is used before a new one is made" {
   expect pool.free_chunk_count() == 1
   expect pool.take_chunk() == [7, 0]
   expect pool.take_chunk() == [0, 0]
+}
+
+fn mix_two_pools() {
+  var pool = Pool.new(), other = Pool.new()
+  _ = pool.mix([pool.register(4, 4), other.register(8, 4)])
+}
+
+test "a mix can't have another pool's component, whose lookup would find the wrong array" {
+  sim.allow_panics(1)
+  expect tasks.isolated(() => mix_two_pools()) fails tasks.StopReport { .. }
 }

@@ -1,0 +1,50 @@
+part of pool
+
+spec fn are_in_order(components: [Component]) -> Bool {
+  every j in 0..components.size {
+    every i in 0..j { components[i].id < components[j].id }
+  }
+}
+
+spec fn KnownMix.is_made_from(self, registered: [Component], chunk_size: Int) -> Bool {
+  @layout.chunk_size == chunk_size
+    and are_in_order(@members)
+    and @layout.value.object_size() == bytes_per_object(@members)
+    and (every member in @members { registered.get(member.id) == member })
+    and every component: Component { @layout.value.holds(component) == @members.has(component) }
+}
+
+spec fn KnownMix.key(self) -> [u32] { @members.map(component => component.id) }
+
+spec fn is_index_of(index: Map<List<u32>, Mix>, mixes: [KnownMix]) -> Bool {
+  (every id, known in mixes { index.get(known.key()) is some(mix) and mix.id == id })
+    and every ids, mix in index { mixes.get(mix.id) is some(known) and known.key() == ids }
+}
+
+internal proof fn Pool.equal_sets_are_one_mix(self, a: Mix, b: Mix) {
+  require @layout_of(a) is some(first)
+    and @layout_of(b) is some(second)
+    and every component: Component { first.holds(component) == second.holds(component) }
+
+  claim a == b
+
+  (left, right) = (@mixes[a.id], @mixes[b.id])
+  prove every member in left.members {
+    left.layout.value.holds(member) and right.members.has(member)
+  }
+
+  prove every member in right.members {
+    right.layout.value.holds(member) and left.members.has(member)
+  }
+
+  same_members_sorted(left.members, right.members, (x, y) => x.id < y.id)
+}
+
+// For a component of the same pool, the id is enough to tell whether a layout has it.
+internal proof fn Pool.ids_are_enough(self, mix: Mix, component: Component) {
+  claim if @layout_of(mix) is some(layout) {
+    layout.holds(component) == (@has_component(component) and layout.has(component))
+  }
+
+  if @layout_of(mix) is some(layout) { layout.lookup_is_right(component) }
+}
