@@ -275,3 +275,8 @@ internal spec fn Layout.dropped_by(self, target: Layout) -> [Strip] {
 spec fn Column.transfer_to(self, target: Layout) -> Transfer? {
   Transfer { from: try @strip(), to_offset: try target.offset(@component) }
 }
+
+// The size of an object that gains a component, or loses it if it has it.
+internal spec fn Layout.toggled_size(self, component: Component) -> Int {
+  @object_size() + if @holds(component) { -component.stride } else { component.stride }
+}

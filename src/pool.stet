@@ -31,6 +31,14 @@ pub unique type Pool {
   claim every id, component in @components { component.id == id }
   claim every known in @mixes { known.is_made_from(@components, @chunk_size) }
   claim is_index_of(@mix_by_component_ids, @mixes)
+  claim every known in @mixes {
+    every id, route in known.routes {
+      if route is some(cached) {
+        id < @components.size
+          and is_route(cached.value, known.layout.value, @components[id], @mixes)
+      }
+    }
+  }
   claim every method { @extends(old self) }
 
 // The mix that an object moves to when it gains or loses a component, and how its values go.
@@ -70,10 +78,7 @@ pub fn Pool.mix(edit self, components: [Component]) -> Mix fails Problem {
       }
   }
 
-  for component in components {
-    if @components.get(component.id) != component { panic("the component is another pool's") }
-  }
-
+  for component in components { @check_owner(component) }
   members = in_order(components)
   prove every member in members { components.has(member) and @has_component(member) }
   ids = members.map(component => component.id)
@@ -87,6 +92,13 @@ pub fn Pool.mix(edit self, components: [Component]) -> Mix fails Problem {
   @mixes.push(KnownMix { layout: Frozen.of(layout), members: proof_only(members) })
   @mix_by_component_ids[ids] = mix
   mix
+}
+
+// Another pool's component could have the id of one of these, and then they'd share an array.
+fn Pool.check_owner(self, component: Component) {
+  claim @has_component(component)
+
+  if @components.get(component.id) != component { panic("the component is another pool's") }
 }
 
 // Sorts components by their ids, and drops any repeats.
@@ -122,18 +134,42 @@ internal fn Pool.layout(self, mix: Mix) -> read Frozen<Layout> { @mixes[mix.id].
 
 // Returns the mix with the component added if it was absent, or removed if it was present.
 internal inline fn Pool.toggled(edit self, mix: Mix, component: Component) -> Mix fails Problem {
+  claim (old self).layout_of(mix) is not none and if succeeds { result != mix }
+  claim if (old self).has_component(component) {
+    succeeds == (old self).can_toggle(mix, component)
+      and if succeeds { @route_of(mix, component)?.mix == result }
+  }
+
   if @mixes[mix.id].routes.get(component.id) is some(some(known)) { return known.mix }
 
   @add_route(mix, component)
 }
 
 internal inline fn Pool.route(self, mix: Mix, component: Component) -> read Box<Route> {
+  claim @route_of(mix, component) == result.value
+
   @mixes[mix.id].routes[component.id] else panic("`toggled` has worked out the route")
 }
 
 fn Pool.add_route(edit self, mix: Mix, component: Component) -> Mix fails Problem {
+  claim (old self).layout_of(mix) is not none and if succeeds { result != mix }
+  claim if (old self).has_component(component) {
+    succeeds == (old self).can_toggle(mix, component)
+      and if succeeds { @route_of(mix, component)?.mix == result }
+  }
+
+  @check_owner(component)
   var members = @layout(mix).columns.map(column => column.component)
+  spec from = @layout(mix).value
+  proof from.lists_its_components()
+  prove every member in members { from.holds(member) and @has_component(member) }
   if members.find(component) is some(at) { members.remove(at) } else { members.push(component) }
+  prove have_distinct_ids(members)
+  prove every other: Component {
+    members.has(other) == (from.holds(other) != (other == component))
+  }
+
+  prove bytes_per_object(members) == from.toggled_size(component)
   neighbor = @mix(members)
   (kept, dropped) = @layout(mix).plan_move(@layout(neighbor))
 
@@ -189,5 +225,25 @@ internal spec fn Pool.extends(self, earlier: Pool) -> Bool {
     })
     and every mix: Mix {
       if earlier.layout_of(mix) is not none { identical(@layout_of(mix), earlier.layout_of(mix)) }
+    }
+}
+
+internal spec fn Pool.route_of(self, mix: Mix, component: Component) -> Route? {
+  (try try (try @mixes.get(mix.id)).routes.get(component.id)).value
+}
+
+// Whether an object would still fit in a chunk once it had gained or lost a component.
+internal spec fn Pool.can_toggle(self, mix: Mix, component: Component) -> Bool {
+  @layout_of(mix) is some(layout) and layout.toggled_size(component) <= @chunk_size
+}
+
+// Whether `to` differs from `from` by just this component, and the route has the plan between them.
+internal spec fn Route.leads(self, from: Layout, component: Component, to: Layout) -> Bool {
+  opaque
+  @kept == from.kept_in(to)
+    and @dropped == from.dropped_by(to)
+    and to.object_size() == from.toggled_size(component)
+    and every other: Component {
+      to.holds(other) == (from.holds(other) != (other == component))
     }
 }

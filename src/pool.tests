@@ -39,12 +39,15 @@ test "a returned chunk is used before a new one is made" {
   expect pool.take_chunk() == [0, 0]
 }
 
-fn mix_two_pools() {
+fn mix_two_pools(by_route: Bool) {
   var pool = Pool.new(), other = Pool.new()
-  _ = pool.mix([pool.register(4, 4), other.register(8, 4)])
+  own = pool.register(4, 4)
+  foreign = other.register(8, 4)
+  _ = if by_route { pool.toggled(pool.mix([own]), foreign) } else { pool.mix([own, foreign]) }
 }
 
 test "a mix can't have another pool's component, whose lookup would find the wrong array" {
   sim.allow_panics(1)
-  expect tasks.isolated(() => mix_two_pools()) fails tasks.StopReport { .. }
+  by_route = each(false, true)
+  expect tasks.isolated(() => mix_two_pools(by_route)) fails tasks.StopReport { .. }
 }

@@ -14,3 +14,12 @@ internal proof fn Layout.lookup_is_right(self, component: Component) {
   unfold @is_indexed()
   prove every column in @columns { @holds(column.component) }
 }
+
+internal proof fn Layout.lists_its_components(self) {
+  spec components = @columns.map(column => column.component)
+
+  claim have_distinct_ids(components) and @object_size() == bytes_per_object(components)
+  claim every component: Component { @holds(component) == components.has(component) }
+
+  unfold @is_indexed()
+}

@@ -48,3 +48,16 @@ internal proof fn Pool.ids_are_enough(self, mix: Mix, component: Component) {
 
   if @layout_of(mix) is some(layout) { layout.lookup_is_right(component) }
 }
+
+spec fn is_route(route: Route, from: Layout, component: Component, mixes: [KnownMix]) -> Bool {
+  route.mix.id < mixes.size and route.leads(from, component, mixes[route.mix.id].layout.value)
+}
+
+internal proof fn Pool.route_is_right(self, mix: Mix, component: Component) {
+  require @has_component(component)
+  claim if @route_of(mix, component) is some(route) {
+    @layout_of(mix) is some(from)
+      and @layout_of(route.mix) is some(to)
+      and route.leads(from, component, to)
+  }
+}
