@@ -28,12 +28,22 @@ internal data Chunk {
   // The scene's numbers for the chunks of the same mix that come before and after this one.
   previous: u32?,
   next: u32? = none,
+  // It's none once the chunk has been released.
+  rank: ProofOnly<Rank?>,
 }
 
-internal fn Chunk.new(edit pool: Pool, mix: Mix, previous: u32?) -> Chunk {
+// The number of chunks that come before one in its mix's chain.
+internal spec data Rank { value: Int }
+
+internal fn Chunk.new(edit pool: Pool, mix: Mix, previous: u32?, rank: ProofOnly<Rank?>) -> Chunk {
+  proved require rank is not none
+  claim result.is_sound() and result.handles.is_empty() and result.ready_rows == 0
+  claim result.mix == mix and pool.layout_of(mix) == result.layout.value and pool.extends(old pool)
+  claim result.previous == previous and result.next is none and result.rank == rank
+
   bytes: List<u8> = if pool.layout(mix).has_bytes() { pool.take_chunk() } else { [] }
   capacity = pool.capacity(mix) else max_rows
-  var chunk = Chunk { bytes, layout: pool.layout(mix), capacity, mix, previous }
+  var chunk = Chunk { bytes, layout: pool.layout(mix), capacity, mix, previous, rank }
 
   // A mix that has filled one chunk is likely to fill another.
   chunk.handles.reserve_exact(
@@ -45,6 +55,7 @@ internal fn Chunk.new(edit pool: Pool, mix: Mix, previous: u32?) -> Chunk {
 // Gives the bytes back to the pool, without looking at the rows.
 internal fn Chunk.release(edit self, edit pool: Pool) {
   @handles = []
+  @rank = proof_only(none)
   if not @bytes.is_empty() { pool.return_chunk(@bytes.take()) }
 }
 
@@ -57,6 +68,10 @@ internal fn Chunk.value(self, row: u32, component: Component) -> edit [u8]? {
 }
 
 internal fn Chunk.prepare_rows(edit self) {
+  proved require @is_sound()
+  claim identical(self, Chunk { ..old self, bytes: @bytes, ready_rows: @ready_rows })
+  claim @is_sound() and (@ready_rows == @capacity or @ready_rows > old @ready_rows)
+
   end = min(@capacity, @ready_rows + @ready_rows.clamp(min_batch, max_batch))
   for strip in @layout.strips {
     @bytes[strip.start_of(@ready_rows)..strip.start_of(end)].fill(0)
@@ -80,4 +95,24 @@ internal fn Chunk.update<E>(edit self, column: Column, visit: fn(edit [u8], Batc
     batch = Batch { handles, layout, before, lent_size: values.size, after }
     visit(edit values, batch)
   }))
+}
+
+internal spec fn Chunk.is_in_use(self) -> Bool { @rank is not none }
+
+// Whether it has its layout's capacity and size, and is full unless it's the last of its mix.
+internal spec fn Chunk.is_sound(self) -> Bool {
+  @capacity == (@layout.capacity else max_rows)
+    and @handles.size <= @ready_rows <= @capacity
+    and if @is_in_use() {
+      @bytes.size == @layout.value.byte_count() and (@next is none or @is_full())
+    } else {
+      @bytes.is_empty() and @handles.is_empty()
+    }
+}
+
+internal spec fn differ_only_in_bytes(now: [Chunk], before: [Chunk]) -> Bool {
+  now.size == before.size and every number in 0..now.size {
+    identical(now[number], Chunk { ..before[number], bytes: now[number].bytes })
+      and now[number].bytes.size == before[number].bytes.size
+  }
 }

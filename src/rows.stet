@@ -1,7 +1,7 @@
 // Moves the bytes of an object that leaves a mix, and of that mix's last object, which fills the
 // hole. The row that the last object gives up is left as zeros, ready for the next one.
 
-import ./chunk { Chunk }
+import ./chunk { Chunk, differ_only_in_bytes }
 import ./directory { Location }
 import ./layout { Strip, Transfer }
 import ./values { shift, shift_both }
@@ -14,6 +14,8 @@ internal inline fn transfer(
   hole: Location,
   last: Location,
 ) {
+  claim differ_only_in_bytes(chunks, old chunks)
+
   if hole.chunk != last.chunk {
     chunks.edit_three(to.chunk, hole.chunk, last.chunk, (target, source, tail) => {
       edit to_bytes = target.bytes[..]
@@ -47,6 +49,8 @@ internal inline fn transfer(
 
 // Fills the hole in some arrays, and drops what was there.
 internal inline fn discard(edit chunks: [Chunk], strips: [Strip], hole: Location, last: Location) {
+  claim differ_only_in_bytes(chunks, old chunks)
+
   if hole.chunk != last.chunk {
     chunks.edit_two(hole.chunk, last.chunk, (source, tail) => {
       edit bytes = source.bytes[..]

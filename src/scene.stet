@@ -21,7 +21,7 @@ pub unique type Scene {
   recent_changes: Int = 0,
 }
   tested claim @storage.agrees_with(@directory)
-  tested claim @storage.is_packed()
+  claim @storage.is_packed()
 
 pub fn Scene.new() -> Scene { Scene { directory: Directory.new(), storage: Storage.new() } }
 
@@ -70,9 +70,10 @@ pub fn Scene.destroy(edit self, edit pool: Pool, object: Handle) fails Problem {
   claim if fails { identical(self, old self) }
 
   hole = @locate(object)
-  edit directory = @directory
-  @storage.remove(edit pool, hole, filler => directory.place(filler, hole))
-  directory.remove(object)
+  last = @storage.filler_of(hole)
+  @directory.place(@storage.handle_at(last), hole)
+  @storage.remove(edit pool, hole, last)
+  @directory.remove(object)
   @recent_changes += 1
 }
 
@@ -116,9 +117,10 @@ fn Scene.toggle(
   mix = pool.toggled(@storage.mix_at(from), component)
 
   to = @storage.make_room(edit pool, mix)
-  edit directory = @directory
-  @storage.move(edit pool, object, component, from, to, filler => directory.place(filler, from))
-  directory.place(object, to)
+  last = @storage.filler_of(from)
+  @directory.place(@storage.handle_at(last), from)
+  @storage.move(edit pool, object, component, from, to, last)
+  @directory.place(object, to)
   @recent_changes += 1
   to
 }
@@ -167,9 +169,8 @@ fn Scene.find(self, object: Handle) -> Location? {
 }
 
 fn Scene.grow_directory(edit self) {
-  edit directory = @directory
-  directory.grow()
-  @storage.for_each_object((object, location) => directory.place(object, location))
+  @directory.grow()
+  @storage.place_all(edit @directory)
 }
 
 fn Scene.locate(self, object: Handle) -> Location fails Problem {

@@ -1,7 +1,9 @@
 // Packs a scene's objects into chunks. Each mix has a chain of them, and all but its last are full.
 
+part proofs/storage
+
 import ./batch { Batch }
-import ./chunk { Chunk }
+import ./chunk { Chunk, Rank, differ_only_in_bytes }
 import ./directory { Directory, Handle, Location }
 import ./layout { Column, Component }
 import ./pool { Mix, Pool }
@@ -21,7 +23,11 @@ internal type Storage {
   scan_order: List<Mix> = [],
 }
 
-internal fn Storage.new() -> Storage { Storage {} }
+internal fn Storage.new() -> Storage {
+  claim result.is_packed() and result.is_blank()
+
+  Storage {}
+}
 
 internal fn Storage.chunk_count(self) -> Int { @chunks.count(chunk => not chunk.bytes.is_empty()) }
 
@@ -31,10 +37,11 @@ internal fn Storage.handle_at(self, location: Location) -> Handle {
   @chunks[location.chunk].handles[location.row]
 }
 
-internal fn Storage.for_each_object(self, visit: fn(Handle, Location)) {
+// Tells a directory that has just grown where each object is.
+internal fn Storage.place_all(self, edit directory: Directory) {
   for number, chunk in @chunks {
     for row, object in chunk.handles {
-      visit(object, Location { chunk: u32(number), row: u32(row) })
+      directory.place(object, Location { chunk: u32(number), row: u32(row) })
     }
   }
 }
@@ -49,6 +56,9 @@ internal fn Storage.value(self, location: Location, component: Component) -> edi
 
 // Returns where a mix's next object goes. The caller has to put one there, by insert or move.
 internal inline fn Storage.make_room(edit self, edit pool: Pool, mix: Mix) -> Location {
+  proved require @is_packed()
+  claim @has_room_at(result) and @mix_at(result) == mix and @has_same_objects(old self)
+
   if @chains.get(mix.id)?.last is some(last) {
     row = @chunks[last].handles.size
     if row < @chunks[last].ready_rows { return Location { chunk: last, row: u32(row) } }
@@ -58,6 +68,9 @@ internal inline fn Storage.make_room(edit self, edit pool: Pool, mix: Mix) -> Lo
 }
 
 fn Storage.prepare_rows(edit self, edit pool: Pool, mix: Mix) -> Location {
+  proved require @is_packed()
+  claim @has_room_at(result) and @mix_at(result) == mix and @has_same_objects(old self)
+
   number = if @chains.get(mix.id)?.last is some(last) and not @chunks[last].is_full() {
     last
   } else {
@@ -70,11 +83,19 @@ fn Storage.prepare_rows(edit self, edit pool: Pool, mix: Mix) -> Location {
 
 // Stores an object whose values are all zeros.
 internal fn Storage.insert(edit self, location: Location, object: Handle) {
+  proved require @has_room_at(location)
+  claim @is_packed() and @object_count() == (old self).object_count() + 1
+  claim every at: Location {
+    @object_at(at) == if at == location { some(object) } else { (old self).object_at(at) }
+  }
+
+  claim links_of(@chunks) == links_of(old @chunks)
+
   @chunks[location.chunk].handles.push(object)
 }
 
 // Moves an object that gains or loses a component. Its old mix's last object, which may be the same
-// one, is passed to on_fill, and takes its place.
+// one, takes its place.
 internal inline fn Storage.move(
   edit self,
   edit pool: Pool,
@@ -82,43 +103,75 @@ internal inline fn Storage.move(
   component: Component,
   from: Location,
   to: Location,
-  on_fill: fn(Handle),
+  last: Location,
 ) {
+  proved require @has_room_at(to) and @can_fill(from, last) and @mix_at(to) != @mix_at(from)
+  claim @is_packed() and @object_count() == (old self).object_count()
+  claim every at: Location {
+    @object_at(at)
+      == if at == to { some(object) } else { (old self).object_after_fill(at, from, last) }
+  }
+
   mix = @mix_at(from)
-  last = @last_of(mix)
   @insert(to, object)
-  on_fill(@shift_handle(from, last))
+  @shift_handle(from, last)
 
   // The bytes come last. They're seldom in the cache, and the caller can run on while they load.
   route = pool.route(mix, component)
+  spec shifted = self
   rows.transfer(edit @chunks, route.kept, to, from, last)
   if not route.dropped.is_empty() { rows.discard(edit @chunks, route.dropped, from, last) }
+  proof @bytes_are_ignored(shifted)
   if last.row == 0 { @shorten_chain(edit pool, last.chunk) }
 }
 
-// Removes an object. Its mix's last object, which may be the same one, is passed to on_fill.
-internal inline fn Storage.remove(edit self, edit pool: Pool, hole: Location, on_fill: fn(Handle)) {
+// Removes an object. Its mix's last object, which may be the same one, takes its place.
+internal inline fn Storage.remove(edit self, edit pool: Pool, hole: Location, last: Location) {
+  proved require @is_packed() and @can_fill(hole, last)
+  claim @is_packed() and @object_count() == (old self).object_count() - 1
+  claim every at: Location {
+    @object_at(at) == (old self).object_after_fill(at, hole, last)
+  }
+
   mix = @mix_at(hole)
-  last = @last_of(mix)
-  on_fill(@shift_handle(hole, last))
+  @shift_handle(hole, last)
+  spec shifted = self
   rows.discard(edit @chunks, pool.layout(mix).strips, hole, last)
+  proof @bytes_are_ignored(shifted)
   if last.row == 0 { @shorten_chain(edit pool, last.chunk) }
 }
 
-inline fn Storage.shift_handle(edit self, hole: Location, last: Location) -> Handle {
-  filler = @handle_at(last)
-  @chunks[hole.chunk].handles[hole.row] = filler
+inline fn Storage.shift_handle(edit self, hole: Location, last: Location) {
+  proved require @is_packed() and @can_fill(hole, last)
+  claim @is_packed_except(last.chunk) and @chunks[last.chunk].handles.size == last.row
+  claim @object_count() == (old self).object_count() - 1
+  claim every at: Location {
+    @object_at(at) == (old self).object_after_fill(at, hole, last)
+  }
+
+  @chunks[hole.chunk].handles[hole.row] = @handle_at(last)
   @chunks[last.chunk].handles.pop()
-  filler
 }
 
-inline fn Storage.last_of(self, mix: Mix) -> Location {
-  chunk = @chains[mix.id].last else panic("a mix with an object has a chunk")
+// Returns where the last object of the same mix is, which would fill this one's hole.
+internal inline fn Storage.filler_of(self, hole: Location) -> Location {
+  proved require @is_linked() and @object_at(hole) is not none
+  claim @can_fill(hole, result)
+
+  chunk = @chains[@mix_at(hole).id].last else panic("a mix with an object has a chunk")
   Location { chunk, row: u32(@chunks[chunk].handles.size - 1) }
 }
 
 // Adds an empty chunk to the end of a mix's chain, and returns its number.
 fn Storage.extend_chain(edit self, edit pool: Pool, mix: Mix) -> u32 {
+  proved require @is_packed()
+  proved require if @chains.get(mix.id)?.last is some(last) {
+    @chunks.get(last) is some(chunk) and chunk.is_full()
+  }
+
+  claim @is_packed_except(result) and @has_same_objects(old self)
+  claim @chunks[result].mix == mix and @chunks[result].handles.is_empty()
+
   @chains.grow_to(Int(mix.id) + 1, Chain {})
   edit chain = @chains[mix.id]
   if not chain.is_listed {
@@ -126,8 +179,13 @@ fn Storage.extend_chain(edit self, edit pool: Pool, mix: Mix) -> u32 {
     chain.is_listed = true
   }
 
-  chunk = Chunk.new(edit pool, mix, chain.last)
+  chunk =
+    Chunk.new(edit pool, mix, chain.last, proof_only(rank_after(links_of(@chunks), chain.last)))
   number = @vacant.pop() else u32(@chunks.size)
+  if number == u32.max_value() {
+    panic("a directory would take this chunk's number for a vacant slot")
+  }
+
   if number < @chunks.size { @chunks[number] = chunk } else { @chunks.push(chunk) }
 
   if chain.last is some(last) { @chunks[last].next = number } else { chain.first = number }
@@ -137,6 +195,9 @@ fn Storage.extend_chain(edit self, edit pool: Pool, mix: Mix) -> u32 {
 
 // Releases the last chunk of a chain.
 fn Storage.shorten_chain(edit self, edit pool: Pool, number: u32) {
+  proved require @is_packed_except(number) and @chunks[number].handles.is_empty()
+  claim @is_packed() and @has_same_objects(old self)
+
   edit chain = @chains[@chunks[number].mix.id]
   chain.last = @chunks[number].previous
   if chain.last is some(last) { @chunks[last].next = none } else { chain.first = none }
@@ -189,10 +250,20 @@ internal fn Storage.update<E>(edit self, component: Component, visit: fn(edit [u
 
 // Gives every chunk back to the pool, without looking at the rows.
 internal fn Storage.clear(edit self, edit pool: Pool) {
+  proved require @is_packed()
   claim pool.free_chunk_count() == (old pool).free_chunk_count() + (old self).chunk_count()
+  claim @is_packed() and @is_blank()
 
   for edit chunk in @chunks { chunk.release(edit pool) }
-  for mix in @scan_order { @chains[mix.id] = Chain {} }
+  for at, mix in @scan_order {
+    invariant every id, chain in @chains {
+      (not chain.is_listed and chain.first is none and chain.last is none)
+        or any later in at..@scan_order.size { @scan_order[later].id == id }
+    }
+
+    @chains[mix.id] = Chain {}
+  }
+
   @chunks.clear()
   @vacant.clear()
   @scan_order.clear()
@@ -207,23 +278,68 @@ internal fn Storage.prefetch(self) {
   for id in 0..@chains.size { @chains.prefetch(id) }
 }
 
-// Whether the directory counts the objects that are stored, and knows where each of them is.
+internal spec fn Storage.object_at(self, at: Location) -> Handle? {
+  (try @chunks.get(at.chunk)).handles.get(at.row)
+}
+
+internal spec fn Storage.object_count(self) -> Int { @chunks.sum(chunk => chunk.handles.size) }
+
+internal spec fn Storage.is_blank(self) -> Bool { @chunks.is_empty() }
+
+internal spec fn Storage.has_same_objects(self, other: Storage) -> Bool {
+  @object_count() == other.object_count()
+    and every at: Location { @object_at(at) == other.object_at(at) }
+}
+
+// Whether the directory counts the objects that are stored, and knows where each of them is. It has
+// one location for a handle, so no object is stored twice.
 internal spec fn Storage.agrees_with(self, directory: Directory) -> Bool {
-  @chunks.sum(chunk => chunk.handles.size) == directory.count and every number, chunk in @chunks {
-    every row, object in chunk.handles {
-      directory.find(object) is some(found) and found.chunk == number and found.row == row
+  @object_count() == directory.count
+    and (every at: Location {
+      if @object_at(at) is some(object) { directory.location_of(object) == at }
+    })
+    and every object: Handle {
+      if directory.location_of(object) is some(at) { @object_at(at) == object }
     }
+}
+
+// Whether each mix has one chain, in which no chunk is empty and all but the last are full.
+internal spec fn Storage.is_packed(self) -> Bool {
+  @is_linked() and every chunk in @chunks {
+    chunk.is_sound() and not (chunk.is_in_use() and chunk.handles.is_empty())
   }
 }
 
-// Whether each chunk is full to its layout's capacity, unless it's its mix's last or is released.
-internal spec fn Storage.is_packed(self) -> Bool {
-  every number, chunk in @chunks {
-    is_last = @chains.get(chunk.mix.id)?.last is some(last) and last == number
-    if chunk.handles.is_empty() {
-      chunk.bytes.is_empty()
-    } else {
-      is_last or chunk.layout.capacity == chunk.handles.size
-    }
+// The same, except that one chunk, which is the last of its chain, may be empty.
+spec fn Storage.is_packed_except(self, last: u32) -> Bool {
+  @is_linked() and @is_last(last) and every number, chunk in @chunks {
+    chunk.is_sound() and (number == last or not (chunk.is_in_use() and chunk.handles.is_empty()))
   }
+}
+
+spec fn Storage.is_last(self, number: u32) -> Bool {
+  number < @chunks.size and @chunks[number].is_in_use() and @chunks[number].next is none
+}
+
+internal spec fn Storage.has_room_at(self, at: Location) -> Bool {
+  @is_packed_except(at.chunk)
+    and at.row == @chunks[at.chunk].handles.size
+    and at.row < @chunks[at.chunk].ready_rows
+}
+
+// Whether `last` is the last object of the mix that has one at `hole`.
+internal spec fn Storage.can_fill(self, hole: Location, last: Location) -> Bool {
+  @object_at(hole) is not none
+    and @is_last(last.chunk)
+    and @chunks[last.chunk].mix == @chunks[hole.chunk].mix
+    and @chunks[last.chunk].handles.size == last.row + 1
+}
+
+internal spec fn Storage.object_after_fill(
+  self,
+  at: Location,
+  hole: Location,
+  last: Location,
+) -> Handle? {
+  if at == last { none } else if at == hole { @object_at(last) } else { @object_at(at) }
 }

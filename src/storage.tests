@@ -13,13 +13,9 @@ fn Storage.fill(edit self, edit pool: Pool, mix: Mix, count: Size) -> List<(Hand
 
 // Returns the object that fills the hole, unless the last one was removed.
 fn Storage.vacate(edit self, edit pool: Pool, hole: Location) -> Handle? {
-  removed = @handle_at(hole)
-  var filler: Handle? = none
-  @remove(edit pool, hole, last => {
-    if last != removed { filler = last }
-  })
-
-  filler
+  last = @filler_of(hole)
+  @remove(edit pool, hole, last)
+  if last == hole { none } else { @handle_at(hole) }
 }
 
 test "the last row fills a hole, in its own chunk or another" {
@@ -50,7 +46,7 @@ test "a chunk is taken when the last is full, and returned when it's empty" {
   }
 
   expect counts == [1, 1, 2]
-  expect storage.vacate(edit pool, storage.last_of(mix)) is none
+  expect storage.vacate(edit pool, storage.filler_of(Location { chunk: 0, row: 0 })) is none
   expect storage.chunk_count() == 1 and pool.free_chunk_count() == 1
 }
 
