@@ -45,7 +45,7 @@ internal type Directory {
   entries: ProofOnly<List<Entry?>>,
 }
   claim @slots.size >= min_slots and @slots.size.is_power_of_two()
-  claim @count <= @next_serial - @first_serial
+  claim @count <= @next_serial - @first_serial and @count < @slots.size
   claim @end_of_lap == @next_serial or @end_of_lap == @next_serial.round_up(@slots.size)
   claim if @unvisited > 0 {
     @next_serial - @first_serial == @slots.size - @unvisited
@@ -113,7 +113,7 @@ internal fn Directory.is_full(self) -> Bool { @count >= room_in(@slots.size) }
 
 // Doubles the slots. That forgets where the objects are, so the caller has to place each again.
 internal fn Directory.grow(edit self) {
-  claim @count == old @count and @slot_count() == 2 * (old self).slot_count() and @is_blank()
+  claim @count == old @count and @has_grown_from(old self) and @is_blank()
 
   size = 2 * @slots.size
   @slots.clear()
@@ -158,7 +158,7 @@ internal fn Directory.insert(edit self, edit pool: Pool, location: Location) -> 
 // Records where one of the scene's objects is.
 internal fn Directory.place(edit self, handle: Handle, location: Location) {
   proved require @can_store(location) and @has_slot_for(handle)
-  claim @location_of(handle) == location
+  claim @location_of(handle) == location and @has_same_numbers(old self)
   claim @count == old @count and @is_same_except(old self, handle)
 
   at = slot_of(handle, @slots.size)
@@ -168,7 +168,7 @@ internal fn Directory.place(edit self, handle: Handle, location: Location) {
 
 internal fn Directory.remove(edit self, handle: Handle) {
   proved require @location_of(handle) is not none
-  claim @find(handle) is none and @location_of(handle) is none
+  claim @find(handle) is none and @location_of(handle) is none and @has_same_numbers(old self)
   claim @count == old @count - 1 and @is_same_except(old self, handle)
 
   at = slot_of(handle, @slots.size)
@@ -200,14 +200,25 @@ internal fn Directory.prefetch(self) {
   for line in 0..@lines_to_prefetch() { @slots.prefetch(line * slots_per_line) }
 }
 
-internal spec fn Directory.slot_count(self) -> Int { @slots.size }
+internal spec fn Directory.has_grown_from(self, before: Directory) -> Bool {
+  @slots.size == 2 * before.slots.size
+    and @first_serial == before.first_serial
+    and @next_serial == before.next_serial
+    and @end_of_lap == @next_serial
+}
+
+internal spec fn Directory.has_same_numbers(self, before: Directory) -> Bool {
+  @first_serial == before.first_serial
+    and @next_serial == before.next_serial
+    and @end_of_lap == before.end_of_lap
+}
 
 internal spec fn Directory.is_blank(self) -> Bool {
   every handle: Handle { @location_of(handle) is none }
 }
 
 internal spec fn Directory.is_same_except(self, before: Directory, changed: Handle) -> Bool {
-  @slot_count() == before.slot_count() and every other: Handle {
+  @slots.size == before.slots.size and every other: Handle {
     other == changed or @location_of(other) == before.location_of(other)
   }
 }

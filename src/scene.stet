@@ -20,7 +20,7 @@ pub unique type Scene {
   // The number of calls that have changed an object by its handle since the last update.
   recent_changes: Int = 0,
 }
-  tested claim @storage.agrees_with(@directory)
+  claim @storage.agrees_with(@directory)
   claim @storage.is_packed()
 
 pub fn Scene.new() -> Scene { Scene { directory: Directory.new(), storage: Storage.new() } }
@@ -29,7 +29,11 @@ pub fn Scene.object_count(self) -> Size { @directory.count }
 
 pub fn Scene.chunk_count(self) -> Int { @storage.chunk_count() }
 
-pub fn Scene.has(self, object: Handle) -> Bool { @find(object) is not none }
+pub fn Scene.has(self, object: Handle) -> Bool {
+  claim result == @holds(object)
+
+  @find(object) is not none
+}
 
 pub fn Scene.mix_of(self, object: Handle) -> Mix? { @storage.mix_at(try @find(object)) }
 
@@ -53,10 +57,10 @@ pub fn Scene.set(edit self, object: Handle, component: Component, bytes: [u8]) f
 
 // Creates an object whose components are all zeros.
 pub fn Scene.create(edit self, edit pool: Pool, mix: Mix) -> ignorable Handle {
-  tested claim @has(result) and same_objects_except(self, old self, result)
-  tested claim not (old self).has(result)
+  claim @has(result) and same_objects_except(self, old self, result)
+  claim not (old self).has(result)
 
-  if @directory.is_full() { @grow_directory() }
+  if @directory.is_full() { @storage.grow_directory(edit @directory) }
   location = @storage.make_room(edit pool, mix)
   object = @directory.insert(edit pool, location)
   @storage.insert(location, object)
@@ -66,7 +70,7 @@ pub fn Scene.create(edit self, edit pool: Pool, mix: Mix) -> ignorable Handle {
 pub fn Scene.destroy(edit self, edit pool: Pool, object: Handle) fails Problem {
   claim succeeds == (old self).has(object)
   claim not @has(object)
-  tested claim same_objects_except(self, old self, object)
+  claim same_objects_except(self, old self, object)
   claim if fails { identical(self, old self) }
 
   hole = @locate(object)
@@ -80,7 +84,7 @@ pub fn Scene.destroy(edit self, edit pool: Pool, object: Handle) fails Problem {
 // Gives an object another component, which moves it to a chunk of its new mix.
 pub fn Scene.add(edit self, edit pool: Pool, object: Handle, component: Component, bytes: [u8])
     fails Problem {
-  tested claim every handle: Handle { @has(handle) == (old self).has(handle) }
+  claim every handle: Handle { @has(handle) == (old self).has(handle) }
   claim if fails { identical(self, old self) }
 
   location = @locate(object)
@@ -96,7 +100,7 @@ pub fn Scene.add(edit self, edit pool: Pool, object: Handle, component: Componen
 // its last component still exists.
 pub fn Scene.remove(edit self, edit pool: Pool, object: Handle, component: Component)
     fails Problem {
-  tested claim every handle: Handle { @has(handle) == (old self).has(handle) }
+  claim every handle: Handle { @has(handle) == (old self).has(handle) }
   claim if fails { identical(self, old self) }
 
   location = @locate(object)
@@ -113,6 +117,10 @@ fn Scene.toggle(
   from: Location,
   component: Component,
 ) -> ignorable Location fails Problem {
+  proved require @directory.location_of(object) == from
+  claim every handle: Handle { @holds(handle) == (old self).holds(handle) }
+  claim if succeeds { @directory.location_of(object) == result } else { identical(self, old self) }
+
   // Only this can fail, so it comes before any change.
   mix = pool.toggled(@storage.mix_at(from), component)
 
@@ -164,13 +172,10 @@ pub fn Scene.reset(edit self, edit pool: Pool) {
 }
 
 fn Scene.find(self, object: Handle) -> Location? {
+  claim result == @directory.location_of(object)
+
   location = try @directory.find(object)
   if @directory.is_exact() or @storage.handle_at(location) == object { location } else { none }
-}
-
-fn Scene.grow_directory(edit self) {
-  @directory.grow()
-  @storage.place_all(edit @directory)
 }
 
 fn Scene.locate(self, object: Handle) -> Location fails Problem {
@@ -181,6 +186,11 @@ fn check_size(component: Component, bytes: [u8]) fails Problem {
   if bytes.size != component.size { fail :wrong_size(component.size, bytes.size) }
 }
 
+// What `has` returns.
+internal spec fn Scene.holds(self, object: Handle) -> Bool {
+  @directory.location_of(object) is not none
+}
+
 spec fn same_objects_except(a: Scene, b: Scene, changed: Handle) -> Bool {
-  every other: Handle { other == changed or a.has(other) == b.has(other) }
+  every other: Handle { other == changed or a.holds(other) == b.holds(other) }
 }

@@ -37,11 +37,28 @@ internal fn Storage.handle_at(self, location: Location) -> Handle {
   @chunks[location.chunk].handles[location.row]
 }
 
-// Tells a directory that has just grown where each object is.
-internal fn Storage.place_all(self, edit directory: Directory) {
+// Doubles a directory's slots, and tells it again where each object is.
+internal fn Storage.grow_directory(self, edit directory: Directory) {
+  proved require @agrees_with(directory)
+  claim directory.count == old directory.count and directory.has_grown_from(old directory)
+  claim every object: Handle {
+    directory.location_of(object) == (old directory).location_of(object)
+  }
+
+  spec before = directory
+  directory.grow()
   for number, chunk in @chunks {
+    invariant directory.count == before.count and directory.has_grown_from(before)
+    invariant is_placed_up_to(directory, before, number, 0)
+
     for row, object in chunk.handles {
-      directory.place(object, Location { chunk: u32(number), row: u32(row) })
+      invariant directory.count == before.count and directory.has_grown_from(before)
+      invariant is_placed_up_to(directory, before, number, row)
+
+      location = Location { chunk: u32(number), row: u32(row) }
+      prove @object_at(location) == object and before.location_of(object) == location
+      proof directory.growing_adds_no_clash(before, object)
+      directory.place(object, location)
     }
   }
 }
@@ -58,6 +75,7 @@ internal fn Storage.value(self, location: Location, component: Component) -> edi
 internal inline fn Storage.make_room(edit self, edit pool: Pool, mix: Mix) -> Location {
   proved require @is_packed()
   claim @has_room_at(result) and @mix_at(result) == mix and @has_same_objects(old self)
+  claim result.row <= @object_count()
 
   if @chains.get(mix.id)?.last is some(last) {
     row = @chunks[last].handles.size

@@ -20,3 +20,24 @@ proof fn high_bits_show(a: Serial, b: Serial, row: u32, size: Size) {
   require size.is_power_of_two(), row < size, a & (size - 1) == b & (size - 1)
   claim if (row ^ u32.wrap(b)) ^ u32.wrap(a) < size { u32.wrap(a) == u32.wrap(b) } by bits
 }
+
+// Objects that had different slots still do when there are twice as many.
+internal proof fn Directory.growing_adds_no_clash(self, before: Directory, handle: Handle) {
+  require @has_grown_from(before)
+  require every other: Handle {
+    @location_of(other) is none or before.location_of(other) is not none
+  }
+
+  claim if before.location_of(handle) is some(location) {
+    @has_slot_for(handle) and @can_store(location)
+  }
+
+  other = @occupant(handle)
+  prove other == handle or @location_of(other) is not none
+  halving_keeps_a_clash(handle, other, before.slots.size)
+}
+
+proof fn halving_keeps_a_clash(a: Handle, b: Handle, size: Int) {
+  require size > 0
+  claim if home_of(a, 2 * size) == home_of(b, 2 * size) { home_of(a, size) == home_of(b, size) }
+}

@@ -96,3 +96,12 @@ proof fn Storage.bytes_are_ignored(self, before: Storage) {
   require differ_only_in_bytes(@chunks, before.chunks)
   claim links_of(@chunks) == links_of(before.chunks) and @has_same_objects(before)
 }
+
+// Whether a directory has just those of the earlier one's objects that come before this row.
+spec fn is_placed_up_to(directory: Directory, before: Directory, chunk: Int, row: Int) -> Bool {
+  every object: Handle {
+    is_done = before.location_of(object) is some(at)
+      and (at.chunk < chunk or (at.chunk == chunk and at.row < row))
+    directory.location_of(object) == if is_done { before.location_of(object) } else { none }
+  }
+}
