@@ -38,7 +38,9 @@ internal spec data Rank { value: Int }
 internal fn Chunk.new(edit pool: Pool, mix: Mix, previous: u32?, rank: ProofOnly<Rank?>) -> Chunk {
   proved require rank is not none
   claim result.is_sound() and result.handles.is_empty() and result.ready_rows == 0
-  claim result.mix == mix and pool.layout_of(mix) == result.layout.value and pool.extends(old pool)
+  claim result.mix == mix
+    and pool.layout_of(mix) == result.layout.value
+    and pool.differs_only_in_chunks(old pool)
   claim result.previous == previous and result.next is none and result.rank == rank
 
   bytes: List<u8> = if pool.layout(mix).has_bytes() { pool.take_chunk() } else { [] }
@@ -114,5 +116,11 @@ internal spec fn differ_only_in_bytes(now: [Chunk], before: [Chunk]) -> Bool {
   now.size == before.size and every number in 0..now.size {
     identical(now[number], Chunk { ..before[number], bytes: now[number].bytes })
       and now[number].bytes.size == before[number].bytes.size
+  }
+}
+
+internal spec fn differ_only_in_handles(now: [Chunk], before: [Chunk]) -> Bool {
+  now.size == before.size and every number in 0..now.size {
+    identical(now[number], Chunk { ..before[number], handles: now[number].handles })
   }
 }

@@ -128,7 +128,7 @@ internal fn Directory.insert(edit self, edit pool: Pool, location: Location) -> 
   require not @is_full()
   proved require @can_store(location)
   claim (old self).location_of(result) is none and @location_of(result) == location
-  claim @count == old @count + 1 and @is_same_except(old self, result)
+  claim @count == old @count + 1 and @is_same_except(old self, result) and pool.extends(old pool)
 
   loop {
     if @next_serial == @end_of_lap {

@@ -280,3 +280,10 @@ spec fn Column.transfer_to(self, target: Layout) -> Transfer? {
 internal spec fn Layout.toggled_size(self, component: Component) -> Int {
   @object_size() + if @holds(component) { -component.stride } else { component.stride }
 }
+
+internal spec fn Layout.differs_by(self, other: Layout, toggled: Component) -> Bool {
+  opaque
+  every component: Component {
+    other.holds(component) == (@holds(component) != (component == toggled))
+  }
+}

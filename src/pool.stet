@@ -239,11 +239,20 @@ internal spec fn Pool.can_toggle(self, mix: Mix, component: Component) -> Bool {
 
 // Whether `to` differs from `from` by just this component, and the route has the plan between them.
 internal spec fn Route.leads(self, from: Layout, component: Component, to: Layout) -> Bool {
-  opaque
   @kept == from.kept_in(to)
     and @dropped == from.dropped_by(to)
     and to.object_size() == from.toggled_size(component)
-    and every other: Component {
-      to.holds(other) == (from.holds(other) != (other == component))
-    }
+    and from.differs_by(to, component)
+}
+
+internal spec fn Pool.differs_only_in_chunks(self, earlier: Pool) -> Bool {
+  @chunk_size == earlier.chunk_size
+    and @components == earlier.components
+    and identical(@mixes, earlier.mixes)
+    and @next_serial == earlier.next_serial
+}
+
+// Whether this component is in just one of two mixes, and they're otherwise the same.
+internal spec fn Pool.differ_by(self, a: Mix, b: Mix, component: Component) -> Bool {
+  @layout_of(a) is some(from) and @layout_of(b) is some(to) and from.differs_by(to, component)
 }

@@ -23,7 +23,12 @@ pub unique type Scene {
   claim @storage.agrees_with(@directory)
   claim @storage.is_packed()
 
-pub fn Scene.new() -> Scene { Scene { directory: Directory.new(), storage: Storage.new() } }
+pub fn Scene.new() -> Scene {
+  claim every object: Handle { not result.holds(object) }
+  claim every pool: Pool { result.belongs_to(pool) }
+
+  Scene { directory: Directory.new(), storage: Storage.new() }
+}
 
 pub fn Scene.object_count(self) -> Size { @directory.count }
 
@@ -35,7 +40,11 @@ pub fn Scene.has(self, object: Handle) -> Bool {
   @find(object) is not none
 }
 
-pub fn Scene.mix_of(self, object: Handle) -> Mix? { @storage.mix_at(try @find(object)) }
+pub fn Scene.mix_of(self, object: Handle) -> Mix? {
+  claim result == @mix_held(object)
+
+  @storage.mix_at(try @find(object))
+}
 
 // Returns a component's bytes where they lie, so "if edit scene.get(…) is some(bytes)" can change
 // them. It returns none if the object is gone or doesn't have the component.
@@ -46,6 +55,8 @@ pub fn Scene.get(self, object: Handle, component: Component) -> edit [u8]? {
 
 // Overwrites a component that the object already has.
 pub fn Scene.set(edit self, object: Handle, component: Component, bytes: [u8]) fails Problem {
+  claim succeeds == ((old self).carries(object, component) and bytes.size == component.size)
+  claim every handle: Handle { @mix_held(handle) == (old self).mix_held(handle) }
   claim if fails { identical(self, old self) }
 
   location = @locate(object)
@@ -59,6 +70,8 @@ pub fn Scene.set(edit self, object: Handle, component: Component, bytes: [u8]) f
 pub fn Scene.create(edit self, edit pool: Pool, mix: Mix) -> ignorable Handle {
   claim @has(result) and same_objects_except(self, old self, result)
   claim not (old self).has(result)
+  claim @mix_held(result) == mix and pool.extends(old pool)
+  claim if (old self).belongs_to(old pool) { @belongs_to(pool) }
 
   if @directory.is_full() { @storage.grow_directory(edit @directory) }
   location = @storage.make_room(edit pool, mix)
@@ -69,7 +82,8 @@ pub fn Scene.create(edit self, edit pool: Pool, mix: Mix) -> ignorable Handle {
 
 pub fn Scene.destroy(edit self, edit pool: Pool, object: Handle) fails Problem {
   claim succeeds == (old self).has(object)
-  claim not @has(object)
+  claim not @has(object) and pool.extends(old pool)
+  claim if (old self).belongs_to(old pool) { @belongs_to(pool) }
   claim same_objects_except(self, old self, object)
   claim if fails { identical(self, old self) }
 
@@ -86,9 +100,19 @@ pub fn Scene.add(edit self, edit pool: Pool, object: Handle, component: Componen
     fails Problem {
   claim every handle: Handle { @has(handle) == (old self).has(handle) }
   claim if fails { identical(self, old self) }
+  claim pool.extends(old pool)
+  claim if (old self).belongs_to(old pool) and (old pool).has_component(component) {
+    @belongs_to(pool)
+      and succeeds
+        == ((old self).can_toggle(old pool, object, component)
+          and not (old self).carries(object, component)
+          and bytes.size == component.size)
+      and if succeeds { @has_toggled(old self, pool, object, component) }
+  }
 
   location = @locate(object)
   check_size(component, bytes)
+  proof pool.ids_are_enough(@storage.mix_at(location), component)
   if @storage.has(location, component) { fail :component_present }
 
   moved_to = @toggle(edit pool, object, location, component)
@@ -102,8 +126,15 @@ pub fn Scene.remove(edit self, edit pool: Pool, object: Handle, component: Compo
     fails Problem {
   claim every handle: Handle { @has(handle) == (old self).has(handle) }
   claim if fails { identical(self, old self) }
+  claim pool.extends(old pool)
+  claim if (old self).belongs_to(old pool) and (old pool).has_component(component) {
+    @belongs_to(pool)
+      and succeeds == (old self).carries(object, component)
+      and if succeeds { @has_toggled(old self, pool, object, component) }
+  }
 
   location = @locate(object)
+  proof pool.ids_are_enough(@storage.mix_at(location), component)
   if not @storage.has(location, component) { fail :component_absent }
 
   @toggle(edit pool, object, location, component)
@@ -120,9 +151,16 @@ fn Scene.toggle(
   proved require @directory.location_of(object) == from
   claim every handle: Handle { @holds(handle) == (old self).holds(handle) }
   claim if succeeds { @directory.location_of(object) == result } else { identical(self, old self) }
+  claim pool.extends(old pool)
+  claim if (old self).belongs_to(old pool) and (old pool).has_component(component) {
+    @belongs_to(pool)
+      and succeeds == (old self).can_toggle(old pool, object, component)
+      and if succeeds { @has_toggled(old self, pool, object, component) }
+  }
 
   // Only this can fail, so it comes before any change.
   mix = pool.toggled(@storage.mix_at(from), component)
+  proof if pool.has_component(component) { pool.route_is_right(@storage.mix_at(from), component) }
 
   to = @storage.make_room(edit pool, mix)
   last = @storage.filler_of(from)
@@ -192,5 +230,39 @@ internal spec fn Scene.holds(self, object: Handle) -> Bool {
 }
 
 spec fn same_objects_except(a: Scene, b: Scene, changed: Handle) -> Bool {
-  every other: Handle { other == changed or a.holds(other) == b.holds(other) }
+  every other: Handle { other == changed or a.mix_held(other) == b.mix_held(other) }
+}
+
+// What `mix_of` returns.
+internal spec fn Scene.mix_held(self, object: Handle) -> Mix? {
+  @storage.mix_of_chunk((try @directory.location_of(object)).chunk)
+}
+
+// Whether `get` finds a value.
+internal spec fn Scene.carries(self, object: Handle, component: Component) -> Bool {
+  @directory.location_of(object) is some(at)
+    and @storage.layout_at(at) is some(layout)
+    and layout.has(component)
+}
+
+// This is true of a new scene, and stays true while it's used only with this pool and its
+// components.
+internal spec fn Scene.belongs_to(self, pool: Pool) -> Bool { @storage.is_laid_out_by(pool) }
+
+spec fn Scene.can_toggle(self, pool: Pool, object: Handle, component: Component) -> Bool {
+  @mix_held(object) is some(mix) and pool.can_toggle(mix, component)
+}
+
+// Whether just one object has changed its mix, and by just this component.
+spec fn Scene.has_toggled(
+  self,
+  before: Scene,
+  pool: Pool,
+  object: Handle,
+  component: Component,
+) -> Bool {
+  same_objects_except(self, before, object)
+    and before.mix_held(object) is some(from)
+    and @mix_held(object) is some(to)
+    and pool.differ_by(from, to, component)
 }

@@ -3,9 +3,9 @@
 part proofs/storage
 
 import ./batch { Batch }
-import ./chunk { Chunk, Rank, differ_only_in_bytes }
+import ./chunk { Chunk, Rank, differ_only_in_bytes, differ_only_in_handles }
 import ./directory { Directory, Handle, Location }
-import ./layout { Column, Component }
+import ./layout { Column, Component, Layout }
 import ./pool { Mix, Pool }
 import ./rows
 
@@ -75,6 +75,8 @@ internal fn Storage.value(self, location: Location, component: Component) -> edi
 internal inline fn Storage.make_room(edit self, edit pool: Pool, mix: Mix) -> Location {
   proved require @is_packed()
   claim @has_room_at(result) and @mix_at(result) == mix and @has_same_objects(old self)
+  claim @keeps_mixes_of(old self) and pool.differs_only_in_chunks(old pool)
+  claim if (old self).is_laid_out_by(old pool) { @is_laid_out_by(pool) }
   claim result.row <= @object_count()
 
   if @chains.get(mix.id)?.last is some(last) {
@@ -88,6 +90,8 @@ internal inline fn Storage.make_room(edit self, edit pool: Pool, mix: Mix) -> Lo
 fn Storage.prepare_rows(edit self, edit pool: Pool, mix: Mix) -> Location {
   proved require @is_packed()
   claim @has_room_at(result) and @mix_at(result) == mix and @has_same_objects(old self)
+  claim @keeps_mixes_of(old self) and pool.differs_only_in_chunks(old pool)
+  claim if (old self).is_laid_out_by(old pool) { @is_laid_out_by(pool) }
 
   number = if @chains.get(mix.id)?.last is some(last) and not @chunks[last].is_full() {
     last
@@ -108,6 +112,7 @@ internal fn Storage.insert(edit self, location: Location, object: Handle) {
   }
 
   claim links_of(@chunks) == links_of(old @chunks)
+  claim differ_only_in_handles(@chunks, old @chunks)
 
   @chunks[location.chunk].handles.push(object)
 }
@@ -125,6 +130,7 @@ internal inline fn Storage.move(
 ) {
   proved require @has_room_at(to) and @can_fill(from, last) and @mix_at(to) != @mix_at(from)
   claim @is_packed() and @object_count() == (old self).object_count()
+  claim (old self).keeps_mixes_of(self) and pool.differs_only_in_chunks(old pool)
   claim every at: Location {
     @object_at(at)
       == if at == to { some(object) } else { (old self).object_after_fill(at, from, last) }
@@ -147,6 +153,7 @@ internal inline fn Storage.move(
 internal inline fn Storage.remove(edit self, edit pool: Pool, hole: Location, last: Location) {
   proved require @is_packed() and @can_fill(hole, last)
   claim @is_packed() and @object_count() == (old self).object_count() - 1
+  claim (old self).keeps_mixes_of(self) and pool.differs_only_in_chunks(old pool)
   claim every at: Location {
     @object_at(at) == (old self).object_after_fill(at, hole, last)
   }
@@ -161,6 +168,7 @@ internal inline fn Storage.remove(edit self, edit pool: Pool, hole: Location, la
 
 inline fn Storage.shift_handle(edit self, hole: Location, last: Location) {
   proved require @is_packed() and @can_fill(hole, last)
+  claim differ_only_in_handles(@chunks, old @chunks)
   claim @is_packed_except(last.chunk) and @chunks[last.chunk].handles.size == last.row
   claim @object_count() == (old self).object_count() - 1
   claim every at: Location {
@@ -189,6 +197,8 @@ fn Storage.extend_chain(edit self, edit pool: Pool, mix: Mix) -> u32 {
 
   claim @is_packed_except(result) and @has_same_objects(old self)
   claim @chunks[result].mix == mix and @chunks[result].handles.is_empty()
+  claim @keeps_mixes_of(old self) and pool.differs_only_in_chunks(old pool)
+  claim if (old self).is_laid_out_by(old pool) { @is_laid_out_by(pool) }
 
   @chains.grow_to(Int(mix.id) + 1, Chain {})
   edit chain = @chains[mix.id]
@@ -215,6 +225,7 @@ fn Storage.extend_chain(edit self, edit pool: Pool, mix: Mix) -> u32 {
 fn Storage.shorten_chain(edit self, edit pool: Pool, number: u32) {
   proved require @is_packed_except(number) and @chunks[number].handles.is_empty()
   claim @is_packed() and @has_same_objects(old self)
+  claim (old self).keeps_mixes_of(self) and pool.differs_only_in_chunks(old pool)
 
   edit chain = @chains[@chunks[number].mix.id]
   chain.last = @chunks[number].previous
@@ -360,4 +371,29 @@ internal spec fn Storage.object_after_fill(
   last: Location,
 ) -> Handle? {
   if at == last { none } else if at == hole { @object_at(last) } else { @object_at(at) }
+}
+
+// Whether each chunk has the layout that this pool gives its mix.
+internal spec fn Storage.is_laid_out_by(self, pool: Pool) -> Bool {
+  every chunk in @chunks {
+    if chunk.is_in_use() { pool.layout_of(chunk.mix) == chunk.layout.value }
+  }
+}
+
+// Whether each chunk that the other uses is in use here, for the same mix.
+internal spec fn Storage.keeps_mixes_of(self, other: Storage) -> Bool {
+  every number, chunk in other.chunks {
+    if chunk.is_in_use() {
+      number < @chunks.size
+        and @chunks[number].is_in_use()
+        and @chunks[number].mix == chunk.mix
+        and @chunks[number].layout.value == chunk.layout.value
+    }
+  }
+}
+
+internal spec fn Storage.mix_of_chunk(self, number: u32) -> Mix? { @chunks.get(number)?.mix }
+
+internal spec fn Storage.layout_at(self, at: Location) -> Layout? {
+  (try @chunks.get(at.chunk)).layout.value
 }
