@@ -122,10 +122,18 @@ fn in_order(components: [Component]) -> List<Component> {
 }
 
 // The number of objects in a full chunk, or none if they have no bytes and so need no chunk.
-pub fn Pool.capacity(self, mix: Mix) -> Size? { @layout(mix).capacity }
+pub fn Pool.capacity(self, mix: Mix) -> Size? {
+  claim @layout_of(mix) is some(layout) and result == layout.capacity
+
+  @layout(mix).capacity
+}
 
 // Where a component's array starts in each of a mix's chunks, or none if it isn't in the mix.
-pub fn Pool.offset(self, mix: Mix, component: Component) -> Size? { @layout(mix).offset(component) }
+pub fn Pool.offset(self, mix: Mix, component: Component) -> Size? {
+  claim @layout_of(mix) is some(layout) and result == layout.offset(component)
+
+  @layout(mix).offset(component)
+}
 
 // The number of chunks that scenes have returned, and that are waiting to be used again.
 pub fn Pool.free_chunk_count(self) -> Size { @free_chunks.size }

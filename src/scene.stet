@@ -1,5 +1,7 @@
 // A scene ties the directory of its objects to the storage that holds their bytes.
 
+part proofs/scene
+
 import ./batch { Batch }
 import ./directory { Directory, Handle, Location }
 import ./layout { Component }

@@ -397,3 +397,16 @@ internal spec fn Storage.mix_of_chunk(self, number: u32) -> Mix? { @chunks.get(n
 internal spec fn Storage.layout_at(self, at: Location) -> Layout? {
   (try @chunks.get(at.chunk)).layout.value
 }
+
+// The number of the pool's chunks that a mix has.
+internal spec fn Storage.chunks_in(self, mix: Mix) -> Int { chunks_in(@chunks, mix) }
+
+internal spec fn Storage.objects_in(self, mix: Mix) -> Int { objects_in(@chunks, mix) }
+
+spec fn chunks_in(chunks: [Chunk], mix: Mix) -> Int {
+  chunks.count(chunk => chunk.mix == mix and not chunk.bytes.is_empty())
+}
+
+spec fn objects_in(chunks: [Chunk], mix: Mix) -> Int {
+  chunks.sum(chunk => if chunk.mix == mix { chunk.handles.size } else { 0 })
+}

@@ -105,3 +105,59 @@ spec fn is_placed_up_to(directory: Directory, before: Directory, chunk: Int, row
     directory.location_of(object) == if is_done { before.location_of(object) } else { none }
   }
 }
+
+// Of any two chunks that a mix has, at least one is full, and neither is empty.
+internal proof fn Storage.one_chunk_has_room(self, a: Size, b: Size) {
+  require @is_packed(), a < b < @chunks.size, @chunks[a].mix == @chunks[b].mix
+  require @chunks[a].is_in_use(), @chunks[b].is_in_use()
+  claim @chunks[a].is_full() or @chunks[b].is_full()
+  claim not @chunks[a].handles.is_empty() and not @chunks[b].handles.is_empty()
+
+  links = links_of(@chunks)
+  prove links[a].next is not none or links[b].next is not none
+}
+
+internal proof fn Storage.uses_fewest_chunks(self, pool: Pool, mix: Mix) {
+  require @is_packed(), @is_laid_out_by(pool)
+  claim if pool.layout_of(mix)?.capacity is some(capacity) {
+    (@chunks_in(mix) - 1) * capacity < @objects_in(mix) <= @chunks_in(mix) * capacity
+  } else {
+    @chunks_in(mix) == 0
+  }
+
+  if pool.layout_of(mix)?.capacity is some(capacity) {
+    last = @chunks.find_where(
+      chunk => chunk.is_in_use() and chunk.mix == mix and not chunk.is_full()
+    ) else @chunks.size
+    prove every number, chunk in @chunks {
+      if chunk.is_in_use() and chunk.mix == mix and number > last { chunk.is_full() }
+    } by {
+      @one_chunk_has_room(last, number)
+    }
+
+    full_chunks_add_up(@chunks, mix, capacity, last)
+  } else {
+    prove every chunk in @chunks { chunk.mix != mix or chunk.bytes.is_empty() }
+  }
+}
+
+proof fn full_chunks_add_up(chunks: [Chunk], mix: Mix, capacity: Int, last: Int) {
+  spec spare = chunks_in(chunks, mix) * capacity - objects_in(chunks, mix)
+
+  require capacity >= 1,
+    every number, chunk in chunks {
+      count = chunk.handles.size
+      chunk.mix != mix
+        or if chunk.bytes.is_empty() {
+          count == 0
+        } else {
+          count == capacity or (number == last and 0 < count < capacity)
+        }
+    }
+
+  claim if last < chunks.size { 0 <= spare < capacity } else { spare == 0 }
+
+  if chunks.size > 0 {
+    full_chunks_add_up(chunks[..chunks.size - 1], mix, capacity, last)
+  }
+}
