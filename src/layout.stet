@@ -269,7 +269,11 @@ internal spec fn Layout.kept_in(self, target: Layout) -> [Transfer] {
 
 internal spec fn Layout.dropped_by(self, target: Layout) -> [Strip] {
   opaque
-  @columns.filter_map(column => if target.has(column.component) { none } else { column.strip() })
+  @columns.filter_map(column => column.left_out_of(target))
+}
+
+spec fn Column.left_out_of(self, target: Layout) -> Strip? {
+  if target.has(@component) { none } else { @strip() }
 }
 
 spec fn Column.transfer_to(self, target: Layout) -> Transfer? {
@@ -285,5 +289,25 @@ internal spec fn Layout.differs_by(self, other: Layout, toggled: Component) -> B
   opaque
   every component: Component {
     other.holds(component) == (@holds(component) != (component == toggled))
+  }
+}
+
+internal spec fn Layout.strip_of(self, component: Component) -> Strip {
+  Strip { offset: @offset(component) else 0, stride: component.stride }
+}
+
+internal spec fn Layout.has_strip(self, strip: Strip) -> Bool {
+  opaque
+  @strips.has(strip)
+}
+
+internal spec fn Layout.has_cell(self, strip: Strip, row: Int) -> Bool {
+  @has_strip(strip) and 0 <= row < (@capacity else 0)
+}
+
+// Whether these are some of its arrays, with no repeats.
+internal spec fn Layout.has_strips(self, strips: [Strip]) -> Bool {
+  every j, strip in strips {
+    @has_strip(strip) and every i in 0..j { strips[i] != strip }
   }
 }
