@@ -9,6 +9,9 @@ spec fn is_inside(bytes: [u8], strip: Strip, row: Int) -> Bool {
 // It's empty if the cell isn't inside these bytes.
 internal spec fn cell_of(bytes: [u8], strip: Strip, row: Int) -> [u8] {
   opaque
+
+  claim result.size == 0 or result.size == strip.stride
+
   start = strip.offset + row * strip.stride
   if is_inside(bytes, strip, row) { bytes[start..start + strip.stride] } else { [] }
 }

@@ -1,7 +1,8 @@
 // A chunk that a scene is using. Each of its objects is a row, with a value in every column.
 
 import ./batch { Batch }
-import ./directory { Handle }
+import ./cells { cell_of }
+import ./directory { Handle, Location }
 import ./layout { Column, Component, Layout }
 import ./pool { Mix, Pool }
 
@@ -123,4 +124,17 @@ internal spec fn differ_only_in_handles(now: [Chunk], before: [Chunk]) -> Bool {
   now.size == before.size and every number in 0..now.size {
     identical(now[number], Chunk { ..before[number], handles: now[number].handles })
   }
+}
+
+// A row's bytes for a component, with their padding. It's none unless the row is used or ready.
+internal spec fn Chunk.cell(self, row: Size, component: Component) -> [u8]? {
+  if @is_in_use() and row < @ready_rows and @layout.value.holds(component) {
+    cell_of(@bytes, @layout.value.strip_of(component), row)
+  } else {
+    none
+  }
+}
+
+internal spec fn cell_at(chunks: [Chunk], at: Location, component: Component) -> [u8]? {
+  (try chunks.get(at.chunk)).cell(at.row, component)
 }

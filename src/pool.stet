@@ -264,3 +264,11 @@ internal spec fn Pool.differs_only_in_chunks(self, earlier: Pool) -> Bool {
 internal spec fn Pool.differ_by(self, a: Mix, b: Mix, component: Component) -> Bool {
   @layout_of(a) is some(from) and @layout_of(b) is some(to) and from.differs_by(to, component)
 }
+
+// Whether its plan is the one for these layouts, and an id means the same component in both.
+internal spec fn Route.suits(self, from: Layout, to: Layout) -> Bool {
+  opaque
+  @kept == from.kept_in(to) and @dropped == from.dropped_by(to) and every component: Component {
+    if from.holds(component) { to.has(component) == to.holds(component) }
+  }
+}

@@ -1,14 +1,53 @@
 // Moves the bytes of an object that leaves a mix, and of that mix's last object, which fills the
 // hole. The row that the last object gives up is left as zeros, ready for the next one.
 
-import ./cells { cell_of, with_cell, zeros }
-import ./chunk { Chunk, differ_only_in_bytes }
+part proofs/rows
+
+import ./cells { cell_is_inside, cell_of, one_cell_changes, with_cell, zeros }
+import ./chunk { Chunk, cell_at, differ_only_in_bytes }
 import ./directory { Location }
-import ./layout { Strip, Transfer }
+import ./layout { Component, Layout, Strip, Transfer }
+import ./pool { Route }
 import ./values { shift, shift_both }
 
+// Sends an object's remaining values to `to`, and fills its hole.
+internal inline fn move(
+  edit chunks: [Chunk],
+  route: Route,
+  to: Location,
+  hole: Location,
+  last: Location,
+) {
+  spec fill = Fill { chunks: old chunks, hole, last }
+
+  claim differ_only_in_bytes(chunks, old chunks)
+  claim if fill.is_sound() and fill.can_send(route, to) { fill.has_sent(chunks, to) }
+
+  transfer(edit chunks, route.kept, to, hole, last)
+  spec midway = chunks
+  if not route.dropped.is_empty() { discard(edit chunks, route.dropped, hole, last) }
+  proof if fill.is_sound() and fill.can_send(route, to) {
+    fill.moves_a_row(route, to, midway, chunks)
+  }
+}
+
+// Drops an object's values, and fills its hole.
+internal inline fn remove(edit chunks: [Chunk], layout: Layout, hole: Location, last: Location) {
+  spec fill = Fill { chunks: old chunks, hole, last }
+
+  claim differ_only_in_bytes(chunks, old chunks)
+  claim if fill.is_sound() and layout == fill.chunks[hole.chunk].layout.value {
+    fill.is_done(chunks)
+  }
+
+  discard(edit chunks, layout.strips, hole, last)
+  proof if fill.is_sound() and layout == fill.chunks[hole.chunk].layout.value {
+    fill.drops_a_row(chunks)
+  }
+}
+
 // Fills the hole in each array that both mixes have, and sends what was there to `to`.
-internal inline fn transfer(
+inline fn transfer(
   edit chunks: [Chunk],
   transfers: [Transfer],
   to: Location,
@@ -66,7 +105,7 @@ internal inline fn transfer(
 }
 
 // Fills the hole in some arrays, and drops what was there.
-internal inline fn discard(edit chunks: [Chunk], strips: [Strip], hole: Location, last: Location) {
+inline fn discard(edit chunks: [Chunk], strips: [Strip], hole: Location, last: Location) {
   spec fill = Fill { chunks: old chunks, hole, last }
 
   claim differ_only_in_bytes(chunks, old chunks)
@@ -122,39 +161,58 @@ inline fn two_cells(
   })
 }
 
-// A plain version of the code above, which starts from these chunks and copies whole cells.
+// The chunks as they are before `last` fills a hole.
 internal spec data Fill { chunks: List<Chunk>, hole: Location, last: Location }
 
-// A chunk's bytes once the hole has been filled in some arrays.
-internal spec fn Fill.after(self, strips: [Strip], chunk: Int) -> [u8] {
-  decreases strips.size
+spec fn Fill.has_row(self, at: Location) -> Bool {
+  at.chunk < @chunks.size
+    and @chunks[at.chunk].is_in_use()
+    and at.row < @chunks[at.chunk].ready_rows
+}
 
-  if not (0 <= chunk < @chunks.size) { return [] }
-  strip = strips.last() else return @chunks[chunk].bytes
-  earlier = strips[..strips.size - 1]
-  bytes = @after(earlier, chunk)
-  filler = cell_of(@after(earlier, @last.chunk), strip, @last.row)
-  filled = if chunk == @hole.chunk and @hole != @last {
-    with_cell(bytes, strip, @hole.row, filler)
-  } else {
-    bytes
-  }
+internal spec fn Fill.is_sound(self) -> Bool {
+  @has_row(@hole)
+    and @has_row(@last)
+    and @chunks[@hole.chunk].is_sound()
+    and @chunks[@last.chunk].is_sound()
+    and @chunks[@hole.chunk].layout.value == @chunks[@last.chunk].layout.value
+}
 
-  if chunk == @last.chunk {
-    with_cell(filled, strip, @last.row, zeros(strip.stride))
-  } else {
-    filled
+// Whether the route was planned for these two layouts.
+internal spec fn Fill.can_send(self, route: Route, to: Location) -> Bool {
+  if not (@has_row(to) and @has_row(@hole)) { return false }
+  from = @chunks[@hole.chunk].layout.value
+  target = @chunks[to.chunk].layout.value
+  @chunks[to.chunk].is_sound()
+    and to.chunk != @hole.chunk
+    and to.chunk != @last.chunk
+    and route.suits(from, target)
+}
+
+// The last row's values are now in the hole, and zeros are in their place. No others have changed.
+internal spec fn Fill.cell_after(self, at: Location, component: Component) -> [u8]? {
+  cell = try cell_at(@chunks, if at == @hole { @last } else { at }, component)
+  if at == @last { zeros(component.stride) } else { cell }
+}
+
+internal spec fn Fill.is_done(self, now: [Chunk]) -> Bool {
+  every at: Location {
+    every component: Component { cell_at(now, at, component) == @cell_after(at, component) }
   }
 }
 
-// The bytes of the chunk that the hole's values are sent to.
-internal spec fn Fill.sent(self, transfers: [Transfer], to: Location) -> [u8] {
-  decreases transfers.size
-
-  array = transfers.last() else return @after([], to.chunk)
-  earlier = transfers[..transfers.size - 1]
-  value = cell_of(@after(sources(earlier), @hole.chunk), array.from, @hole.row)
-  with_cell(@sent(earlier, to), array.to(), to.row, value)
+// The same, except that `to` has the hole's old value for each component that both have.
+internal spec fn Fill.has_sent(self, now: [Chunk], to: Location) -> Bool {
+  every at: Location {
+    every component: Component {
+      cell = cell_at(now, at, component)
+      if at != to {
+        cell == @cell_after(at, component)
+      } else {
+        cell is none
+          or cell_at(@chunks, @hole, component) is none
+          or cell == cell_at(@chunks, @hole, component)
+      }
+    }
+  }
 }
-
-internal spec fn sources(transfers: [Transfer]) -> [Strip] { transfers.map(array => array.from) }

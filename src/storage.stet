@@ -143,8 +143,7 @@ internal inline fn Storage.move(
   // The bytes come last. They're seldom in the cache, and the caller can run on while they load.
   route = pool.route(mix, component)
   spec shifted = self
-  rows.transfer(edit @chunks, route.kept, to, from, last)
-  if not route.dropped.is_empty() { rows.discard(edit @chunks, route.dropped, from, last) }
+  rows.move(edit @chunks, route.value, to, from, last)
   proof @bytes_are_ignored(shifted)
   if last.row == 0 { @shorten_chain(edit pool, last.chunk) }
 }
@@ -161,7 +160,7 @@ internal inline fn Storage.remove(edit self, edit pool: Pool, hole: Location, la
   mix = @mix_at(hole)
   @shift_handle(hole, last)
   spec shifted = self
-  rows.discard(edit @chunks, pool.layout(mix).strips, hole, last)
+  rows.remove(edit @chunks, pool.layout(mix).value, hole, last)
   proof @bytes_are_ignored(shifted)
   if last.row == 0 { @shorten_chain(edit pool, last.chunk) }
 }

@@ -70,7 +70,7 @@ internal proof fn Layout.strips_are_apart(self, a: Strip, b: Strip) {
 
   require @has_strip(a), @has_strip(b)
 
-  claim a.offset + rows * a.stride <= @byte_count()
+  claim @has_bytes() and a.offset + rows * a.stride <= @byte_count()
   claim a == b or a.offset + rows * a.stride <= b.offset or b.offset + rows * b.stride <= a.offset
 
   unfold @is_carved()
