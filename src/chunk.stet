@@ -1,9 +1,9 @@
 // A chunk that a scene is using. Each of its objects is a row, with a value in every column.
 
 import ./batch { Batch }
-import ./cells { cell_of }
+import ./cells { cell_is_inside, cell_of, other_cells_stay, zeros }
 import ./directory { Handle, Location }
-import ./layout { Column, Component, Layout }
+import ./layout { Column, Component, Layout, Strip }
 import ./pool { Mix, Pool }
 
 // A row's number is a u32.
@@ -71,16 +71,40 @@ internal fn Chunk.value(self, row: u32, component: Component) -> edit [u8]? {
 }
 
 internal fn Chunk.prepare_rows(edit self) {
-  proved require @is_sound()
+  proved require @is_sound() and @is_in_use()
   claim identical(self, Chunk { ..old self, bytes: @bytes, ready_rows: @ready_rows })
   claim @is_sound() and (@ready_rows == @capacity or @ready_rows > old @ready_rows)
-
-  end = min(@capacity, @ready_rows + @ready_rows.clamp(min_batch, max_batch))
-  for strip in @layout.strips {
-    @bytes[strip.start_of(@ready_rows)..strip.start_of(end)].fill(0)
+  claim every row: Size {
+    every component: Component {
+      if @cell(row, component) is some(cell) {
+        cell == ((old self).cell(row, component) else zeros(component.stride))
+      }
+    }
   }
 
+  end = min(@capacity, @ready_rows + @ready_rows.clamp(min_batch, max_batch))
+  proof @layout.value.strips_match_components()
+  zero_rows(edit @bytes, @layout.value, @ready_rows, end)
   @ready_rows = end
+}
+
+inline fn zero_rows(edit bytes: [u8], layout: Layout, start: Size, end: Size) {
+  proved require bytes.size == layout.byte_count() and end <= (layout.capacity else end)
+  claim are_zeroed(bytes, old bytes, layout, layout.strips, start, end)
+
+  for at, strip in layout.strips {
+    invariant are_zeroed(bytes, old bytes, layout, layout.strips[..at], start, end)
+
+    spec before = bytes
+    bytes[strip.start_of(start)..strip.start_of(end)].fill(0)
+    proof {
+      layout.strips_are_apart(strip, strip)
+      other_cells_stay(layout, bytes, before, strip, start, end)
+      prove every row in start..end { cell_of(bytes, strip, row) == zeros(strip.stride) } by {
+        cell_is_inside(layout, bytes, strip, row)
+      }
+    }
+  }
 }
 
 internal fn Chunk.scan<E>(self, column: Column, visit: fn([u8], Batch) fails E) fails E {
@@ -137,4 +161,26 @@ internal spec fn Chunk.cell(self, row: Size, component: Component) -> [u8]? {
 
 internal spec fn cell_at(chunks: [Chunk], at: Location, component: Component) -> [u8]? {
   (try chunks.get(at.chunk)).cell(at.row, component)
+}
+
+spec fn are_zeroed(
+  now: [u8],
+  before: [u8],
+  layout: Layout,
+  strips: [Strip],
+  start: Int,
+  end: Int,
+) -> Bool {
+  every strip: Strip {
+    every row: Size {
+      if layout.has_cell(strip, row) {
+        cell_of(now, strip, row)
+          == if strips.has(strip) and start <= row < end {
+            zeros(strip.stride)
+          } else {
+            cell_of(before, strip, row)
+          }
+      }
+    }
+  }
 }

@@ -3,11 +3,12 @@
 part proofs/storage
 
 import ./batch { Batch }
-import ./chunk { Chunk, Rank, differ_only_in_bytes, differ_only_in_handles }
+import ./cells { zeros }
+import ./chunk { Chunk, Rank, cell_at, differ_only_in_bytes, differ_only_in_handles }
 import ./directory { Directory, Handle, Location }
 import ./layout { Column, Component, Layout }
 import ./pool { Mix, Pool }
-import ./rows
+import ./rows { Fill }
 
 // The numbers of a mix's first and last chunks, which are none while it has no objects.
 type Chain { first: u32? = none, last: u32? = none, is_listed: Bool = false }
@@ -77,6 +78,7 @@ internal inline fn Storage.make_room(edit self, edit pool: Pool, mix: Mix) -> Lo
   claim @has_room_at(result) and @mix_at(result) == mix and @has_same_objects(old self)
   claim @keeps_mixes_of(old self) and pool.differs_only_in_chunks(old pool)
   claim if (old self).is_laid_out_by(old pool) { @is_laid_out_by(pool) }
+  claim @keeps_bytes_of(old self)
   claim result.row <= @object_count()
 
   if @chains.get(mix.id)?.last is some(last) {
@@ -92,6 +94,7 @@ fn Storage.prepare_rows(edit self, edit pool: Pool, mix: Mix) -> Location {
   claim @has_room_at(result) and @mix_at(result) == mix and @has_same_objects(old self)
   claim @keeps_mixes_of(old self) and pool.differs_only_in_chunks(old pool)
   claim if (old self).is_laid_out_by(old pool) { @is_laid_out_by(pool) }
+  claim @keeps_bytes_of(old self)
 
   number = if @chains.get(mix.id)?.last is some(last) and not @chunks[last].is_full() {
     last
@@ -128,12 +131,20 @@ internal inline fn Storage.move(
   to: Location,
   last: Location,
 ) {
+  spec is_routed = (old self).belongs_to(old pool)
+    and (old pool).has_component(component)
+    and (old pool).route_of((old self).mix_at(from), component)?.mix == (old self).mix_at(to)
+
   proved require @has_room_at(to) and @can_fill(from, last) and @mix_at(to) != @mix_at(from)
   claim @is_packed() and @object_count() == (old self).object_count()
   claim (old self).keeps_mixes_of(self) and pool.differs_only_in_chunks(old pool)
   claim every at: Location {
     @object_at(at)
       == if at == to { some(object) } else { (old self).object_after_fill(at, from, last) }
+  }
+
+  claim if is_routed {
+    @spare_rows_are_zeros() and @has_moved_values(old self, from, to, last)
   }
 
   mix = @mix_at(from)
@@ -143,8 +154,17 @@ internal inline fn Storage.move(
   // The bytes come last. They're seldom in the cache, and the caller can run on while they load.
   route = pool.route(mix, component)
   spec shifted = self
+  spec fill = Fill { chunks: @chunks, hole: from, last }
+  prove if is_routed { fill.is_sound() and fill.can_send(route.value, to) } by {
+    pool.route_is_right(mix, component)
+  }
+
   rows.move(edit @chunks, route.value, to, from, last)
   proof @bytes_are_ignored(shifted)
+  prove if is_routed {
+    @spare_rows_are_zeros() and @has_moved_values(old self, from, to, last)
+  }
+
   if last.row == 0 { @shorten_chain(edit pool, last.chunk) }
 }
 
@@ -155,6 +175,16 @@ internal inline fn Storage.remove(edit self, edit pool: Pool, hole: Location, la
   claim (old self).keeps_mixes_of(self) and pool.differs_only_in_chunks(old pool)
   claim every at: Location {
     @object_at(at) == (old self).object_after_fill(at, hole, last)
+  }
+
+  claim if (old self).belongs_to(old pool) {
+    @spare_rows_are_zeros() and every at: Location {
+      every component: Component {
+        if @object_at(at) is not none {
+          @cell(at, component) == (old self).cell(if at == hole { last } else { at }, component)
+        }
+      }
+    }
   }
 
   mix = @mix_at(hole)
@@ -198,6 +228,7 @@ fn Storage.extend_chain(edit self, edit pool: Pool, mix: Mix) -> u32 {
   claim @chunks[result].mix == mix and @chunks[result].handles.is_empty()
   claim @keeps_mixes_of(old self) and pool.differs_only_in_chunks(old pool)
   claim if (old self).is_laid_out_by(old pool) { @is_laid_out_by(pool) }
+  claim @keeps_bytes_of(old self)
 
   @chains.grow_to(Int(mix.id) + 1, Chain {})
   edit chain = @chains[mix.id]
@@ -223,7 +254,7 @@ fn Storage.extend_chain(edit self, edit pool: Pool, mix: Mix) -> u32 {
 // Releases the last chunk of a chain.
 fn Storage.shorten_chain(edit self, edit pool: Pool, number: u32) {
   proved require @is_packed_except(number) and @chunks[number].handles.is_empty()
-  claim @is_packed() and @has_same_objects(old self)
+  claim @is_packed() and @has_same_objects(old self) and @keeps_bytes_of(old self)
   claim (old self).keeps_mixes_of(self) and pool.differs_only_in_chunks(old pool)
 
   edit chain = @chains[@chunks[number].mix.id]
@@ -408,4 +439,51 @@ spec fn chunks_in(chunks: [Chunk], mix: Mix) -> Int {
 
 spec fn objects_in(chunks: [Chunk], mix: Mix) -> Int {
   chunks.sum(chunk => if chunk.mix == mix { chunk.handles.size } else { 0 })
+}
+
+internal spec fn Storage.cell(self, at: Location, component: Component) -> [u8]? {
+  cell_at(@chunks, at, component)
+}
+
+// Whether each row that's ready for a new object holds zeros.
+internal spec fn Storage.spare_rows_are_zeros(self) -> Bool {
+  every at: Location {
+    every component: Component {
+      if @object_at(at) is none and @cell(at, component) is some(cell) {
+        cell == zeros(component.stride)
+      }
+    }
+  }
+}
+
+internal spec fn Storage.belongs_to(self, pool: Pool) -> Bool {
+  @is_laid_out_by(pool) and @spare_rows_are_zeros()
+}
+
+// Whether no object's values have changed, and no spare row has been soiled.
+internal spec fn Storage.keeps_bytes_of(self, before: Storage) -> Bool {
+  (if before.spare_rows_are_zeros() { @spare_rows_are_zeros() }) and every at: Location {
+    every component: Component {
+      if before.object_at(at) is not none { @cell(at, component) == before.cell(at, component) }
+    }
+  }
+}
+
+internal spec fn Storage.has_moved_values(
+  self,
+  before: Storage,
+  from: Location,
+  to: Location,
+  last: Location,
+) -> Bool {
+  every at: Location {
+    every component: Component {
+      cell = @cell(at, component)
+      if at == to {
+        cell is none or before.cell(from, component) is none or cell == before.cell(from, component)
+      } else {
+        @object_at(at) is none or cell == before.cell(if at == from { last } else { at }, component)
+      }
+    }
+  }
 }

@@ -59,5 +59,17 @@ internal proof fn Pool.route_is_right(self, mix: Mix, component: Component) {
     @layout_of(mix) is some(from)
       and @layout_of(route.mix) is some(to)
       and route.leads(from, component, to)
+      and route.suits(from, to)
+  }
+
+  if @route_of(mix, component) is some(route)
+      and @layout_of(mix) is some(from)
+      and @layout_of(route.mix) is some(to) {
+    prove every other: Component {
+      if from.holds(other) { to.has(other) == to.holds(other) }
+    } by {
+      @ids_are_enough(mix, other)
+      @ids_are_enough(route.mix, other)
+    }
   }
 }
