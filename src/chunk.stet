@@ -1,7 +1,9 @@
 // A chunk that a scene is using. Each of its objects is a row, with a value in every column.
 
+part proofs/chunk
+
 import ./batch { Batch }
-import ./cells { cell_is_inside, cell_of, other_cells_stay, zeros }
+import ./cells { cell_is_inside, cell_of, is_same_outside, other_cells_stay, zeros }
 import ./directory { Handle, Location }
 import ./layout { Column, Component, Layout, Strip }
 import ./pool { Mix, Pool }
@@ -68,6 +70,28 @@ internal fn Chunk.is_full(self) -> Bool { @handles.size == @capacity }
 internal fn Chunk.value(self, row: u32, component: Component) -> edit [u8]? {
   start = (try @layout.offset(component)) + Int(row) * component.stride
   @bytes[start..start + component.size]
+}
+
+// Overwrites a row's value, or returns false if the chunk lacks the component.
+internal inline fn Chunk.write(edit self, row: u32, component: Component, bytes: [u8]) -> Bool {
+  claim result == @layout.has(component) and (result or identical(self, old self))
+  claim identical(self, Chunk { ..old self, bytes: @bytes }) and @bytes.size == old @bytes.size
+  claim if (old self).is_sound() and (old self).cell(row, component) is not none {
+    @cell(row, component) is some(cell) and bytes.is_prefix_of(cell) and every at: Size {
+      every other: Component {
+        (at == row and other == component) or @cell(at, other) == (old self).cell(at, other)
+      }
+    }
+  }
+
+  edit value = @value(row, component) else return false
+  value.copy_from(bytes)
+  proof if @is_sound() and @cell(row, component) is not none and component.stride > 0 {
+    @other_values_stay(old self, component, row, row + 1)
+    @cell_is_in_place(row, component)
+  }
+
+  true
 }
 
 internal fn Chunk.prepare_rows(edit self) {
@@ -163,24 +187,12 @@ internal spec fn cell_at(chunks: [Chunk], at: Location, component: Component) ->
   (try chunks.get(at.chunk)).cell(at.row, component)
 }
 
-spec fn are_zeroed(
-  now: [u8],
-  before: [u8],
-  layout: Layout,
-  strips: [Strip],
-  start: Int,
-  end: Int,
-) -> Bool {
-  every strip: Strip {
-    every row: Size {
-      if layout.has_cell(strip, row) {
-        cell_of(now, strip, row)
-          == if strips.has(strip) and start <= row < end {
-            zeros(strip.stride)
-          } else {
-            cell_of(before, strip, row)
-          }
-      }
-    }
-  }
+// Whether a value is aligned, and lies inside the chunk where its layout says.
+internal spec fn Chunk.is_in_place(self, row: Size, component: Component) -> Bool {
+  cell = @cell(row, component) else return true
+  start = @layout.value.strip_of(component).offset + row * component.stride
+  @layout.has(component)
+    and start % component.alignment == 0
+    and start + component.stride <= @bytes.size
+    and cell == @bytes[start..start + component.stride]
 }

@@ -3,6 +3,7 @@
 part proofs/scene
 
 import ./batch { Batch }
+import ./cells { zeros }
 import ./directory { Directory, Handle, Location }
 import ./layout { Component }
 import ./pool { Mix, Pool }
@@ -59,12 +60,21 @@ pub fn Scene.get(self, object: Handle, component: Component) -> edit [u8]? {
 pub fn Scene.set(edit self, object: Handle, component: Component, bytes: [u8]) fails Problem {
   claim succeeds == ((old self).carries(object, component) and bytes.size == component.size)
   claim every handle: Handle { @mix_held(handle) == (old self).mix_held(handle) }
+  claim every pool: Pool {
+    if (old self).belongs_to(pool) and pool.has_component(component) {
+      @belongs_to(pool)
+        and same_values_except(self, old self, object, component)
+        and if succeeds { @stores(object, component, bytes) }
+    }
+  } by {
+    if (old self).mix_held(object) is some(mix) { pool.ids_are_enough(mix, component) }
+  }
+
   claim if fails { identical(self, old self) }
 
   location = @locate(object)
   check_size(component, bytes)
-  edit value = @storage.value(location, component) else fail :component_absent
-  value.copy_from(bytes)
+  if not @storage.write(location, component, bytes) { fail :component_absent }
   @recent_changes += 1
 }
 
@@ -73,7 +83,13 @@ pub fn Scene.create(edit self, edit pool: Pool, mix: Mix) -> ignorable Handle {
   claim @has(result) and same_objects_except(self, old self, result)
   claim not (old self).has(result)
   claim @mix_held(result) == mix and pool.extends(old pool)
-  claim if (old self).belongs_to(old pool) { @belongs_to(pool) }
+  claim if (old self).belongs_to(old pool) {
+    @belongs_to(pool)
+      and others_keep_values(self, old self, result)
+      and every component: Component {
+        if @cell(result, component) is some(cell) { cell == zeros(component.stride) }
+      }
+  }
 
   if @directory.is_full() { @storage.grow_directory(edit @directory) }
   location = @storage.make_room(edit pool, mix)
@@ -85,7 +101,10 @@ pub fn Scene.create(edit self, edit pool: Pool, mix: Mix) -> ignorable Handle {
 pub fn Scene.destroy(edit self, edit pool: Pool, object: Handle) fails Problem {
   claim succeeds == (old self).has(object)
   claim not @has(object) and pool.extends(old pool)
-  claim if (old self).belongs_to(old pool) { @belongs_to(pool) }
+  claim if (old self).belongs_to(old pool) {
+    @belongs_to(pool) and others_keep_values(self, old self, object)
+  }
+
   claim same_objects_except(self, old self, object)
   claim if fails { identical(self, old self) }
 
@@ -109,7 +128,9 @@ pub fn Scene.add(edit self, edit pool: Pool, object: Handle, component: Componen
         == ((old self).can_toggle(old pool, object, component)
           and not (old self).carries(object, component)
           and bytes.size == component.size)
-      and if succeeds { @has_toggled(old self, pool, object, component) }
+      and if succeeds {
+        @has_toggled(old self, pool, object, component) and @stores(object, component, bytes)
+      }
   }
 
   location = @locate(object)
@@ -118,8 +139,8 @@ pub fn Scene.add(edit self, edit pool: Pool, object: Handle, component: Componen
   if @storage.has(location, component) { fail :component_present }
 
   moved_to = @toggle(edit pool, object, location, component)
-  edit value = @storage.value(moved_to, component) else panic("the component was just added")
-  value.copy_from(bytes)
+  proof pool.ids_are_enough(@storage.mix_at(moved_to), component)
+  if not @storage.write(moved_to, component, bytes) { panic("the component was just added") }
 }
 
 // Takes a component from an object, which moves it to a chunk of its new mix. An object that loses
@@ -249,7 +270,7 @@ internal spec fn Scene.carries(self, object: Handle, component: Component) -> Bo
 
 // This is true of a new scene, and stays true while it's used only with this pool and its
 // components.
-internal spec fn Scene.belongs_to(self, pool: Pool) -> Bool { @storage.is_laid_out_by(pool) }
+internal spec fn Scene.belongs_to(self, pool: Pool) -> Bool { @storage.belongs_to(pool) }
 
 spec fn Scene.can_toggle(self, pool: Pool, object: Handle, component: Component) -> Bool {
   @mix_held(object) is some(mix) and pool.can_toggle(mix, component)
@@ -264,7 +285,34 @@ spec fn Scene.has_toggled(
   component: Component,
 ) -> Bool {
   same_objects_except(self, before, object)
+    and same_values_except(self, before, object, component)
     and before.mix_held(object) is some(from)
     and @mix_held(object) is some(to)
     and pool.differ_by(from, to, component)
+}
+
+// What `get` returns, followed by its padding.
+internal spec fn Scene.cell(self, object: Handle, component: Component) -> [u8]? {
+  @storage.cell(try @directory.location_of(object), component)
+}
+
+spec fn Scene.stores(self, object: Handle, component: Component, bytes: [u8]) -> Bool {
+  @cell(object, component) is some(cell) and bytes.is_prefix_of(cell)
+}
+
+spec fn others_keep_values(a: Scene, b: Scene, changed: Handle) -> Bool {
+  every object: Handle {
+    every component: Component {
+      object == changed or a.cell(object, component) == b.cell(object, component)
+    }
+  }
+}
+
+spec fn same_values_except(a: Scene, b: Scene, owner: Handle, changed: Component) -> Bool {
+  every object: Handle {
+    every component: Component {
+      (object == owner and component == changed)
+        or a.cell(object, component) == b.cell(object, component)
+    }
+  }
 }

@@ -72,6 +72,27 @@ internal fn Storage.value(self, location: Location, component: Component) -> edi
   @chunks[location.chunk].value(location.row, component)
 }
 
+// Overwrites an object's value, or returns false if it lacks the component.
+internal inline fn Storage.write(
+  edit self,
+  location: Location,
+  component: Component,
+  bytes: [u8],
+) -> Bool {
+  proved require @is_packed() and @object_at(location) is not none
+  claim differ_only_in_bytes(@chunks, old @chunks) and @is_packed() and @has_same_objects(old self)
+  claim result == @has(location, component) and (result or identical(self, old self))
+  claim if (old self).cell(location, component) is not none {
+    @cell(location, component) is some(cell) and bytes.is_prefix_of(cell) and every at: Location {
+      every other: Component {
+        (at == location and other == component) or @cell(at, other) == (old self).cell(at, other)
+      }
+    }
+  }
+
+  @chunks[location.chunk].write(location.row, component, bytes)
+}
+
 // Returns where a mix's next object goes. The caller has to put one there, by insert or move.
 internal inline fn Storage.make_room(edit self, edit pool: Pool, mix: Mix) -> Location {
   proved require @is_packed()

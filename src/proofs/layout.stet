@@ -158,3 +158,15 @@ proof fn Layout.picks_each_once<T: Exact>(
     @picks_each_once(columns[..columns.size - 1], pick, strip_of)
   }
 }
+
+internal proof fn Layout.array_is_in_place(self, component: Component) {
+  spec offset = @strip_of(component).offset
+
+  claim if @holds(component) {
+    offset % component.alignment == 0
+      and offset + (@capacity else 0) * component.stride <= @byte_count()
+  }
+
+  unfold @is_carved()
+  @lookup_is_right(component)
+}

@@ -14,3 +14,45 @@ internal proof fn Scene.uses_fewest_chunks(self, pool: Pool, mix: Mix) {
 
   @storage.uses_fewest_chunks(pool, mix)
 }
+
+// `get` lends a place, so it can't have claims of its own.
+internal fn Scene.value_of(self, object: Handle, component: Component) -> [u8]? {
+  claim (result is not none) == @carries(object, component)
+  claim if @cell(object, component) is some(cell) {
+    cell.size == component.stride and result == cell[..component.size]
+  }
+
+  proof if @directory.location_of(object) is some(at) { @storage.cell_is_in_place(at, component) }
+  @get(object, component)
+}
+
+// An object has a value for just those components that its mix has.
+internal proof fn Scene.values_follow_the_mix(
+  self,
+  pool: Pool,
+  object: Handle,
+  component: Component,
+) {
+  spec is_in_mix = @mix_held(object) is some(mix)
+    and pool.layout_of(mix) is some(layout)
+    and layout.holds(component)
+
+  require @belongs_to(pool), pool.has_component(component)
+
+  claim @carries(object, component) == is_in_mix
+    and (@cell(object, component) is not none) == is_in_mix
+
+  if @mix_held(object) is some(mix) { pool.ids_are_enough(mix, component) }
+}
+
+// An edit of what `get` lends does just what `set` would, so it keeps the same rules.
+internal fn Scene.set_in_place(edit self, object: Handle, component: Component, bytes: [u8])
+    fails Problem {
+  claim same as Scene.set
+
+  _ = @locate(object)
+  check_size(component, bytes)
+  edit value = @get(object, component) else fail :component_absent
+  value.copy_from(bytes)
+  @recent_changes += 1
+}

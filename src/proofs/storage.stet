@@ -161,3 +161,10 @@ proof fn full_chunks_add_up(chunks: [Chunk], mix: Mix, capacity: Int, last: Int)
     full_chunks_add_up(chunks[..chunks.size - 1], mix, capacity, last)
   }
 }
+
+internal proof fn Storage.cell_is_in_place(self, at: Location, component: Component) {
+  require @is_packed(), at.chunk < @chunks.size
+  claim @chunks[at.chunk].is_in_place(at.row, component)
+
+  @chunks[at.chunk].cell_is_in_place(at.row, component)
+}
