@@ -290,7 +290,25 @@ fn Storage.shorten_chain(edit self, edit pool: Pool, number: u32) {
 type Stop { position: Size, chunk: u32, offset: Size }
 
 inline fn Storage.first_stop(self, start: Size, component: Component) -> Stop? {
+  proved require @is_packed()
+  claim if result is some(stop) { @is_stop(stop, component) }
+  claim if @has_one_layout_a_mix() {
+    every number: u32 {
+      @is_ahead(number, result, component)
+        == (@has_array(number, component) and @is_listed_from(start, number))
+    }
+  }
+
   for position in start..@scan_order.size {
+    invariant if @has_one_layout_a_mix() {
+      every number: u32 {
+        if @has_array(number, component) {
+          @is_listed_from(position, number) == @is_listed_from(start, number)
+        }
+      }
+    }
+
+    proof @first_comes_first(position)
     chunk = @chains[@scan_order[position].id].first else continue
     offset = @chunks[chunk].layout.offset(component) else continue
     return Stop { position, chunk, offset }
@@ -301,6 +319,16 @@ inline fn Storage.first_stop(self, start: Size, component: Component) -> Stop? {
 
 // A scan looks one stop ahead, so that those values start to load while it visits this one.
 inline fn Storage.next_stop(self, stop: Stop, component: Component) -> Stop? {
+  proved require @is_packed() and @is_stop(stop, component)
+  claim if result is some(next) { @is_stop(next, component) }
+  claim if @has_one_layout_a_mix() {
+    every number: u32 {
+      @is_ahead(number, result, component)
+        == (@is_ahead(number, stop, component) and number != stop.chunk)
+    }
+  }
+
+  proof @next_comes_next(stop.position, stop.chunk)
   next = if @chunks[stop.chunk].next is some(chunk) {
     Stop { ..stop, chunk }
   } else {
@@ -312,17 +340,42 @@ inline fn Storage.next_stop(self, stop: Stop, component: Component) -> Stop? {
 }
 
 internal fn Storage.scan<E>(self, component: Component, visit: fn([u8], Batch) fails E) fails E {
+  proved require @is_packed()
+  claim if succeeds and @has_one_layout_a_mix() {
+    every number: u32 {
+      Storage.scan_chunk(number: number).calls.size == Int(@has_array(number, component))
+    }
+  }
+
   var next = @first_stop(0, component)
   while next is some(stop) {
+    invariant if next is some(ahead) { @is_stop(ahead, component) }
+    invariant if @has_one_layout_a_mix() {
+      every number: u32 {
+        Storage.scan_chunk(number: number).calls.size == Int(@is_behind(number, next, component))
+      }
+    }
+
     next = @next_stop(stop, component)
-    @chunks[stop.chunk].scan(Column { component, offset: stop.offset }, visit)
+    @scan_chunk(stop.chunk, Column { component, offset: stop.offset }, visit)
   }
+}
+
+inline fn Storage.scan_chunk<E>(self, number: u32, column: Column, visit: fn([u8], Batch) fails E)
+    fails E {
+  @chunks[number].scan(column, visit)
 }
 
 internal fn Storage.update<E>(edit self, component: Component, visit: fn(edit [u8], Batch) fails E)
     fails E {
+  proved require @is_packed()
+  claim differ_only_in_bytes(@chunks, old @chunks) and @is_packed() and @has_same_objects(old self)
+
   var next = @first_stop(0, component)
   while next is some(stop) {
+    invariant differ_only_in_bytes(@chunks, old @chunks) and @is_packed()
+    invariant if next is some(ahead) { @is_stop(ahead, component) }
+
     next = @next_stop(stop, component)
     @chunks[stop.chunk].update(Column { component, offset: stop.offset }, visit)
   }
@@ -507,4 +560,16 @@ internal spec fn Storage.has_moved_values(
       }
     }
   }
+}
+
+internal spec fn Storage.has_one_layout_a_mix(self) -> Bool {
+  every a in @chunks {
+    every b in @chunks {
+      if a.is_in_use() and b.is_in_use() and a.mix == b.mix { a.layout.value == b.layout.value }
+    }
+  }
+}
+
+internal spec fn Storage.has_array(self, number: u32, component: Component) -> Bool {
+  number < @chunks.size and @chunks[number].is_in_use() and @chunks[number].layout.has(component)
 }
