@@ -131,21 +131,52 @@ inline fn zero_rows(edit bytes: [u8], layout: Layout, start: Size, end: Size) {
   }
 }
 
-internal fn Chunk.scan<E>(self, column: Column, visit: fn([u8], Batch) fails E) fails E {
+internal fn Chunk.scan<E>(self, number: u32, column: Column, visit: fn([u8], Batch) fails E)
+    fails E {
   (start, end) = column.span_of(@handles.size)
   batch = Batch { handles: @handles, layout: @layout, before: @bytes, lent_size: 0, after: [] }
-  visit(@bytes[start..end], batch)
+  show(number, @bytes[start..end], batch, visit)
 }
 
-internal fn Chunk.update<E>(edit self, column: Column, visit: fn(edit [u8], Batch) fails E)
-    fails E {
+internal fn Chunk.update<E>(
+  edit self,
+  number: u32,
+  column: Column,
+  visit: fn(edit [u8], Batch) fails E,
+) fails E {
+  claim identical(self, Chunk { ..old self, bytes: @bytes })
+  claim is_same_outside(
+    @bytes,
+    old @bytes,
+    Strip { offset: column.offset, stride: column.component.stride },
+    0,
+    @handles.size,
+  )
+
   (start, end) = column.span_of(@handles.size)
   handles = @handles
   layout = @layout
   @bytes.edit_split(end, (front, after) => front.edit_split(start, (before, values) => {
     batch = Batch { handles, layout, before, lent_size: values.size, after }
-    visit(edit values, batch)
+    lend(number, edit values, batch, visit)
   }))
+}
+
+// A claim can't name a closure's calls, so a scan makes its calls through this, with the chunk's
+// number.
+internal inline fn show<E>(_number: u32, values: [u8], batch: Batch, visit: fn([u8], Batch) fails E)
+    fails E {
+  visit(values, batch)
+}
+
+// The same, for an update.
+internal inline fn lend<E>(
+  _number: u32,
+  edit values: [u8],
+  batch: Batch,
+  visit: fn(edit [u8], Batch) fails E,
+) fails E {
+  visit(edit values, batch)
 }
 
 internal spec fn Chunk.is_in_use(self) -> Bool { @rank is not none }
@@ -195,4 +226,20 @@ internal spec fn Chunk.is_in_place(self, row: Size, component: Component) -> Boo
     and start % component.alignment == 0
     and start + component.stride <= @bytes.size
     and cell == @bytes[start..start + component.stride]
+}
+
+// The used part of a component's array.
+internal spec fn Chunk.array(self, component: Component) -> [u8]? {
+  start = try @layout.offset(component)
+  end = start + @handles.size * component.stride
+  if end <= @bytes.size { @bytes[start..end] } else { none }
+}
+
+internal spec fn Chunk.is_shown_by(self, batch: Batch) -> Bool {
+  skipped = batch.before.size + batch.lent_size
+  batch.handles == @handles
+    and batch.layout == @layout.value
+    and skipped <= @bytes.size
+    and batch.before == @bytes[..batch.before.size]
+    and batch.after == @bytes[skipped..]
 }

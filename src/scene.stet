@@ -4,6 +4,7 @@ part proofs/scene
 
 import ./batch { Batch }
 import ./cells { zeros }
+import ./chunk { lend, show }
 import ./directory { Directory, Handle, Location }
 import ./layout { Component }
 import ./pool { Mix, Pool }
@@ -197,12 +198,46 @@ fn Scene.toggle(
 // Calls visit for each chunk that has the component, with a dense slice of its values. The value
 // of `batch.handles[i]` starts at `i * component.stride`. It stops at the first call that fails.
 pub fn Scene.scan<E>(self, component: Component, visit: fn([u8], Batch) fails E) fails E {
+  // An object's chunk is shown once if it has the component, and otherwise never.
+  claim if succeeds and @storage.can_scan(component) {
+    every object: Handle {
+      if @directory.location_of(object) is some(at) {
+        show(at.chunk).calls.size == Int(@carries(object, component))
+      }
+    }
+  } except [visit]
+
+  claim before show(number, values, batch, _) {
+    if @storage.can_scan(component) { @storage.is_batch(number, component, values, batch) }
+  } except [visit]
+
   @storage.scan(component, visit)
 }
 
 // Like scan, but visit can change the values while it reads other components from the batch.
 pub fn Scene.update<E>(edit self, component: Component, visit: fn(edit [u8], Batch) fails E)
     fails E {
+  spec can_scan = (old @storage).can_scan(component)
+
+  claim every object: Handle { @mix_held(object) == (old self).mix_held(object) }
+  claim if can_scan {
+    (every pool: Pool {
+      if (old self).belongs_to(pool) { @belongs_to(pool) }
+    }) and other_components_stay(self, old self, component)
+  }
+
+  claim if succeeds and can_scan {
+    every object: Handle {
+      if (old @directory).location_of(object) is some(at) {
+        lend(at.chunk).calls.size == Int((old self).carries(object, component))
+      }
+    }
+  } except [visit]
+
+  claim before lend(number, values, batch, _) {
+    if can_scan { (old @storage).is_batch(number, component, values, batch) }
+  } except [visit]
+
   @prefetch_if_busy()
   @storage.update(component, visit)
 }
@@ -313,6 +348,14 @@ spec fn same_values_except(a: Scene, b: Scene, owner: Handle, changed: Component
     every component: Component {
       (object == owner and component == changed)
         or a.cell(object, component) == b.cell(object, component)
+    }
+  }
+}
+
+spec fn other_components_stay(a: Scene, b: Scene, changed: Component) -> Bool {
+  every object: Handle {
+    every component: Component {
+      component == changed or a.cell(object, component) == b.cell(object, component)
     }
   }
 }

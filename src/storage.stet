@@ -4,7 +4,7 @@ part proofs/storage
 
 import ./batch { Batch }
 import ./cells { zeros }
-import ./chunk { Chunk, Rank, cell_at, differ_only_in_bytes, differ_only_in_handles }
+import ./chunk { Chunk, Rank, cell_at, differ_only_in_bytes, differ_only_in_handles, lend, show }
 import ./directory { Directory, Handle, Location }
 import ./layout { Column, Component, Layout }
 import ./pool { Mix, Pool }
@@ -343,42 +343,91 @@ internal fn Storage.scan<E>(self, component: Component, visit: fn([u8], Batch) f
   proved require @is_packed()
   claim if succeeds and @has_one_layout_a_mix() {
     every number: u32 {
-      Storage.scan_chunk(number: number).calls.size == Int(@has_array(number, component))
+      show(number).calls.size == Int(@has_array(number, component))
     }
-  }
+  } except [visit]
+
+  claim before show(number, values, batch, _) {
+    if @has_one_layout_a_mix() { @is_batch(number, component, values, batch) }
+  } except [visit]
 
   var next = @first_stop(0, component)
   while next is some(stop) {
     invariant if next is some(ahead) { @is_stop(ahead, component) }
     invariant if @has_one_layout_a_mix() {
       every number: u32 {
-        Storage.scan_chunk(number: number).calls.size == Int(@is_behind(number, next, component))
+        show(number).calls.size == Int(@is_behind(number, next, component))
       }
     }
 
     next = @next_stop(stop, component)
-    @scan_chunk(stop.chunk, Column { component, offset: stop.offset }, visit)
+    @chunks[stop.chunk].scan(stop.chunk, Column { component, offset: stop.offset }, visit)
   }
-}
-
-inline fn Storage.scan_chunk<E>(self, number: u32, column: Column, visit: fn([u8], Batch) fails E)
-    fails E {
-  @chunks[number].scan(column, visit)
 }
 
 internal fn Storage.update<E>(edit self, component: Component, visit: fn(edit [u8], Batch) fails E)
     fails E {
+  spec earlier = old self
+
   proved require @is_packed()
-  claim differ_only_in_bytes(@chunks, old @chunks) and @is_packed() and @has_same_objects(old self)
+  claim differ_only_in_bytes(@chunks, earlier.chunks)
+    and @is_packed()
+    and @has_same_objects(earlier)
+  claim if earlier.can_scan(component) { @differs_only_in(earlier, component) }
+  claim if succeeds and earlier.has_one_layout_a_mix() {
+    every number: u32 {
+      lend(number).calls.size == Int(earlier.has_array(number, component))
+    }
+  } except [visit]
+
+  claim before lend(number, values, batch, _) {
+    if (old self).has_one_layout_a_mix() { (old self).is_batch(number, component, values, batch) }
+  } except [visit]
 
   var next = @first_stop(0, component)
   while next is some(stop) {
-    invariant differ_only_in_bytes(@chunks, old @chunks) and @is_packed()
+    invariant differ_only_in_bytes(@chunks, earlier.chunks) and @is_packed()
+    invariant if earlier.can_scan(component) { @differs_only_in(earlier, component) }
     invariant if next is some(ahead) { @is_stop(ahead, component) }
+    invariant if earlier.has_one_layout_a_mix() {
+      every number: u32 {
+        lend(number).calls.size == Int(@is_behind(number, next, component))
+          and if @is_ahead(number, next, component) {
+            @chunks[number].bytes == earlier.chunks[number].bytes
+          }
+      }
+    }
 
     next = @next_stop(stop, component)
-    @chunks[stop.chunk].update(Column { component, offset: stop.offset }, visit)
+    @update_chunk(stop.chunk, Column { component, offset: stop.offset }, visit)
   }
+}
+
+inline fn Storage.update_chunk<E>(
+  edit self,
+  number: u32,
+  column: Column,
+  visit: fn(edit [u8], Batch) fails E,
+) fails E {
+  proved require @is_packed() and number < @chunks.size and @chunks[number].is_in_use()
+  claim differ_only_in_bytes(@chunks, old @chunks) and @is_packed()
+  claim every other, chunk in @chunks {
+    other == number or chunk.bytes == (old @chunks)[other].bytes
+  }
+
+  claim if (old self).can_scan(column.component)
+      and @chunks[number].layout.offset(column.component) == column.offset {
+    @differs_only_in(old self, column.component)
+  } by {
+    @chunks[number].other_values_stay(
+      (old @chunks)[number],
+      column.component,
+      0,
+      @chunks[number].handles.size,
+    )
+  }
+
+  @chunks[number].update(number, column, visit)
 }
 
 // Gives every chunk back to the pool, without looking at the rows.
@@ -572,4 +621,34 @@ internal spec fn Storage.has_one_layout_a_mix(self) -> Bool {
 
 internal spec fn Storage.has_array(self, number: u32, component: Component) -> Bool {
   number < @chunks.size and @chunks[number].is_in_use() and @chunks[number].layout.has(component)
+}
+
+// Whether a mix's first chunk speaks for the rest, and the component's id means no other component.
+internal spec fn Storage.can_scan(self, component: Component) -> Bool {
+  @has_one_layout_a_mix() and every chunk in @chunks {
+    if chunk.is_in_use() and chunk.layout.has(component) { chunk.layout.value.holds(component) }
+  }
+}
+
+// Whether these are a chunk's batch, and the used part of its array for a component.
+internal spec fn Storage.is_batch(
+  self,
+  number: u32,
+  component: Component,
+  values: [u8],
+  batch: Batch,
+) -> Bool {
+  @has_array(number, component)
+    and @chunks[number].is_shown_by(batch)
+    and @chunks[number].array(component) == values
+}
+
+// Whether nothing has changed but objects' values for this component.
+internal spec fn Storage.differs_only_in(self, before: Storage, changed: Component) -> Bool {
+  every at: Location {
+    every component: Component {
+      (component == changed and @object_at(at) is not none)
+        or @cell(at, component) == before.cell(at, component)
+    }
+  }
 }

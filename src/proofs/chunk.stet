@@ -36,7 +36,13 @@ internal proof fn Chunk.cell_is_in_place(self, row: Size, component: Component) 
 }
 
 // A write to some rows of one component changes no other value.
-proof fn Chunk.other_values_stay(self, before: Chunk, changed: Component, from: Int, to: Int) {
+internal proof fn Chunk.other_values_stay(
+  self,
+  before: Chunk,
+  changed: Component,
+  from: Int,
+  to: Int,
+) {
   require before.is_sound(), identical(self, Chunk { ..before, bytes: @bytes })
   require @layout.value.holds(changed), 0 <= from, to <= @capacity
   require is_same_outside(@bytes, before.bytes, @layout.value.strip_of(changed), from, to)
@@ -56,4 +62,20 @@ proof fn Chunk.other_values_stay(self, before: Chunk, changed: Component, from: 
   } else {
     prove @bytes == before.bytes
   }
+}
+
+// An array is its rows' cells, end to end.
+internal proof fn Chunk.array_is_dense(self, component: Component, row: Size) {
+  require @is_sound(), @layout.value.holds(component), row < @handles.size
+  claim @array(component) is some(values)
+    and values.size == @handles.size * component.stride
+    and @cell(row, component) == values[row * component.stride..(row + 1) * component.stride]
+
+  @cell_is_in_place(row, component)
+  @cell_is_in_place(@handles.size - 1, component)
+}
+
+internal proof fn Chunk.batch_gives_arrays(self, batch: Batch, component: Component) {
+  require @is_shown_by(batch)
+  claim if batch.values(component) returns values { values == @array(component) }
 }

@@ -56,3 +56,38 @@ internal fn Scene.set_in_place(edit self, object: Handle, component: Component, 
   value.copy_from(bytes)
   @recent_changes += 1
 }
+
+// The condition in the claims of `scan` and `update` is met whenever there's only one pool.
+internal proof fn Scene.can_scan_its_components(self, pool: Pool, component: Component) {
+  require @belongs_to(pool), pool.has_component(component)
+  claim @storage.can_scan(component)
+
+  prove every mix: Mix {
+    if pool.layout_of(mix) is some(layout) and layout.has(component) { layout.holds(component) }
+  } by {
+    pool.ids_are_enough(mix, component)
+  }
+}
+
+// A batch lists an object just where the directory has it, so at most once, and beside its own
+// bytes.
+internal proof fn Scene.batch_lists_its_objects(
+  self,
+  at: Location,
+  component: Component,
+  values: [u8],
+  batch: Batch,
+  object: Handle,
+) {
+  spec start = at.row * component.stride
+
+  require @storage.can_scan(component), @storage.is_batch(at.chunk, component, values, batch)
+
+  claim batch.handles.size > 0 and values.size == batch.handles.size * component.stride
+  claim (batch.handles.get(at.row) == object) == (@directory.location_of(object) == at)
+  claim if batch.handles.get(at.row) == object {
+    @cell(object, component) == values[start..start + component.stride]
+  }
+
+  @storage.batch_is_dense(at.chunk, component, values, batch, at.row)
+}

@@ -243,3 +243,42 @@ proof fn Storage.next_comes_next(self, position: Size, current: u32) {
   unfold are_chained(links_of(@chunks))
   unfold are_listed(@chains, @scan_order)
 }
+
+internal proof fn Storage.batch_is_dense(
+  self,
+  number: u32,
+  component: Component,
+  values: [u8],
+  batch: Batch,
+  row: u32,
+) {
+  spec at = Location { chunk: number, row }
+
+  require @is_packed(), @can_scan(component), @is_batch(number, component, values, batch)
+
+  claim batch.handles.size > 0 and batch.handles.get(row) == @object_at(at)
+  claim values.size == batch.handles.size * component.stride
+  claim if row < batch.handles.size {
+    @cell(at, component) == values[row * component.stride..(row + 1) * component.stride]
+  }
+
+  if row < batch.handles.size { @chunks[number].array_is_dense(component, row) }
+}
+
+// What a batch gives for another component is just what a scan of that one would have.
+internal proof fn Storage.batch_has_other_arrays(
+  self,
+  number: u32,
+  component: Component,
+  values: [u8],
+  batch: Batch,
+  other: Component,
+) {
+  require @is_batch(number, component, values, batch)
+  claim batch.has(other) == @has_array(number, other)
+  claim if batch.values(other) returns found {
+    if found is some(array) { @is_batch(number, other, array, batch) } else { not batch.has(other) }
+  }
+
+  @chunks[number].batch_gives_arrays(batch, other)
+}
