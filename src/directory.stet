@@ -129,6 +129,7 @@ internal fn Directory.insert(edit self, edit pool: Pool, location: Location) -> 
   proved require @can_store(location)
   claim (old self).location_of(result) is none and @location_of(result) == location
   claim @count == old @count + 1 and @is_same_except(old self, result) and pool.extends(old pool)
+  claim if (old self).is_numbered_by(old pool) { @has_drawn(pool, old self, old pool, result) }
 
   loop {
     if @next_serial == @end_of_lap {
@@ -180,7 +181,7 @@ internal fn Directory.remove(edit self, handle: Handle) {
 // This visits no slot. The next lap overwrites them, and find ignores those that it hasn't reached.
 internal fn Directory.clear(edit self) {
   claim every handle: Handle { @find(handle) is none }
-  claim @count == 0 and @is_blank()
+  claim @count == 0 and @is_blank() and @reserves_no_more_than(old self)
 
   // A lap uses up a number for each slot, so a scene only keeps the slots that it had a use for.
   var size = @slots.size
@@ -251,4 +252,33 @@ spec fn no_entries(count: Size) -> [Entry?] {
   claim result.size == count and every entry in result { entry is none }
 
   range_list(0, count).map(_ => none)
+}
+
+// Whether a handle's number is among those that this lap has yet to reach.
+internal spec fn Directory.has_reserved(self, handle: Handle) -> Bool {
+  @next_serial <= handle.serial < @end_of_lap
+}
+
+internal spec fn Directory.reserves_no_more_than(self, before: Directory) -> Bool {
+  @next_serial >= before.next_serial and @end_of_lap <= before.end_of_lap
+}
+
+internal spec fn Directory.is_numbered_by(self, pool: Pool) -> Bool {
+  @end_of_lap <= pool.next_serial
+}
+
+// Whether a handle, and all that are now reserved, came from the old lap or the pool's unused
+// numbers.
+internal spec fn Directory.has_drawn(
+  self,
+  pool: Pool,
+  before: Directory,
+  old_pool: Pool,
+  drawn: Handle,
+) -> Bool {
+  @is_numbered_by(pool) and drawn.serial < @next_serial and every handle: Handle {
+    if handle == drawn or @has_reserved(handle) {
+      before.has_reserved(handle) or handle.serial >= old_pool.next_serial
+    }
+  }
 }

@@ -26,9 +26,15 @@ pub unique type Scene {
 }
   claim @storage.agrees_with(@directory)
   claim @storage.is_packed()
+  // Only `create` can make a handle valid, or reserve one.
+  claim every method except [create, get] {
+    @directory.reserves_no_more_than(old @directory) and every object: Handle {
+      if @holds(object) { (old self).holds(object) }
+    }
+  }
 
 pub fn Scene.new() -> Scene {
-  claim every object: Handle { not result.holds(object) }
+  claim every object: Handle { not result.holds(object) and not result.has_reserved(object) }
   claim every pool: Pool { result.belongs_to(pool) }
 
   Scene { directory: Directory.new(), storage: Storage.new() }
@@ -83,6 +89,10 @@ pub fn Scene.set(edit self, object: Handle, component: Component, bytes: [u8]) f
 pub fn Scene.create(edit self, edit pool: Pool, mix: Mix) -> ignorable Handle {
   claim @has(result) and same_objects_except(self, old self, result)
   claim not (old self).has(result)
+  claim if (old self).belongs_to(old pool) {
+    @directory.has_drawn(pool, old @directory, old pool, result)
+  }
+
   claim @mix_held(result) == mix and pool.extends(old pool)
   claim if (old self).belongs_to(old pool) {
     @belongs_to(pool)
@@ -262,6 +272,8 @@ pub fn Scene.reset(edit self, edit pool: Pool) {
 
   claim @object_count() == 0 and every object: Handle { not @has(object) }
   claim @chunk_count() == 0 and pool.free_chunk_count() == total_chunks
+  claim pool.extends(old pool) and every object: Handle { not @holds(object) }
+  claim if (old self).belongs_to(old pool) { @belongs_to(pool) }
 
   @storage.clear(edit pool)
   @directory.clear()
@@ -305,7 +317,9 @@ internal spec fn Scene.carries(self, object: Handle, component: Component) -> Bo
 
 // This is true of a new scene, and stays true while it's used only with this pool and its
 // components.
-internal spec fn Scene.belongs_to(self, pool: Pool) -> Bool { @storage.belongs_to(pool) }
+internal spec fn Scene.belongs_to(self, pool: Pool) -> Bool {
+  @storage.belongs_to(pool) and @directory.is_numbered_by(pool)
+}
 
 spec fn Scene.can_toggle(self, pool: Pool, object: Handle, component: Component) -> Bool {
   @mix_held(object) is some(mix) and pool.can_toggle(mix, component)
@@ -358,4 +372,8 @@ spec fn other_components_stay(a: Scene, b: Scene, changed: Component) -> Bool {
       component == changed or a.cell(object, component) == b.cell(object, component)
     }
   }
+}
+
+internal spec fn Scene.has_reserved(self, handle: Handle) -> Bool {
+  @directory.has_reserved(handle)
 }

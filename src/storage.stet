@@ -434,7 +434,7 @@ inline fn Storage.update_chunk<E>(
 internal fn Storage.clear(edit self, edit pool: Pool) {
   proved require @is_packed()
   claim pool.free_chunk_count() == (old pool).free_chunk_count() + (old self).chunk_count()
-  claim @is_packed() and @is_blank()
+  claim @is_packed() and @is_blank() and pool.differs_only_in_chunks(old pool)
 
   for edit chunk in @chunks { chunk.release(edit pool) }
   for at, mix in @scan_order {
