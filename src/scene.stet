@@ -89,13 +89,10 @@ pub fn Scene.set(edit self, object: Handle, component: Component, bytes: [u8]) f
 pub fn Scene.create(edit self, edit pool: Pool, mix: Mix) -> ignorable Handle {
   claim @has(result) and same_objects_except(self, old self, result)
   claim not (old self).has(result)
-  claim if (old self).belongs_to(old pool) {
-    @directory.has_drawn(pool, old @directory, old pool, result)
-  }
-
   claim @mix_held(result) == mix and pool.extends(old pool)
   claim if (old self).belongs_to(old pool) {
     @belongs_to(pool)
+      and @directory.has_drawn(pool, old @directory, old pool, result)
       and others_keep_values(self, old self, result)
       and every component: Component {
         if @cell(result, component) is some(cell) { cell == zeros(component.stride) }
@@ -299,10 +296,6 @@ internal spec fn Scene.holds(self, object: Handle) -> Bool {
   @directory.location_of(object) is not none
 }
 
-spec fn same_objects_except(a: Scene, b: Scene, changed: Handle) -> Bool {
-  every other: Handle { other == changed or a.mix_held(other) == b.mix_held(other) }
-}
-
 // What `mix_of` returns.
 internal spec fn Scene.mix_held(self, object: Handle) -> Mix? {
   @storage.mix_of_chunk((try @directory.location_of(object)).chunk)
@@ -315,8 +308,21 @@ internal spec fn Scene.carries(self, object: Handle, component: Component) -> Bo
     and layout.has(component)
 }
 
+// What `get` returns, followed by its padding.
+internal spec fn Scene.cell(self, object: Handle, component: Component) -> [u8]? {
+  @storage.cell(try @directory.location_of(object), component)
+}
+
+spec fn Scene.stores(self, object: Handle, component: Component, bytes: [u8]) -> Bool {
+  @cell(object, component) is some(cell) and bytes.is_prefix_of(cell)
+}
+
+internal spec fn Scene.has_reserved(self, handle: Handle) -> Bool {
+  @directory.has_reserved(handle)
+}
+
 // This is true of a new scene, and stays true while it's used only with this pool and its
-// components.
+// components. history.stet proves that.
 internal spec fn Scene.belongs_to(self, pool: Pool) -> Bool {
   @storage.belongs_to(pool) and @directory.is_numbered_by(pool)
 }
@@ -340,13 +346,9 @@ spec fn Scene.has_toggled(
     and pool.differ_by(from, to, component)
 }
 
-// What `get` returns, followed by its padding.
-internal spec fn Scene.cell(self, object: Handle, component: Component) -> [u8]? {
-  @storage.cell(try @directory.location_of(object), component)
-}
-
-spec fn Scene.stores(self, object: Handle, component: Component, bytes: [u8]) -> Bool {
-  @cell(object, component) is some(cell) and bytes.is_prefix_of(cell)
+// Whether every other handle is valid in both scenes or in neither, and has the same mix.
+spec fn same_objects_except(a: Scene, b: Scene, changed: Handle) -> Bool {
+  every other: Handle { other == changed or a.mix_held(other) == b.mix_held(other) }
 }
 
 spec fn others_keep_values(a: Scene, b: Scene, changed: Handle) -> Bool {
@@ -372,8 +374,4 @@ spec fn other_components_stay(a: Scene, b: Scene, changed: Component) -> Bool {
       component == changed or a.cell(object, component) == b.cell(object, component)
     }
   }
-}
-
-internal spec fn Scene.has_reserved(self, handle: Handle) -> Bool {
-  @directory.has_reserved(handle)
 }

@@ -168,117 +168,3 @@ internal proof fn Storage.cell_is_in_place(self, at: Location, component: Compon
 
   @chunks[at.chunk].cell_is_in_place(at.row, component)
 }
-
-spec fn Storage.is_chunk_of(self, number: u32, mix: Mix) -> Bool {
-  number < @chunks.size and @chunks[number].is_in_use() and @chunks[number].mix == mix
-}
-
-spec fn Storage.rank_of(self, number: u32) -> Int {
-  if number < @chunks.size { link_of(@chunks[number]).rank } else { 0 }
-}
-
-spec fn Storage.is_listed_from(self, start: Int, number: u32) -> Bool {
-  any position, mix in @scan_order { position >= start and @is_chunk_of(number, mix) }
-}
-
-spec fn Storage.is_stop(self, stop: Stop, component: Component) -> Bool {
-  stop.position < @scan_order.size
-    and @is_chunk_of(stop.chunk, @scan_order[stop.position])
-    and if @has_one_layout_a_mix() { @chunks[stop.chunk].layout.offset(component) == stop.offset }
-}
-
-// Whether a scan whose next stop is this one has yet to visit a chunk.
-spec fn Storage.is_ahead(self, number: u32, next: Stop?, component: Component) -> Bool {
-  stop = next else return false
-  is_in_chain = stop.position < @scan_order.size
-    and @is_chunk_of(number, @scan_order[stop.position])
-    and @rank_of(number) >= @rank_of(stop.chunk)
-  @has_array(number, component) and (is_in_chain or @is_listed_from(stop.position + 1, number))
-}
-
-spec fn Storage.is_behind(self, number: u32, next: Stop?, component: Component) -> Bool {
-  @has_array(number, component) and not @is_ahead(number, next, component)
-}
-
-proof fn Storage.first_comes_first(self, position: Size) {
-  spec mix = @scan_order[position]
-
-  require @is_linked(), position < @scan_order.size
-
-  claim mix.id < @chains.size
-    and if @chains[mix.id].first is some(first) { @is_chunk_of(first, mix) }
-  claim every number: u32 {
-    if @is_chunk_of(number, mix) {
-      @chains.get(mix.id)?.first is some(first) and @rank_of(first) <= @rank_of(number)
-    }
-  } by {
-    prove number >= @chunks.size or links_of(@chunks)[number] == link_of(@chunks[number])
-  }
-
-  unfold are_chained(links_of(@chunks))
-  unfold have_ends(links_of(@chunks), @chains)
-  unfold are_listed(@chains, @scan_order)
-}
-
-proof fn Storage.next_comes_next(self, position: Size, current: u32) {
-  spec mix = @scan_order[position]
-
-  require @is_linked(), position < @scan_order.size, @is_chunk_of(current, mix)
-
-  claim if @chunks[current].next is some(next) {
-    @is_chunk_of(next, mix) and @rank_of(next) == @rank_of(current) + 1
-  }
-
-  claim every number: u32 {
-    if @is_chunk_of(number, mix) {
-      not @is_listed_from(position + 1, number)
-        and (number == current or @rank_of(number) != @rank_of(current))
-        and (@chunks[current].next is not none or @rank_of(number) <= @rank_of(current))
-    }
-  } by {
-    prove number >= @chunks.size or links_of(@chunks)[number] == link_of(@chunks[number])
-  }
-
-  prove links_of(@chunks)[current] == link_of(@chunks[current])
-  unfold are_chained(links_of(@chunks))
-  unfold are_listed(@chains, @scan_order)
-}
-
-internal proof fn Storage.batch_is_dense(
-  self,
-  number: u32,
-  component: Component,
-  values: [u8],
-  batch: Batch,
-  row: u32,
-) {
-  spec at = Location { chunk: number, row }
-
-  require @is_packed(), @can_scan(component), @is_batch(number, component, values, batch)
-
-  claim batch.handles.size > 0 and batch.handles.get(row) == @object_at(at)
-  claim values.size == batch.handles.size * component.stride
-  claim if row < batch.handles.size {
-    @cell(at, component) == values[row * component.stride..(row + 1) * component.stride]
-  }
-
-  if row < batch.handles.size { @chunks[number].array_is_dense(component, row) }
-}
-
-// What a batch gives for another component is just what a scan of that one would have.
-internal proof fn Storage.batch_has_other_arrays(
-  self,
-  number: u32,
-  component: Component,
-  values: [u8],
-  batch: Batch,
-  other: Component,
-) {
-  require @is_batch(number, component, values, batch)
-  claim batch.has(other) == @has_array(number, other)
-  claim if batch.values(other) returns found {
-    if found is some(array) { @is_batch(number, other, array, batch) } else { not batch.has(other) }
-  }
-
-  @chunks[number].batch_gives_arrays(batch, other)
-}
