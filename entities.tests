@@ -189,3 +189,15 @@ test "a handle from before a reset finds nothing after it" {
   after = scene.create(edit pool, mix)
   expect scene.has(after) and not scene.has(before)
 }
+
+test "a scan can run inside another, and meets every pair" {
+  var pool = Pool.new(chunk_size: 2), scene = Scene.new(), pairs = 0
+  charge = pool.register(1, 1)
+  for _ in 0..5 { scene.create(edit pool, pool.mix([charge])) }
+
+  scene.scan(charge, (outer, _) => scene.scan(charge, (inner, _) => {
+    pairs += outer.size * inner.size
+  }))
+
+  expect pairs == 25
+}

@@ -53,7 +53,7 @@ test "a second pool can't make the numbers run backward, which would lose object
 
 // This tries every number that the pool has given out, and not only those that became handles.
 test "two directories of one pool find their own objects, and nothing else" (seed: u32) {
-  var pool = Pool.new(), rng = random.new(seed)
+  var pool = Pool.new(), rng = random.new(seed), created = 0
   var directories = [Directory.new(), Directory.new()]
   var models = [Map<Handle, Location>(), Map<Handle, Location>()]
   for _ in 0..200 {
@@ -69,7 +69,8 @@ test "two directories of one pool find their own objects, and nothing else" (see
         }
 
         handle = directory.insert(edit pool, location)
-        expect not model.has(handle)
+        created += 1
+        expect not model.has(handle) and pool.next_serial <= 36 * created
         model[handle] = location
       }
       22..=33 => {

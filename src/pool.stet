@@ -56,11 +56,14 @@ pub fn Pool.new(chunk_size: ChunkSize = default_chunk_size) -> Pool { Pool { chu
 
 // Declares a new component. This can be done at any time, even while scenes are in use.
 pub fn Pool.register(edit self, size: Int, alignment: Int) -> Component fails Problem {
+  claim succeeds
+    == (0 <= size <= @chunk_size
+      and alignment.is_power_of_two()
+      and size.round_up(alignment) <= @chunk_size)
+  claim if succeeds { result.size == size and result.alignment == alignment }
   claim if succeeds {
     @has_component(result) and not (old self).has_component(result)
   }
-
-  claim if succeeds { result.size == size and result.alignment == alignment }
 
   component = Component.new(u32(@components.size), size, alignment, @chunk_size)
   @components.push(component)

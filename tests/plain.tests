@@ -70,7 +70,17 @@ fn Pair.toggle(edit self, kind: Int) {
 fn Pair.overwrite(edit self, kind: Int) {
   component = @components[kind]
   padding = u8(@rng.below(256))
-  @scene.update(component, (values, _) => values.fill(padding))
+  @scene.update(component, (values, batch) => {
+    values.fill(padding)
+
+    // The proofs say what this returns, but not that it doesn't panic.
+    for other in @components {
+      if other != component and batch.has(other) {
+        expect batch.values(other)?.size == batch.handles.size * other.stride
+      }
+    }
+  })
+
   for _, edit rows in @plain.mixes {
     for edit row in rows {
       edit bytes = row.values.get(kind) else continue

@@ -21,6 +21,7 @@ spec fn is_index_of(index: Map<List<u32>, Mix>, mixes: [KnownMix]) -> Bool {
     and every ids, mix in index { mixes.get(mix.id) is some(known) and known.key() == ids }
 }
 
+// This holds however the two were reached, by `mix` or along a route.
 internal proof fn Pool.equal_sets_are_one_mix(self, a: Mix, b: Mix) {
   require @layout_of(a) is some(first)
     and @layout_of(b) is some(second)
