@@ -55,13 +55,6 @@ internal proof fn cell_is_inside(layout: Layout, bytes: [u8], strip: Strip, row:
   claim 0 <= start
     and start + strip.stride <= bytes.size
     and cell_of(bytes, strip, row) == bytes[start..start + strip.stride]
-
-  layout.strips_are_apart(strip, strip)
-  rows_rise(strip, row + 1, layout.capacity else 0)
-}
-
-proof fn rows_rise(strip: Strip, low: Int, high: Int) {
-  claim if low <= high { low * strip.stride <= high * strip.stride }
 }
 
 // No two cells of a layout share a byte.
@@ -83,12 +76,6 @@ internal proof fn other_cells_stay(
     }
   } by {
     layout.strips_are_apart(strip, changed)
-    rows_rise(strip, row + 1, layout.capacity else 0)
-    rows_rise(changed, to, layout.capacity else 0)
-    rows_rise(changed, row + 1, from)
-    rows_rise(changed, to, row)
-    unfold cell_of(now, strip, row)
-    unfold cell_of(before, strip, row)
   }
 }
 
@@ -114,8 +101,5 @@ internal proof fn one_cell_changes(
     }
   }
 
-  cell_is_inside(layout, bytes, changed, at)
-  cell_is_inside(layout, now, changed, at)
-  unfold with_cell(bytes, changed, at, value)
   other_cells_stay(layout, now, bytes, changed, at, at + 1)
 }

@@ -122,7 +122,6 @@ inline fn zero_rows(edit bytes: [u8], layout: Layout, start: Size, end: Size) {
     spec before = bytes
     bytes[strip.start_of(start)..strip.start_of(end)].fill(0)
     proof {
-      layout.strips_are_apart(strip, strip)
       other_cells_stay(layout, bytes, before, strip, start, end)
       prove every row in start..end { cell_of(bytes, strip, row) == zeros(strip.stride) } by {
         cell_is_inside(layout, bytes, strip, row)

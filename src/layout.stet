@@ -192,9 +192,7 @@ fn offsets_by_id(columns: [Column]) -> List<Offset> {
   claim is_index_of(result, columns)
 
   var offsets = List<Offset>()
-  for at, column in columns {
-    invariant is_index_of(offsets, columns[..at])
-
+  for column in columns {
     offsets.grow_to(Int(column.component.id) + 1, absent)
     offsets[column.component.id] = column.offset
   }

@@ -44,7 +44,6 @@ inline fn Storage.next_stop(self, stop: Stop, component: Component) -> Stop? {
     }
   }
 
-  proof @next_comes_next(stop.position, stop.chunk)
   next = if @chunks[stop.chunk].next is some(chunk) {
     Stop { ..stop, chunk }
   } else {
@@ -69,7 +68,6 @@ internal fn Storage.scan<E>(self, component: Component, visit: fn([u8], Batch) f
 
   var next = @first_stop(0, component)
   while next is some(stop) {
-    invariant if next is some(ahead) { @is_stop(ahead, component) }
     invariant if @has_one_layout_per_mix() {
       every number: u32 {
         show(number).calls.size == Int(@is_behind(number, next, component))
@@ -102,8 +100,6 @@ internal fn Storage.update<E>(edit self, component: Component, visit: fn(edit [u
 
   var next = @first_stop(0, component)
   while next is some(stop) {
-    invariant differ_only_in_bytes(@chunks, earlier.chunks) and @is_packed()
-    invariant if earlier.can_scan(component) { @differs_only_in(earlier, component) }
     invariant if next is some(ahead) { @is_stop(ahead, component) }
     invariant if earlier.has_one_layout_per_mix() {
       every number: u32 {

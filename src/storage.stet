@@ -49,11 +49,9 @@ internal fn Storage.grow_directory(self, edit directory: Directory) {
   spec before = directory
   directory.grow()
   for number, chunk in @chunks {
-    invariant directory.count == before.count and directory.has_grown_from(before)
     invariant is_placed_up_to(directory, before, number, 0)
 
     for row, object in chunk.handles {
-      invariant directory.count == before.count and directory.has_grown_from(before)
       invariant is_placed_up_to(directory, before, number, row)
 
       location = Location { chunk: u32(number), row: u32(row) }

@@ -29,7 +29,6 @@ internal proof fn Chunk.cell_is_in_place(self, row: Size, component: Component) 
   layout = @layout.value
   layout.lookup_is_right(component)
   layout.array_is_in_place(component)
-  layout.strips_match_components()
   if @cell(row, component) is not none and component.stride > 0 {
     cell_is_inside(layout, @bytes, layout.strip_of(component), row)
   }
@@ -59,23 +58,5 @@ internal proof fn Chunk.other_values_stay(
   layout.strips_match_components()
   if changed.stride > 0 {
     other_cells_stay(layout, @bytes, before.bytes, layout.strip_of(changed), from, to)
-  } else {
-    prove @bytes == before.bytes
   }
-}
-
-// An array is its rows' cells, end to end.
-internal proof fn Chunk.array_is_dense(self, component: Component, row: Size) {
-  require @is_sound(), @layout.value.holds(component), row < @handles.size
-  claim @array(component) is some(values)
-    and values.size == @handles.size * component.stride
-    and @cell(row, component) == values[row * component.stride..(row + 1) * component.stride]
-
-  @cell_is_in_place(row, component)
-  @cell_is_in_place(@handles.size - 1, component)
-}
-
-internal proof fn Chunk.batch_gives_arrays(self, batch: Batch, component: Component) {
-  require @is_shown_by(batch)
-  claim if batch.values(component) returns values { values == @array(component) }
 }

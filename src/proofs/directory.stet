@@ -33,7 +33,6 @@ internal proof fn Directory.growing_adds_no_clash(self, before: Directory, handl
   }
 
   other = @occupant(handle)
-  prove other == handle or @location_of(other) is not none
   halving_keeps_a_clash(handle, other, before.slots.size)
 }
 

@@ -11,7 +11,6 @@ internal proof fn Layout.lookup_is_right(self, component: Component) {
     any own: Component { @holds(own) and own.id == component.id }
   }
 
-  unfold @is_indexed()
   prove every column in @columns { @holds(column.component) }
 }
 
@@ -20,8 +19,6 @@ internal proof fn Layout.lists_its_components(self) {
 
   claim have_distinct_ids(components) and @object_size() == bytes_per_object(components)
   claim every component: Component { @holds(component) == components.has(component) }
-
-  unfold @is_indexed()
 }
 
 // Each component that has bytes has a strip of its own.
@@ -31,17 +28,9 @@ internal proof fn Layout.strips_match_components(self) {
     if @holds(component) and component.stride > 0 {
       @has_bytes() and @has_strip(@strip_of(component))
     }
-  } by {
-    @lookup_is_right(component)
   }
 
-  unfold @is_carved()
-  @columns_are_apart()
   @picks_each_once(@columns, column => column.strip(), strip => strip)
-  prove @strips.map(strip => strip) == @strips
-  prove every column in @columns {
-    if column.strip() is some(strip) { @strips.has(strip) }
-  }
 }
 
 proof fn Layout.columns_are_apart(self) {
@@ -52,16 +41,11 @@ proof fn Layout.columns_are_apart(self) {
       }
     }
   }
-
-  unfold @is_carved()
-  unfold @object_size()
 }
 
 internal proof fn Layout.components_are_apart(self, a: Component, b: Component) {
   claim if @holds(a) and @holds(b) and a != b and a.stride > 0 { @strip_of(a) != @strip_of(b) }
 
-  @lookup_is_right(a)
-  @lookup_is_right(b)
   @columns_are_apart()
 }
 
@@ -72,8 +56,6 @@ internal proof fn Layout.strips_are_apart(self, a: Strip, b: Strip) {
 
   claim @has_bytes() and a.offset + rows * a.stride <= @byte_count()
   claim a == b or a.offset + rows * a.stride <= b.offset or b.offset + rows * b.stride <= a.offset
-
-  unfold @is_carved()
 }
 
 // A move's plan takes each array once, and sends it to the same component's array if there is one.
@@ -99,16 +81,12 @@ internal proof fn Layout.plan_is_right(self, target: Layout) {
     @lookup_is_right(component)
   }
 
-  unfold @kept_in(target)
-  unfold @dropped_by(target)
   @lists_its_components()
   @columns_are_apart()
   @strips_match_components()
   target.strips_match_components()
   prove every column in @columns {
     @holds(column.component) and @column(column.component) == column
-  } by {
-    @lookup_is_right(column.component)
   }
 
   prove every a: Component {
@@ -166,7 +144,4 @@ internal proof fn Layout.array_is_in_place(self, component: Component) {
     offset % component.alignment == 0
       and offset + (@capacity else 0) * component.stride <= @byte_count()
   }
-
-  unfold @is_carved()
-  @lookup_is_right(component)
 }

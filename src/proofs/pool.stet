@@ -34,10 +34,6 @@ internal proof fn Pool.equal_sets_are_one_mix(self, a: Mix, b: Mix) {
     left.layout.value.holds(member) and right.members.has(member)
   }
 
-  prove every member in right.members {
-    right.layout.value.holds(member) and left.members.has(member)
-  }
-
   same_members_sorted(left.members, right.members, (x, y) => x.id < y.id)
 }
 
@@ -70,7 +66,6 @@ internal proof fn Pool.route_is_right(self, mix: Mix, component: Component) {
       if from.holds(other) { to.has(other) == to.holds(other) }
     } by {
       @ids_are_enough(mix, other)
-      @ids_are_enough(route.mix, other)
     }
   }
 }

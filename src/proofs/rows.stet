@@ -65,14 +65,11 @@ proof fn Fill.fills_each_array(self, strips: [Strip], chunk: u32) {
 
   if strips.last() is some(newest) {
     earlier = strips[..strips.size - 1]
-    prove not earlier.has(newest)
-    prove every strip: Strip { strips.has(strip) == (strip == newest or earlier.has(strip)) }
     layout.strips_are_apart(newest, newest)
     @fills_each_array(earlier, chunk)
     @fills_each_array(earlier, @last.chunk)
     bytes = @after(earlier, chunk)
     filler = cell_of(@after(earlier, @last.chunk), newest, @last.row)
-    cell_is_inside(layout, @after(earlier, @last.chunk), newest, @last.row)
     one_cell_changes(layout, bytes, newest, @hole.row, filler)
     filled = if chunk == @hole.chunk and @hole != @last {
       with_cell(bytes, newest, @hole.row, filler)

@@ -42,37 +42,7 @@ proof fn Storage.first_comes_first(self, position: Size) {
     if @is_chunk_of(number, mix) {
       @chains.get(mix.id)?.first is some(first) and @rank_of(first) <= @rank_of(number)
     }
-  } by {
-    prove number >= @chunks.size or links_of(@chunks)[number] == link_of(@chunks[number])
   }
-
-  unfold are_chained(links_of(@chunks))
-  unfold have_ends(links_of(@chunks), @chains)
-  unfold are_listed(@chains, @scan_order)
-}
-
-proof fn Storage.next_comes_next(self, position: Size, current: u32) {
-  spec mix = @scan_order[position]
-
-  require @is_linked(), position < @scan_order.size, @is_chunk_of(current, mix)
-
-  claim if @chunks[current].next is some(next) {
-    @is_chunk_of(next, mix) and @rank_of(next) == @rank_of(current) + 1
-  }
-
-  claim every number: u32 {
-    if @is_chunk_of(number, mix) {
-      not @is_listed_from(position + 1, number)
-        and (number == current or @rank_of(number) != @rank_of(current))
-        and (@chunks[current].next is not none or @rank_of(number) <= @rank_of(current))
-    }
-  } by {
-    prove number >= @chunks.size or links_of(@chunks)[number] == link_of(@chunks[number])
-  }
-
-  prove links_of(@chunks)[current] == link_of(@chunks[current])
-  unfold are_chained(links_of(@chunks))
-  unfold are_listed(@chains, @scan_order)
 }
 
 internal proof fn Storage.batch_is_dense(
@@ -92,8 +62,6 @@ internal proof fn Storage.batch_is_dense(
   claim if row < batch.handles.size {
     @cell(at, component) == values[row * component.stride..(row + 1) * component.stride]
   }
-
-  if row < batch.handles.size { @chunks[number].array_is_dense(component, row) }
 }
 
 // What a batch gives for another component is just what a scan of that one would have.
@@ -110,6 +78,4 @@ internal proof fn Storage.batch_has_other_arrays(
   claim if batch.values(other) returns found {
     if found is some(array) { @is_batch(number, other, array, batch) } else { not batch.has(other) }
   }
-
-  @chunks[number].batch_gives_arrays(batch, other)
 }

@@ -112,9 +112,6 @@ internal proof fn Storage.one_chunk_has_room(self, a: Size, b: Size) {
   require @chunks[a].is_in_use(), @chunks[b].is_in_use()
   claim @chunks[a].is_full() or @chunks[b].is_full()
   claim not @chunks[a].handles.is_empty() and not @chunks[b].handles.is_empty()
-
-  links = links_of(@chunks)
-  prove links[a].next is not none or links[b].next is not none
 }
 
 internal proof fn Storage.uses_fewest_chunks(self, pool: Pool, mix: Mix) {
@@ -129,15 +126,8 @@ internal proof fn Storage.uses_fewest_chunks(self, pool: Pool, mix: Mix) {
     last = @chunks.find_where(
       chunk => chunk.is_in_use() and chunk.mix == mix and not chunk.is_full()
     ) else @chunks.size
-    prove every number, chunk in @chunks {
-      if chunk.is_in_use() and chunk.mix == mix and number > last { chunk.is_full() }
-    } by {
-      @one_chunk_has_room(last, number)
-    }
 
     full_chunks_add_up(@chunks, mix, capacity, last)
-  } else {
-    prove every chunk in @chunks { chunk.mix != mix or chunk.bytes.is_empty() }
   }
 }
 
