@@ -24,3 +24,4 @@
 - A scan's order is the same for the same calls, but changes as objects move.
 - If an update's closure fails, the changes that it has already made stay.
 - A pool has 2^63 serial numbers for handles, and panics if they run out. It skips some, but on average uses at most a few dozen for each object.
+- A scene panics if it would need more than 2^32 - 1 chunks.
