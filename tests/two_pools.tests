@@ -1,0 +1,45 @@
+// A caller who has two pools can give a scene something from the wrong one. That may be refused or
+// may panic, but it mustn't damage the scene's objects.
+
+import entities { Pool, Scene }
+import sim
+import tasks
+
+test "no object has another pool's component, even one with the number of its own" {
+  var pool = Pool.new(), other = Pool.new(), scene = Scene.new(), batches = 0
+  mass = pool.register(2, 2)
+  (size, alignment) = each((6, 2), (1, 2), (2, 1), (0, 1))
+  foreign = other.register(size, alignment)
+  mix = pool.mix([mass])
+  robots = List.filled_by(3, _ => scene.create(edit pool, mix))
+  for i, robot in robots { scene.set(robot, mass, [u8(i), 7]) }
+
+  expect scene.set(robots[0], foreign, List.filled(size, u8(9))) fails :component_absent
+  expect scene.remove(edit pool, robots[0], foreign) fails :component_absent
+  expect scene.get(robots[0], foreign) is none and pool.offset(mix, foreign) is none
+  scene.scan(mass, (_, batch) => {
+    expect not batch.has(foreign) and batch.values(foreign) is none
+  })
+
+  scene.scan(foreign, (_, _) => batches += 1)
+  scene.update(foreign, (_, _) => batches += 1)
+  expect batches == 0
+  for i, robot in robots { expect (try scene.get(robot, mass)) == [u8(i), 7] }
+}
+
+fn add_foreign(is_route_cached: Bool) {
+  var pool = Pool.new(), other = Pool.new(), scene = Scene.new()
+  charge = pool.register(1, 1)
+  if is_route_cached {
+    scene.add(edit pool, scene.create(edit pool, pool.mix([])), charge, [1])
+  }
+
+  robot = scene.create(edit pool, pool.mix([]))
+  scene.add(edit pool, robot, other.register(3, 1), [9, 9, 9])
+}
+
+test "adding another pool's component panics, whatever has been added before" {
+  sim.allow_panics(1)
+  is_cached = each(false, true)
+  expect tasks.isolated(() => add_foreign(is_cached)) fails tasks.StopReport { .. }
+}
