@@ -9,13 +9,11 @@ import ./scene { Scene }
 internal type History {
   pool: Pool,
   scenes: List<Scene> = [],
-  components: List<Component> = [],
   // Every handle that `create` has returned, in any scene or episode.
   given: List<Handle> = [],
 }
   // So the conditions in Scene's claims are always met.
   claim every scene in @scenes { scene.belongs_to(@pool) }
-  claim every component in @components { @pool.has_component(component) }
   // A handle is valid in one scene at most, and only if it was given.
   claim every scene in @scenes {
     every handle: Handle {
@@ -49,8 +47,8 @@ spec fn share_no_handle(a: Scene, b: Scene) -> Bool {
 
 internal fn History.new(chunk_size: ChunkSize) -> History { History { pool: Pool.new(chunk_size) } }
 
-internal fn History.register(edit self, size: Int, alignment: Int) {
-  @components.push(@pool.register(size, alignment))
+internal fn History.register(edit self, size: Int, alignment: Int) -> Component {
+  @pool.register(size, alignment)
 }
 
 internal fn History.mix(edit self, components: [Component]) -> Mix { @pool.mix(components) }
@@ -71,26 +69,31 @@ internal fn History.destroy(edit self, scene: Size, object: Handle) {
   @scenes[scene].destroy(edit @pool, object)
 }
 
-internal fn History.add(edit self, scene: Size, object: Handle, component: Size, bytes: [u8]) {
-  @scenes[scene].add(edit @pool, object, @components[component], bytes)
+internal fn History.add(edit self, scene: Size, object: Handle, component: Component, bytes: [u8]) {
+  @scenes[scene].add(edit @pool, object, component, bytes)
 }
 
-internal fn History.remove(edit self, scene: Size, object: Handle, component: Size) {
-  @scenes[scene].remove(edit @pool, object, @components[component])
+internal fn History.remove(edit self, scene: Size, object: Handle, component: Component) {
+  @scenes[scene].remove(edit @pool, object, component)
 }
 
-internal fn History.set(edit self, scene: Size, object: Handle, component: Size, bytes: [u8]) {
-  @scenes[scene].set(object, @components[component], bytes)
+internal fn History.set(edit self, scene: Size, object: Handle, component: Component, bytes: [u8]) {
+  @scenes[scene].set(object, component, bytes)
 }
 
 internal data Stopped {}
 
 // This closure stands for any other, since it writes any bytes and may then fail.
-internal fn History.update(edit self, scene: Size, component: Size, take arrays: List<List<u8>>) {
-  require scene < @scenes.size, component < @components.size
+internal fn History.update(
+  edit self,
+  scene: Size,
+  component: Component,
+  take arrays: List<List<u8>>,
+) {
+  require scene < @scenes.size
 
-  proof @scenes[scene].can_scan_its_components(@pool, @components[component])
-  @scenes[scene].update(@components[component], (values, _) => {
+  proof @scenes[scene].can_scan_its_components(@pool, component)
+  @scenes[scene].update(component, (values, _) => {
     values.copy_from(arrays.pop() else fail Stopped {})
     if arrays.is_empty() { fail Stopped {} }
   })

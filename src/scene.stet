@@ -68,7 +68,7 @@ pub fn Scene.set(edit self, object: Handle, component: Component, bytes: [u8]) f
   claim succeeds == ((old self).carries(object, component) and bytes.size == component.size)
   claim every handle: Handle { @mix_held(handle) == (old self).mix_held(handle) }
   claim every pool: Pool {
-    if (old self).belongs_to(pool) and pool.has_component(component) {
+    if (old self).belongs_to(pool) {
       @belongs_to(pool)
         and same_values_except(self, old self, object, component)
         and if succeeds { @stores(object, component, bytes) }
@@ -130,7 +130,7 @@ pub fn Scene.add(edit self, edit pool: Pool, object: Handle, component: Componen
   claim every handle: Handle { @has(handle) == (old self).has(handle) }
   claim if fails { identical(self, old self) }
   claim pool.extends(old pool)
-  claim if (old self).belongs_to(old pool) and (old pool).has_component(component) {
+  claim if (old self).belongs_to(old pool) {
     @belongs_to(pool)
       and succeeds
         == ((old self).can_toggle(old pool, object, component)
@@ -158,7 +158,7 @@ pub fn Scene.remove(edit self, edit pool: Pool, object: Handle, component: Compo
   claim every handle: Handle { @has(handle) == (old self).has(handle) }
   claim if fails { identical(self, old self) }
   claim pool.extends(old pool)
-  claim if (old self).belongs_to(old pool) and (old pool).has_component(component) {
+  claim if (old self).belongs_to(old pool) {
     @belongs_to(pool)
       and succeeds == (old self).carries(object, component)
       and if succeeds { @has_toggled(old self, pool, object, component) }
@@ -183,7 +183,7 @@ fn Scene.toggle(
   claim every handle: Handle { @holds(handle) == (old self).holds(handle) }
   claim if succeeds { @directory.location_of(object) == result } else { identical(self, old self) }
   claim pool.extends(old pool)
-  claim if (old self).belongs_to(old pool) and (old pool).has_component(component) {
+  claim if (old self).belongs_to(old pool) {
     @belongs_to(pool)
       and succeeds == (old self).can_toggle(old pool, object, component)
       and if succeeds { @has_toggled(old self, pool, object, component) }
@@ -321,8 +321,8 @@ internal spec fn Scene.has_reserved(self, handle: Handle) -> Bool {
   @directory.has_reserved(handle)
 }
 
-// This is true of a new scene, and stays true while it's used only with this pool and its
-// components. history.stet proves that.
+// This is true of a new scene, and stays true while it's used only with this pool. history.stet
+// proves that.
 internal spec fn Scene.belongs_to(self, pool: Pool) -> Bool {
   @storage.belongs_to(pool) and @directory.is_numbered_by(pool)
 }

@@ -1,15 +1,12 @@
 part of layout
 
-// A component's lookup finds its own array, and finds nothing unless one has that id.
+// A component's lookup finds its own array, and finds nothing if it has none.
 internal proof fn Layout.lookup_is_right(self, component: Component) {
   claim every column in @columns {
     if column.component == component { @column(component) == column }
   }
 
-  claim if @holds(component) { @has(component) }
-  claim if @has(component) {
-    any own: Component { @holds(own) and own.id == component.id }
-  }
+  claim @has(component) == @holds(component)
 
   prove every column in @columns { @holds(column.component) }
 }

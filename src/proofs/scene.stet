@@ -37,7 +37,7 @@ internal proof fn Scene.values_follow_the_mix(
     and pool.layout_of(mix) is some(layout)
     and layout.holds(component)
 
-  require @belongs_to(pool), pool.has_component(component)
+  require @belongs_to(pool)
 
   claim @carries(object, component) == is_in_mix
     and (@cell(object, component) is not none) == is_in_mix
@@ -59,7 +59,7 @@ internal fn Scene.set_in_place(edit self, object: Handle, component: Component, 
 
 // The condition in the claims of `scan` and `update` is met whenever there's only one pool.
 internal proof fn Scene.can_scan_its_components(self, pool: Pool, component: Component) {
-  require @belongs_to(pool), pool.has_component(component)
+  require @belongs_to(pool)
   claim @storage.can_scan(component)
 
   prove every mix: Mix {
