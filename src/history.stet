@@ -92,7 +92,6 @@ internal fn History.update(
 ) {
   require scene < @scenes.size
 
-  proof @scenes[scene].can_scan_its_components(@pool, component)
   @scenes[scene].update(component, (values, _) => {
     values.copy_from(arrays.pop() else fail Stopped {})
     if arrays.is_empty() { fail Stopped {} }

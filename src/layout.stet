@@ -62,18 +62,13 @@ internal data Transfer { from: Strip, to_offset: Size }
 
 internal fn Transfer.to(self) -> Strip { Strip { ..@from, offset: @to_offset } }
 
-// Unlike an optional, this takes only one load to read.
-internal type Offset = Int where absent <= it <= 1 << 56
-
-const absent = -1
-
 internal type Layout {
   internal readonly columns: List<Column>,
   // The number of objects in a full chunk. It's none if they have no bytes, and so need no chunk.
   internal readonly capacity: Size?,
   internal readonly chunk_size: ChunkSize,
-  // Each component's offset, by its id, or `absent`.
-  offsets: List<Offset>,
+  // Each component's position in `columns`, by its id. Any other id leads to the first column.
+  positions: List<u32>,
   internal readonly strips: List<Strip>,
 }
   claim @capacity == if @object_size() > 0 { some(@chunk_size / @object_size()) } else { none }
@@ -116,7 +111,7 @@ internal fn Layout.new(components: [Component], chunk_size: ChunkSize) -> Layout
     columns,
     capacity,
     chunk_size,
-    offsets: offsets_by_id(columns),
+    positions: positions_by_id(columns),
     strips: columns.filter_map(column => column.strip()),
   }
 }
@@ -125,9 +120,12 @@ internal fn Layout.has_bytes(self) -> Bool { @capacity is not none }
 
 internal fn Layout.has(self, component: Component) -> Bool { @offset(component) is not none }
 
+// The whole component has to match, since another pool's may have the same id and another stride.
 internal fn Layout.offset(self, component: Component) -> Size? {
-  offset = try @offsets.get(component.id)
-  if offset == absent { none } else { offset }
+  claim (result is not none) == @holds(component)
+
+  column = try @columns.get(try @positions.get(component.id))
+  if column.component == component { column.offset } else { none }
 }
 
 internal fn Layout.column(self, component: Component) -> Column? {
@@ -187,17 +185,17 @@ fn end_to_end(components: [Component], capacity: Size) -> List<Column> {
   columns
 }
 
-fn offsets_by_id(columns: [Column]) -> List<Offset> {
+fn positions_by_id(columns: [Column]) -> List<u32> {
   proved require have_distinct_ids(columns.map(column => column.component))
   claim is_index_of(result, columns)
 
-  var offsets = List<Offset>()
-  for column in columns {
-    offsets.grow_to(Int(column.component.id) + 1, absent)
-    offsets[column.component.id] = column.offset
+  var positions = List<u32>()
+  for at, column in columns {
+    positions.grow_to(Int(column.component.id) + 1, 0)
+    positions[column.component.id] = u32(at)
   }
 
-  offsets
+  positions
 }
 
 internal spec fn bytes_per_object(components: [Component]) -> Int {
@@ -222,17 +220,16 @@ internal spec fn have_distinct_ids(components: [Component]) -> Bool {
   }
 }
 
-// Whether `offsets` has each column's offset under its component's id, and nothing else.
-spec fn is_index_of(offsets: [Offset], columns: [Column]) -> Bool {
-  (every column in columns { offsets.get(column.component.id) == column.offset })
-    and every id, offset in offsets {
-      offset == absent or any column in columns { column.component.id == id }
-    }
+// Whether `positions` has each column's position under its component's id.
+spec fn is_index_of(positions: [u32], columns: [Column]) -> Bool {
+  every at, column in columns {
+    positions.get(column.component.id) is some(found) and found == at
+  }
 }
 
 spec fn Layout.is_indexed(self) -> Bool {
   opaque
-  have_distinct_ids(@columns.map(column => column.component)) and is_index_of(@offsets, @columns)
+  have_distinct_ids(@columns.map(column => column.component)) and is_index_of(@positions, @columns)
 }
 
 spec fn Layout.is_carved(self) -> Bool {
@@ -254,7 +251,7 @@ internal spec fn Layout.object_size(self) -> Int {
   bytes_per_object(@columns.map(column => column.component))
 }
 
-// Whether it has an array for this very component. `has` only looks at the id.
+// What `has` returns, without the index.
 internal spec fn Layout.holds(self, component: Component) -> Bool {
   opaque
   any column in @columns { column.component == component }

@@ -97,7 +97,8 @@ pub fn Pool.mix(edit self, components: [Component]) -> Mix fails Problem {
   mix
 }
 
-// Another pool's component could have the id of one of these, and then they'd share an array.
+// Another pool's component could have the id of one of these, and then they'd share an array or a
+// route.
 fn Pool.check_owner(self, component: Component) {
   claim @has_component(component)
 
@@ -146,11 +147,11 @@ internal fn Pool.layout(self, mix: Mix) -> read Frozen<Layout> { @mixes[mix.id].
 // Returns the mix with the component added if it was absent, or removed if it was present.
 internal inline fn Pool.toggled(edit self, mix: Mix, component: Component) -> Mix fails Problem {
   claim (old self).layout_of(mix) is not none and if succeeds { result != mix }
-  claim if (old self).has_component(component) {
-    succeeds == (old self).can_toggle(mix, component)
-      and if succeeds { @route_of(mix, component)?.mix == result }
-  }
+  claim succeeds == (old self).can_toggle(mix, component)
+  claim if succeeds { @route_of(mix, component)?.mix == result }
+  claim @has_component(component)
 
+  @check_owner(component)
   if @mixes[mix.id].routes.get(component.id) is some(some(known)) { return known.mix }
 
   @add_route(mix, component)
@@ -163,13 +164,11 @@ internal inline fn Pool.route(self, mix: Mix, component: Component) -> read Box<
 }
 
 fn Pool.add_route(edit self, mix: Mix, component: Component) -> Mix fails Problem {
+  proved require @has_component(component)
   claim (old self).layout_of(mix) is not none and if succeeds { result != mix }
-  claim if (old self).has_component(component) {
-    succeeds == (old self).can_toggle(mix, component)
-      and if succeeds { @route_of(mix, component)?.mix == result }
-  }
+  claim succeeds == (old self).can_toggle(mix, component)
+  claim if succeeds { @route_of(mix, component)?.mix == result }
 
-  @check_owner(component)
   var members = @layout(mix).columns.map(column => column.component)
   spec from = @layout(mix).value
   proof from.lists_its_components()
@@ -268,10 +267,8 @@ internal spec fn Pool.differ_by(self, a: Mix, b: Mix, component: Component) -> B
   @layout_of(a) is some(from) and @layout_of(b) is some(to) and from.differs_by(to, component)
 }
 
-// Whether its plan is the one for these layouts, and an id means the same component in both.
+// Whether its plan is the one for these layouts.
 internal spec fn Route.suits(self, from: Layout, to: Layout) -> Bool {
   opaque
-  @kept == from.kept_in(to) and @dropped == from.dropped_by(to) and every component: Component {
-    if from.holds(component) { to.has(component) == to.holds(component) }
-  }
+  @kept == from.kept_in(to) and @dropped == from.dropped_by(to)
 }

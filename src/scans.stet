@@ -87,7 +87,7 @@ internal fn Storage.update<E>(edit self, component: Component, visit: fn(edit [u
   claim differ_only_in_bytes(@chunks, earlier.chunks)
     and @is_packed()
     and @has_same_objects(earlier)
-  claim if earlier.can_scan(component) { @differs_only_in(earlier, component) }
+  claim if earlier.has_one_layout_per_mix() { @differs_only_in(earlier, component) }
   claim if succeeds and earlier.has_one_layout_per_mix() {
     every number: u32 {
       lend(number).calls.size == Int(earlier.has_array(number, component))
@@ -127,8 +127,7 @@ inline fn Storage.update_chunk<E>(
     other == number or chunk.bytes == (old @chunks)[other].bytes
   }
 
-  claim if (old self).can_scan(column.component)
-      and @chunks[number].layout.offset(column.component) == column.offset {
+  claim if @chunks[number].layout.offset(column.component) == column.offset {
     @differs_only_in(old self, column.component)
   } by {
     @chunks[number].other_values_stay(
@@ -159,13 +158,7 @@ internal spec fn Storage.is_batch(
     and @chunks[number].array(component) == values
 }
 
-// Whether a mix's first chunk speaks for the rest, and the component's id means no other component.
-internal spec fn Storage.can_scan(self, component: Component) -> Bool {
-  @has_one_layout_per_mix() and every chunk in @chunks {
-    if chunk.is_in_use() and chunk.layout.has(component) { chunk.layout.value.holds(component) }
-  }
-}
-
+// Whether a mix's first chunk speaks for the rest.
 internal spec fn Storage.has_one_layout_per_mix(self) -> Bool {
   every a in @chunks {
     every b in @chunks {

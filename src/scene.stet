@@ -73,8 +73,6 @@ pub fn Scene.set(edit self, object: Handle, component: Component, bytes: [u8]) f
         and same_values_except(self, old self, object, component)
         and if succeeds { @stores(object, component, bytes) }
     }
-  } by {
-    if (old self).mix_held(object) is some(mix) { pool.ids_are_enough(mix, component) }
   }
 
   claim if fails { identical(self, old self) }
@@ -143,11 +141,9 @@ pub fn Scene.add(edit self, edit pool: Pool, object: Handle, component: Componen
 
   location = @locate(object)
   check_size(component, bytes)
-  proof pool.ids_are_enough(@storage.mix_at(location), component)
   if @storage.has(location, component) { fail :component_present }
 
   moved_to = @toggle(edit pool, object, location, component)
-  proof pool.ids_are_enough(@storage.mix_at(moved_to), component)
   if not @storage.write(moved_to, component, bytes) { panic("the component was just added") }
 }
 
@@ -165,7 +161,6 @@ pub fn Scene.remove(edit self, edit pool: Pool, object: Handle, component: Compo
   }
 
   location = @locate(object)
-  proof pool.ids_are_enough(@storage.mix_at(location), component)
   if not @storage.has(location, component) { fail :component_absent }
 
   @toggle(edit pool, object, location, component)
@@ -191,7 +186,7 @@ fn Scene.toggle(
 
   // Only this can fail, so it comes before any change.
   mix = pool.toggled(@storage.mix_at(from), component)
-  proof if pool.has_component(component) { pool.route_is_right(@storage.mix_at(from), component) }
+  proof pool.route_is_right(@storage.mix_at(from), component)
 
   to = @storage.make_room(edit pool, mix)
   last = @storage.filler_of(from)
@@ -206,7 +201,7 @@ fn Scene.toggle(
 // of `batch.handles[i]` starts at `i * component.stride`. It stops at the first call that fails.
 pub fn Scene.scan<E>(self, component: Component, visit: fn([u8], Batch) fails E) fails E {
   // An object's chunk is shown once if it has the component, and otherwise never.
-  claim if succeeds and @storage.can_scan(component) {
+  claim if succeeds and @storage.has_one_layout_per_mix() {
     every object: Handle {
       if @directory.location_of(object) is some(at) {
         show(at.chunk).calls.size == Int(@carries(object, component))
@@ -215,7 +210,7 @@ pub fn Scene.scan<E>(self, component: Component, visit: fn([u8], Batch) fails E)
   } except [visit]
 
   claim before show(number, values, batch, _) {
-    if @storage.can_scan(component) { @storage.is_batch(number, component, values, batch) }
+    if @storage.has_one_layout_per_mix() { @storage.is_batch(number, component, values, batch) }
   } except [visit]
 
   @storage.scan(component, visit)
@@ -224,7 +219,7 @@ pub fn Scene.scan<E>(self, component: Component, visit: fn([u8], Batch) fails E)
 // Like scan, but visit can change the values while it reads other components from the batch.
 pub fn Scene.update<E>(edit self, component: Component, visit: fn(edit [u8], Batch) fails E)
     fails E {
-  spec can_scan = (old @storage).can_scan(component)
+  spec can_scan = (old @storage).has_one_layout_per_mix()
 
   claim every object: Handle { @mix_held(object) == (old self).mix_held(object) }
   claim if can_scan {

@@ -60,10 +60,6 @@ internal proof fn Layout.plan_is_right(self, target: Layout) {
   spec kept = @kept_in(target)
   spec dropped = @dropped_by(target)
 
-  require every component: Component {
-    if @holds(component) { target.has(component) == target.holds(component) }
-  }
-
   claim @has_strips(kept.map(array => array.from)) and @has_strips(dropped)
   claim target.has_strips(kept.map(array => array.to()))
   claim every component: Component {

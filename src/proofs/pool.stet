@@ -37,15 +37,6 @@ internal proof fn Pool.equal_sets_are_one_mix(self, a: Mix, b: Mix) {
   same_members_sorted(left.members, right.members, (x, y) => x.id < y.id)
 }
 
-// For a component of the same pool, the id is enough to tell whether a layout has it.
-internal proof fn Pool.ids_are_enough(self, mix: Mix, component: Component) {
-  claim if @layout_of(mix) is some(layout) {
-    layout.holds(component) == (@has_component(component) and layout.has(component))
-  }
-
-  if @layout_of(mix) is some(layout) { layout.lookup_is_right(component) }
-}
-
 spec fn is_route(route: Route, from: Layout, component: Component, mixes: [KnownMix]) -> Bool {
   route.mix.id < mixes.size and route.leads(from, component, mixes[route.mix.id].layout.value)
 }
@@ -57,15 +48,5 @@ internal proof fn Pool.route_is_right(self, mix: Mix, component: Component) {
       and @layout_of(route.mix) is some(to)
       and route.leads(from, component, to)
       and route.suits(from, to)
-  }
-
-  if @route_of(mix, component) is some(route)
-      and @layout_of(mix) is some(from)
-      and @layout_of(route.mix) is some(to) {
-    prove every other: Component {
-      if from.holds(other) { to.has(other) == to.holds(other) }
-    } by {
-      @ids_are_enough(mix, other)
-    }
   }
 }

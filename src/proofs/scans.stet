@@ -55,7 +55,7 @@ internal proof fn Storage.batch_is_dense(
 ) {
   spec at = Location { chunk: number, row }
 
-  require @is_packed(), @can_scan(component), @is_batch(number, component, values, batch)
+  require @is_packed(), @is_batch(number, component, values, batch)
 
   claim batch.handles.size > 0 and batch.handles.get(row) == @object_at(at)
   claim values.size == batch.handles.size * component.stride

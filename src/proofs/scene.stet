@@ -41,8 +41,6 @@ internal proof fn Scene.values_follow_the_mix(
 
   claim @carries(object, component) == is_in_mix
     and (@cell(object, component) is not none) == is_in_mix
-
-  if @mix_held(object) is some(mix) { pool.ids_are_enough(mix, component) }
 }
 
 // An edit of what `get` lends does just what `set` would, so it keeps the same rules.
@@ -57,18 +55,6 @@ internal fn Scene.set_in_place(edit self, object: Handle, component: Component, 
   @recent_changes += 1
 }
 
-// The condition in the claims of `scan` and `update` is met whenever there's only one pool.
-internal proof fn Scene.can_scan_its_components(self, pool: Pool, component: Component) {
-  require @belongs_to(pool)
-  claim @storage.can_scan(component)
-
-  prove every mix: Mix {
-    if pool.layout_of(mix) is some(layout) and layout.has(component) { layout.holds(component) }
-  } by {
-    pool.ids_are_enough(mix, component)
-  }
-}
-
 // A batch lists an object just where the directory has it, so at most once, and beside its own
 // bytes.
 internal proof fn Scene.batch_lists_its_objects(
@@ -81,7 +67,7 @@ internal proof fn Scene.batch_lists_its_objects(
 ) {
   spec start = at.row * component.stride
 
-  require @storage.can_scan(component), @storage.is_batch(at.chunk, component, values, batch)
+  require @storage.is_batch(at.chunk, component, values, batch)
 
   claim batch.handles.size > 0 and values.size == batch.handles.size * component.stride
   claim (batch.handles.get(at.row) == object) == (@directory.location_of(object) == at)
