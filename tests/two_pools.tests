@@ -43,3 +43,33 @@ test "adding another pool's component panics, whatever has been added before" {
   is_cached = each(false, true)
   expect tasks.isolated(() => add_foreign(is_cached)) fails tasks.StopReport { .. }
 }
+
+type Call = create | destroy | add | remove
+
+// The pools have the same components, but number their mixes in different orders.
+fn call_with_the_wrong_pool(call: Call) {
+  var pool = Pool.new(), other = Pool.new(), scene = Scene.new()
+  mass = pool.register(2, 2)
+  charge = pool.register(1, 1)
+  sensor = pool.register(4, 4)
+  for component in [mass, charge, sensor] {
+    _ = other.register(component.size, component.alignment)
+  }
+
+  _ = other.mix([charge])
+  mix = pool.mix([mass, charge])
+  robots = List.filled_by(3, _ => scene.create(edit pool, mix))
+
+  match call {
+    :create => scene.create(edit other, other.mix([charge]))
+    :destroy => scene.destroy(edit other, robots[0])
+    :add => scene.add(edit other, robots[0], sensor, [1, 2, 3, 4])
+    :remove => scene.remove(edit other, robots[0], charge)
+  }
+}
+
+test "a scene panics rather than move bytes by another pool's layout" {
+  sim.allow_panics(1)
+  call = each(Call.all)
+  expect tasks.isolated(() => call_with_the_wrong_pool(call)) fails tasks.StopReport { .. }
+}
