@@ -67,12 +67,10 @@ pub fn Scene.get(self, object: Handle, component: Component) -> edit [u8]? {
 pub fn Scene.set(edit self, object: Handle, component: Component, bytes: [u8]) fails Problem {
   claim succeeds == ((old self).carries(object, component) and bytes.size == component.size)
   claim every handle: Handle { @mix_held(handle) == (old self).mix_held(handle) }
+  claim same_values_except(self, old self, object, component)
+  claim if succeeds { @stores(object, component, bytes) }
   claim every pool: Pool {
-    if (old self).belongs_to(pool) {
-      @belongs_to(pool)
-        and same_values_except(self, old self, object, component)
-        and if succeeds { @stores(object, component, bytes) }
-    }
+    if (old self).belongs_to(pool) { @belongs_to(pool) }
   }
 
   claim if fails { identical(self, old self) }
@@ -86,12 +84,11 @@ pub fn Scene.set(edit self, object: Handle, component: Component, bytes: [u8]) f
 // Creates an object whose components are all zeros.
 pub fn Scene.create(edit self, edit pool: Pool, mix: Mix) -> ignorable Handle {
   claim @has(result) and same_objects_except(self, old self, result)
-  claim not (old self).has(result)
+  claim not (old self).has(result) and others_keep_values(self, old self, result)
   claim @mix_held(result) == mix and pool.extends(old pool)
   claim if (old self).belongs_to(old pool) {
     @belongs_to(pool)
       and @directory.has_drawn(pool, old @directory, old pool, result)
-      and others_keep_values(self, old self, result)
       and every component: Component {
         if @cell(result, component) is some(cell) { cell == zeros(component.stride) }
       }
@@ -107,11 +104,8 @@ pub fn Scene.create(edit self, edit pool: Pool, mix: Mix) -> ignorable Handle {
 pub fn Scene.destroy(edit self, edit pool: Pool, object: Handle) fails Problem {
   claim succeeds == (old self).has(object)
   claim not @has(object) and pool.extends(old pool)
-  claim if (old self).belongs_to(old pool) {
-    @belongs_to(pool) and others_keep_values(self, old self, object)
-  }
-
-  claim same_objects_except(self, old self, object)
+  claim if (old self).belongs_to(old pool) { @belongs_to(pool) }
+  claim same_objects_except(self, old self, object) and others_keep_values(self, old self, object)
   claim if fails { identical(self, old self) }
 
   hole = @locate(object)
@@ -128,15 +122,13 @@ pub fn Scene.add(edit self, edit pool: Pool, object: Handle, component: Componen
   claim every handle: Handle { @has(handle) == (old self).has(handle) }
   claim if fails { identical(self, old self) }
   claim pool.extends(old pool)
-  claim if (old self).belongs_to(old pool) {
-    @belongs_to(pool)
-      and succeeds
-        == ((old self).can_toggle(old pool, object, component)
-          and not (old self).carries(object, component)
-          and bytes.size == component.size)
-      and if succeeds {
-        @has_toggled(old self, pool, object, component) and @stores(object, component, bytes)
-      }
+  claim if (old self).belongs_to(old pool) { @belongs_to(pool) }
+  claim succeeds
+    == ((old self).can_toggle(old pool, object, component)
+      and not (old self).carries(object, component)
+      and bytes.size == component.size)
+  claim if succeeds {
+    @has_toggled(old self, pool, object, component) and @stores(object, component, bytes)
   }
 
   location = @locate(object)
@@ -154,11 +146,9 @@ pub fn Scene.remove(edit self, edit pool: Pool, object: Handle, component: Compo
   claim every handle: Handle { @has(handle) == (old self).has(handle) }
   claim if fails { identical(self, old self) }
   claim pool.extends(old pool)
-  claim if (old self).belongs_to(old pool) {
-    @belongs_to(pool)
-      and succeeds == (old self).carries(object, component)
-      and if succeeds { @has_toggled(old self, pool, object, component) }
-  }
+  claim if (old self).belongs_to(old pool) { @belongs_to(pool) }
+  claim succeeds == (old self).carries(object, component)
+  claim if succeeds { @has_toggled(old self, pool, object, component) }
 
   location = @locate(object)
   if not @storage.has(location, component) { fail :component_absent }
@@ -178,11 +168,9 @@ fn Scene.toggle(
   claim every handle: Handle { @holds(handle) == (old self).holds(handle) }
   claim if succeeds { @directory.location_of(object) == result } else { identical(self, old self) }
   claim pool.extends(old pool)
-  claim if (old self).belongs_to(old pool) {
-    @belongs_to(pool)
-      and succeeds == (old self).can_toggle(old pool, object, component)
-      and if succeeds { @has_toggled(old self, pool, object, component) }
-  }
+  claim if (old self).belongs_to(old pool) { @belongs_to(pool) }
+  claim succeeds == (old self).can_toggle(old pool, object, component)
+  claim if succeeds { @has_toggled(old self, pool, object, component) }
 
   // Only this can fail, so it comes before any change.
   mix = pool.toggled(@storage.mix_at(from), component)
@@ -201,7 +189,7 @@ fn Scene.toggle(
 // of `batch.handles[i]` starts at `i * component.stride`. It stops at the first call that fails.
 pub fn Scene.scan<E>(self, component: Component, visit: fn([u8], Batch) fails E) fails E {
   // An object's chunk is shown once if it has the component, and otherwise never.
-  claim if succeeds and @storage.has_one_layout_per_mix() {
+  claim if succeeds {
     every object: Handle {
       if @directory.location_of(object) is some(at) {
         show(at.chunk).calls.size == Int(@carries(object, component))
@@ -210,7 +198,7 @@ pub fn Scene.scan<E>(self, component: Component, visit: fn([u8], Batch) fails E)
   } except [visit]
 
   claim before show(number, values, batch, _) {
-    if @storage.has_one_layout_per_mix() { @storage.is_batch(number, component, values, batch) }
+    @storage.is_batch(number, component, values, batch)
   } except [visit]
 
   @storage.scan(component, visit)
@@ -219,16 +207,13 @@ pub fn Scene.scan<E>(self, component: Component, visit: fn([u8], Batch) fails E)
 // Like scan, but visit can change the values while it reads other components from the batch.
 pub fn Scene.update<E>(edit self, component: Component, visit: fn(edit [u8], Batch) fails E)
     fails E {
-  spec can_scan = (old @storage).has_one_layout_per_mix()
-
   claim every object: Handle { @mix_held(object) == (old self).mix_held(object) }
-  claim if can_scan {
-    (every pool: Pool {
-      if (old self).belongs_to(pool) { @belongs_to(pool) }
-    }) and other_components_stay(self, old self, component)
+  claim other_components_stay(self, old self, component)
+  claim every pool: Pool {
+    if (old self).belongs_to(pool) { @belongs_to(pool) }
   }
 
-  claim if succeeds and can_scan {
+  claim if succeeds {
     every object: Handle {
       if (old @directory).location_of(object) is some(at) {
         lend(at.chunk).calls.size == Int((old self).carries(object, component))
@@ -237,7 +222,7 @@ pub fn Scene.update<E>(edit self, component: Component, visit: fn(edit [u8], Bat
   } except [visit]
 
   claim before lend(number, values, batch, _) {
-    if can_scan { (old @storage).is_batch(number, component, values, batch) }
+    (old @storage).is_batch(number, component, values, batch)
   } except [visit]
 
   @prefetch_if_busy()
