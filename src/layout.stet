@@ -70,10 +70,12 @@ internal type Layout {
   // Each component's position in `columns`, by its id. Any other id leads to the first column.
   positions: List<u32>,
   internal readonly strips: List<Strip>,
+  // The columns again, as one flat list of numbers, which is much quicker to compare.
+  signature: List<Int>,
 }
   claim @capacity == if @object_size() > 0 { some(@chunk_size / @object_size()) } else { none }
   claim @capacity != 0 and @object_size() <= @chunk_size
-  claim @is_carved() and @is_indexed()
+  claim @is_carved() and @is_indexed() and is_signature_of(@signature, @columns)
 
 internal fn Layout.new(components: [Component], chunk_size: ChunkSize) -> Layout fails Problem {
   proved require have_distinct_ids(components)
@@ -113,7 +115,16 @@ internal fn Layout.new(components: [Component], chunk_size: ChunkSize) -> Layout
     chunk_size,
     positions: positions_by_id(columns),
     strips: columns.filter_map(column => column.strip()),
+    signature: signature_of(columns),
   }
+}
+
+// A quick `==`. A scene asks this on every create, destroy and move.
+internal inline fn Layout.matches(self, other: Layout) -> Bool {
+  claim result == (self == other)
+
+  proof @signature_is_enough(other)
+  @chunk_size == other.chunk_size and @signature == other.signature
 }
 
 internal fn Layout.has_bytes(self) -> Bool { @capacity is not none }
@@ -198,6 +209,20 @@ fn positions_by_id(columns: [Column]) -> List<u32> {
   positions
 }
 
+fn signature_of(columns: [Column]) -> List<Int> {
+  claim is_signature_of(result, columns)
+
+  var numbers = List<Int>()
+  for at, column in columns {
+    invariant numbers.size == 5 * at and every i in 0..at { lists_column(numbers, i, columns[i]) }
+
+    Component { id, size, alignment, stride } = column.component
+    numbers.extend([id, size, alignment, stride, column.offset])
+  }
+
+  numbers
+}
+
 internal spec fn bytes_per_object(components: [Component]) -> Int {
   components.sum(component => component.stride)
 }
@@ -220,11 +245,29 @@ internal spec fn have_distinct_ids(components: [Component]) -> Bool {
   }
 }
 
-// Whether `positions` has each column's position under its component's id.
+// Whether `positions` has each column's position under its component's id, with zeros in between.
 spec fn is_index_of(positions: [u32], columns: [Column]) -> Bool {
-  every at, column in columns {
+  (every at, column in columns {
     positions.get(column.component.id) is some(found) and found == at
-  }
+  })
+    and every id, at in positions {
+      (at == 0 and id < positions.size - 1)
+        or (at < columns.size and columns[at].component.id == id)
+    }
+}
+
+spec fn is_signature_of(numbers: [Int], columns: [Column]) -> Bool {
+  opaque
+  numbers.size == 5 * columns.size
+    and every i, column in columns { lists_column(numbers, i, column) }
+}
+
+spec fn lists_column(numbers: [Int], at: Size, column: Column) -> Bool {
+  numbers.get(5 * at) == Int(column.component.id)
+    and numbers.get(5 * at + 1) == column.component.size
+    and numbers.get(5 * at + 2) == column.component.alignment
+    and numbers.get(5 * at + 3) == column.component.stride
+    and numbers.get(5 * at + 4) == column.offset
 }
 
 spec fn Layout.is_indexed(self) -> Bool {

@@ -8,19 +8,15 @@ type Stop { position: Size, chunk: u32, offset: Size }
 inline fn Storage.first_stop(self, start: Size, component: Component) -> Stop? {
   proved require @is_packed()
   claim if result is some(stop) { @is_stop(stop, component) }
-  claim if @has_one_layout_per_mix() {
-    every number: u32 {
-      @is_ahead(number, result, component)
-        == (@has_array(number, component) and @is_listed_from(start, number))
-    }
+  claim every number: u32 {
+    @is_ahead(number, result, component)
+      == (@has_array(number, component) and @is_listed_from(start, number))
   }
 
   for position in start..@scan_order.size {
-    invariant if @has_one_layout_per_mix() {
-      every number: u32 {
-        if @has_array(number, component) {
-          @is_listed_from(position, number) == @is_listed_from(start, number)
-        }
+    invariant every number: u32 {
+      if @has_array(number, component) {
+        @is_listed_from(position, number) == @is_listed_from(start, number)
       }
     }
 
@@ -37,11 +33,9 @@ inline fn Storage.first_stop(self, start: Size, component: Component) -> Stop? {
 inline fn Storage.next_stop(self, stop: Stop, component: Component) -> Stop? {
   proved require @is_packed() and @is_stop(stop, component)
   claim if result is some(next) { @is_stop(next, component) }
-  claim if @has_one_layout_per_mix() {
-    every number: u32 {
-      @is_ahead(number, result, component)
-        == (@is_ahead(number, stop, component) and number != stop.chunk)
-    }
+  claim every number: u32 {
+    @is_ahead(number, result, component)
+      == (@is_ahead(number, stop, component) and number != stop.chunk)
   }
 
   next = if @chunks[stop.chunk].next is some(chunk) {
@@ -56,22 +50,20 @@ inline fn Storage.next_stop(self, stop: Stop, component: Component) -> Stop? {
 
 internal fn Storage.scan<E>(self, component: Component, visit: fn([u8], Batch) fails E) fails E {
   proved require @is_packed()
-  claim if succeeds and @has_one_layout_per_mix() {
+  claim if succeeds {
     every number: u32 {
       show(number).calls.size == Int(@has_array(number, component))
     }
   } except [visit]
 
   claim before show(number, values, batch, _) {
-    if @has_one_layout_per_mix() { @is_batch(number, component, values, batch) }
+    @is_batch(number, component, values, batch)
   } except [visit]
 
   var next = @first_stop(0, component)
   while next is some(stop) {
-    invariant if @has_one_layout_per_mix() {
-      every number: u32 {
-        show(number).calls.size == Int(@is_behind(number, next, component))
-      }
+    invariant every number: u32 {
+      show(number).calls.size == Int(@is_behind(number, next, component))
     }
 
     next = @next_stop(stop, component)
@@ -87,27 +79,25 @@ internal fn Storage.update<E>(edit self, component: Component, visit: fn(edit [u
   claim differ_only_in_bytes(@chunks, earlier.chunks)
     and @is_packed()
     and @has_same_objects(earlier)
-  claim if earlier.has_one_layout_per_mix() { @differs_only_in(earlier, component) }
-  claim if succeeds and earlier.has_one_layout_per_mix() {
+  claim @differs_only_in(earlier, component)
+  claim if succeeds {
     every number: u32 {
       lend(number).calls.size == Int(earlier.has_array(number, component))
     }
   } except [visit]
 
   claim before lend(number, values, batch, _) {
-    if (old self).has_one_layout_per_mix() { (old self).is_batch(number, component, values, batch) }
+    (old self).is_batch(number, component, values, batch)
   } except [visit]
 
   var next = @first_stop(0, component)
   while next is some(stop) {
     invariant if next is some(ahead) { @is_stop(ahead, component) }
-    invariant if earlier.has_one_layout_per_mix() {
-      every number: u32 {
-        lend(number).calls.size == Int(@is_behind(number, next, component))
-          and if @is_ahead(number, next, component) {
-            @chunks[number].bytes == earlier.chunks[number].bytes
-          }
-      }
+    invariant every number: u32 {
+      lend(number).calls.size == Int(@is_behind(number, next, component))
+        and if @is_ahead(number, next, component) {
+          @chunks[number].bytes == earlier.chunks[number].bytes
+        }
     }
 
     next = @next_stop(stop, component)
@@ -156,15 +146,6 @@ internal spec fn Storage.is_batch(
   @has_array(number, component)
     and @chunks[number].is_shown_by(batch)
     and @chunks[number].array(component) == values
-}
-
-// Whether a mix's first chunk speaks for the rest.
-internal spec fn Storage.has_one_layout_per_mix(self) -> Bool {
-  every a in @chunks {
-    every b in @chunks {
-      if a.is_in_use() and b.is_in_use() and a.mix == b.mix { a.layout.value == b.layout.value }
-    }
-  }
 }
 
 // Whether nothing has changed but objects' values for this component.

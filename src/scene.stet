@@ -109,6 +109,7 @@ pub fn Scene.destroy(edit self, edit pool: Pool, object: Handle) fails Problem {
   claim if fails { identical(self, old self) }
 
   hole = @locate(object)
+  @storage.check_pool(pool, hole.chunk)
   last = @storage.filler_of(hole)
   @directory.place(@storage.handle_at(last), hole)
   @storage.remove(edit pool, hole, last)
@@ -171,6 +172,8 @@ fn Scene.toggle(
   claim if (old self).belongs_to(old pool) { @belongs_to(pool) }
   claim succeeds == (old self).can_toggle(old pool, object, component)
   claim if succeeds { @has_toggled(old self, pool, object, component) }
+
+  @storage.check_pool(pool, from.chunk)
 
   // Only this can fail, so it comes before any change.
   mix = pool.toggled(@storage.mix_at(from), component)

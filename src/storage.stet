@@ -91,6 +91,15 @@ internal inline fn Storage.write(
   @chunks[location.chunk].write(location.row, component, bytes)
 }
 
+// A pool's routes and new chunks only suit a chunk if it has the same layout for that mix.
+internal inline fn Storage.check_pool(self, pool: Pool, number: u32) {
+  claim @is_laid_out_at(number, pool)
+
+  if not @chunks[number].layout.matches(pool.layout(@chunks[number].mix).value) {
+    panic("a scene has to be used with only one pool")
+  }
+}
+
 // Returns where a mix's next object goes. The caller has to put one there, by insert or move.
 internal inline fn Storage.make_room(edit self, edit pool: Pool, mix: Mix) -> Location {
   proved require @is_packed()
@@ -98,9 +107,10 @@ internal inline fn Storage.make_room(edit self, edit pool: Pool, mix: Mix) -> Lo
   claim @keeps_mixes_of(old self) and pool.differs_only_in_chunks(old pool)
   claim if (old self).is_laid_out_by(old pool) { @is_laid_out_by(pool) }
   claim @keeps_bytes_of(old self)
-  claim result.row <= @object_count()
+  claim result.row <= @object_count() and @is_laid_out_at(result.chunk, pool)
 
   if @chains.get(mix.id)?.last is some(last) {
+    @check_pool(pool, last)
     row = @chunks[last].handles.size
     if row < @chunks[last].ready_rows { return Location { chunk: last, row: u32(row) } }
   }
@@ -110,10 +120,11 @@ internal inline fn Storage.make_room(edit self, edit pool: Pool, mix: Mix) -> Lo
 
 fn Storage.prepare_rows(edit self, edit pool: Pool, mix: Mix) -> Location {
   proved require @is_packed()
+  proved require if @chains.get(mix.id)?.last is some(last) { @is_laid_out_at(last, pool) }
   claim @has_room_at(result) and @mix_at(result) == mix and @has_same_objects(old self)
   claim @keeps_mixes_of(old self) and pool.differs_only_in_chunks(old pool)
   claim if (old self).is_laid_out_by(old pool) { @is_laid_out_by(pool) }
-  claim @keeps_bytes_of(old self)
+  claim @keeps_bytes_of(old self) and @is_laid_out_at(result.chunk, pool)
 
   number = if @chains.get(mix.id)?.last is some(last) and not @chunks[last].is_full() {
     last
@@ -150,11 +161,10 @@ internal inline fn Storage.move(
   to: Location,
   last: Location,
 ) {
-  spec is_routed = (old self).belongs_to(old pool)
-    and (old pool).has_component(component)
-    and (old pool).route_of((old self).mix_at(from), component)?.mix == (old self).mix_at(to)
-
   proved require @has_room_at(to) and @can_fill(from, last) and @mix_at(to) != @mix_at(from)
+  proved require @is_laid_out_at(from.chunk, pool) and @is_laid_out_at(to.chunk, pool)
+  proved require pool.has_component(component)
+    and pool.route_of(@mix_at(from), component)?.mix == @mix_at(to)
   claim @is_packed() and @object_count() == (old self).object_count()
   claim (old self).keeps_mixes_of(self) and pool.differs_only_in_chunks(old pool)
   claim every at: Location {
@@ -162,9 +172,8 @@ internal inline fn Storage.move(
       == if at == to { some(object) } else { (old self).object_after_fill(at, from, last) }
   }
 
-  claim if is_routed {
-    @spare_rows_are_zeros() and @has_moved_values(old self, from, to, last)
-  }
+  claim @has_moved_values(old self, from, to, last)
+  claim if (old self).spare_rows_are_zeros() { @spare_rows_are_zeros() }
 
   mix = @mix_at(from)
   @insert(to, object)
@@ -174,34 +183,32 @@ internal inline fn Storage.move(
   route = pool.route(mix, component)
   spec shifted = self
   spec fill = Fill { chunks: @chunks, hole: from, last }
-  prove if is_routed { fill.is_sound() and fill.can_send(route.value, to) } by {
+  prove fill.is_sound() and fill.can_send(route.value, to) by {
     pool.route_is_right(mix, component)
   }
 
   rows.move(edit @chunks, route.value, to, from, last)
   proof @bytes_are_ignored(shifted)
-  prove if is_routed {
-    @spare_rows_are_zeros() and @has_moved_values(old self, from, to, last)
-  }
+  prove @has_moved_values(old self, from, to, last)
+  prove if (old self).spare_rows_are_zeros() { @spare_rows_are_zeros() }
 
   if last.row == 0 { @shorten_chain(edit pool, last.chunk) }
 }
 
 // Removes an object. Its mix's last object, which may be the same one, takes its place.
 internal inline fn Storage.remove(edit self, edit pool: Pool, hole: Location, last: Location) {
-  proved require @is_packed() and @can_fill(hole, last)
+  proved require @is_packed() and @can_fill(hole, last) and @is_laid_out_at(hole.chunk, pool)
   claim @is_packed() and @object_count() == (old self).object_count() - 1
   claim (old self).keeps_mixes_of(self) and pool.differs_only_in_chunks(old pool)
   claim every at: Location {
     @object_at(at) == (old self).object_after_fill(at, hole, last)
   }
 
-  claim if (old self).belongs_to(old pool) {
-    @spare_rows_are_zeros() and every at: Location {
-      every component: Component {
-        if @object_at(at) is not none {
-          @cell(at, component) == (old self).cell(if at == hole { last } else { at }, component)
-        }
+  claim if (old self).spare_rows_are_zeros() { @spare_rows_are_zeros() }
+  claim every at: Location {
+    every component: Component {
+      if @object_at(at) is not none {
+        @cell(at, component) == (old self).cell(if at == hole { last } else { at }, component)
       }
     }
   }
@@ -240,14 +247,14 @@ internal inline fn Storage.filler_of(self, hole: Location) -> Location {
 fn Storage.extend_chain(edit self, edit pool: Pool, mix: Mix) -> u32 {
   proved require @is_packed()
   proved require if @chains.get(mix.id)?.last is some(last) {
-    @chunks.get(last) is some(chunk) and chunk.is_full()
+    @chunks.get(last) is some(chunk) and chunk.is_full() and @is_laid_out_at(last, pool)
   }
 
   claim @is_packed_except(result) and @has_same_objects(old self)
   claim @chunks[result].mix == mix and @chunks[result].handles.is_empty()
   claim @keeps_mixes_of(old self) and pool.differs_only_in_chunks(old pool)
   claim if (old self).is_laid_out_by(old pool) { @is_laid_out_by(pool) }
-  claim @keeps_bytes_of(old self)
+  claim @keeps_bytes_of(old self) and @is_laid_out_at(result, pool)
 
   @chains.grow_to(Int(mix.id) + 1, Chain {})
   edit chain = @chains[mix.id]

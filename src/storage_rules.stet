@@ -45,17 +45,26 @@ internal spec fn Storage.agrees_with(self, directory: Directory) -> Bool {
     }
 }
 
-// Whether each mix has one chain, in which no chunk is empty and all but the last are full.
+// Whether each mix has one layout and one chain, in which no chunk is empty and all but the last
+// are full.
 internal spec fn Storage.is_packed(self) -> Bool {
-  @is_linked() and every chunk in @chunks {
+  @is_linked() and @has_one_layout_per_mix() and every chunk in @chunks {
     chunk.is_sound() and not (chunk.is_in_use() and chunk.handles.is_empty())
   }
 }
 
 // The same, except that one chunk, which is the last of its chain, may be empty.
 spec fn Storage.is_packed_except(self, last: u32) -> Bool {
-  @is_linked() and @is_last(last) and every number, chunk in @chunks {
+  @is_linked() and @has_one_layout_per_mix() and @is_last(last) and every number, chunk in @chunks {
     chunk.is_sound() and (number == last or not (chunk.is_in_use() and chunk.handles.is_empty()))
+  }
+}
+
+spec fn Storage.has_one_layout_per_mix(self) -> Bool {
+  every a in @chunks {
+    every b in @chunks {
+      if a.is_in_use() and b.is_in_use() and a.mix == b.mix { a.layout.value == b.layout.value }
+    }
   }
 }
 
@@ -68,6 +77,10 @@ internal spec fn Storage.is_laid_out_by(self, pool: Pool) -> Bool {
   every chunk in @chunks {
     if chunk.is_in_use() { pool.layout_of(chunk.mix) == chunk.layout.value }
   }
+}
+
+spec fn Storage.is_laid_out_at(self, number: u32, pool: Pool) -> Bool {
+  @chunks.get(number) is some(chunk) and pool.layout_of(chunk.mix) == chunk.layout.value
 }
 
 // Whether each row that's ready for a new object holds zeros.

@@ -138,3 +138,14 @@ internal proof fn Layout.array_is_in_place(self, component: Component) {
       and offset + (@capacity else 0) * component.stride <= @byte_count()
   }
 }
+
+proof fn Layout.signature_is_enough(self, other: Layout) {
+  claim if @chunk_size == other.chunk_size and @signature == other.signature { self == other }
+
+  if @chunk_size == other.chunk_size and @signature == other.signature {
+    prove every i in 0..@columns.size { @columns[i] == other.columns[i] }
+    prove @columns == other.columns
+    prove @positions.size == other.positions.size
+    prove @positions == other.positions
+  }
+}

@@ -15,7 +15,7 @@ spec fn Storage.is_listed_from(self, start: Int, number: u32) -> Bool {
 spec fn Storage.is_stop(self, stop: Stop, component: Component) -> Bool {
   stop.position < @scan_order.size
     and @is_chunk_of(stop.chunk, @scan_order[stop.position])
-    and if @has_one_layout_per_mix() { @chunks[stop.chunk].layout.offset(component) == stop.offset }
+    and @chunks[stop.chunk].layout.offset(component) == stop.offset
 }
 
 // Whether a scan whose next stop is this one has yet to visit a chunk.
