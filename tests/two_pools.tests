@@ -73,3 +73,19 @@ test "a scene panics rather than move bytes by another pool's layout" {
   call = each(Call.all)
   expect tasks.isolated(() => call_with_the_wrong_pool(call)) fails tasks.StopReport { .. }
 }
+
+// Returns whether a handle from the first episode finds an object in the second.
+fn start_again_with_a_new_pool() -> Bool {
+  var pool = Pool.new(), scene = Scene.new()
+  stale = scene.create(edit pool, pool.mix([]))
+  scene.reset(edit pool)
+
+  pool = Pool.new()
+  scene.create(edit pool, pool.mix([]))
+  scene.has(stale)
+}
+
+test "a scene that has been reset panics rather than give an old handle again" {
+  sim.allow_panics(1)
+  expect tasks.isolated(() => start_again_with_a_new_pool()) fails tasks.StopReport { .. }
+}
