@@ -129,6 +129,7 @@ internal fn Directory.insert(edit self, edit pool: Pool, location: Location) -> 
   proved require @can_store(location)
   claim (old self).location_of(result) is none and @location_of(result) == location
   claim @count == old @count + 1 and @is_same_except(old self, result) and pool.extends(old pool)
+  claim @has_passed(result) and not (old self).has_passed(result)
   claim if (old self).is_numbered_by(old pool) { @has_drawn(pool, old self, old pool, result) }
 
   loop {
@@ -258,6 +259,9 @@ spec fn no_entries(count: Size) -> [Entry?] {
 internal spec fn Directory.has_reserved(self, handle: Handle) -> Bool {
   @next_serial <= handle.serial < @end_of_lap
 }
+
+// Whether a handle's number has been used or skipped.
+internal spec fn Directory.has_passed(self, handle: Handle) -> Bool { handle.serial < @next_serial }
 
 internal spec fn Directory.reserves_no_more_than(self, before: Directory) -> Bool {
   @next_serial >= before.next_serial and @end_of_lap <= before.end_of_lap

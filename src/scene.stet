@@ -32,6 +32,14 @@ pub unique type Scene {
       if @holds(object) { (old self).holds(object) }
     }
   }
+  // A handle that a scene has given is never given again or revived, whatever pools it meets.
+  claim every method except [get] {
+    every object: Handle {
+      if (old @directory).has_passed(object) {
+        @directory.has_passed(object) and if @holds(object) { (old self).holds(object) }
+      }
+    }
+  }
 
 pub fn Scene.new() -> Scene {
   claim every object: Handle { not result.holds(object) and not result.has_reserved(object) }
@@ -85,6 +93,7 @@ pub fn Scene.set(edit self, object: Handle, component: Component, bytes: [u8]) f
 pub fn Scene.create(edit self, edit pool: Pool, mix: Mix) -> ignorable Handle {
   claim @has(result) and same_objects_except(self, old self, result)
   claim not (old self).has(result) and others_keep_values(self, old self, result)
+  claim @directory.has_passed(result)
   claim @mix_held(result) == mix and pool.extends(old pool)
   claim if (old self).belongs_to(old pool) {
     @belongs_to(pool)
