@@ -135,12 +135,8 @@ internal fn Directory.insert(edit self, edit pool: Pool, location: Location) -> 
   loop {
     if @next_serial == @end_of_lap {
       start = pool.take_serials(@slots.size)
-      if @unvisited > 0 {
-        @first_serial = start
-      } else if start < @next_serial {
-        panic("a scene has to be used with only one pool")
-      }
-
+      if start < @next_serial { panic("a scene has to be used with only one pool") }
+      if @unvisited > 0 { @first_serial = start }
       @next_serial = start
       @end_of_lap = start + @slots.size
     }
