@@ -1,0 +1,26 @@
+#!/bin/sh
+# The package relies on the fields of the values that it hands out, so a caller mustn't be able to
+# change them.
+set -eu
+
+mkdir -p tmp
+folder=$(mktemp -d tmp/readonly.XXXXXX)
+trap 'rm -r "$folder"' EXIT
+
+# This would pair the second object's handle with the first one's value.
+cat > "$folder/misuse.stet" <<'END'
+import entities { Batch }
+
+pub fn without_the_first(batch: Batch) -> Batch {
+  var rest = batch
+  rest.handles = batch.handles[1..]
+  rest
+}
+END
+
+if report=$(stet check "$folder/misuse.stet" 2>&1); then
+  echo "a caller can change a batch's handles"
+  exit 1
+fi
+
+echo "$report" | grep -q 'misuse.stet:5:.*readonly' || { echo "$report"; exit 1; }
