@@ -3,6 +3,12 @@
 # change them.
 set -eu
 
+fields=$(stet doc entities.stet -v | grep -E 'pub (readonly )?[a-z_0-9]+:')
+if echo "$fields" | grep -E 'pub [a-z_0-9]+:'; then
+  echo "every public field has to be readonly"
+  exit 1
+fi
+
 mkdir -p tmp
 folder=$(mktemp -d tmp/readonly.XXXXXX)
 trap 'rm -r "$folder"' EXIT
