@@ -4,12 +4,22 @@ import ./layout { Component, Layout }
 // The objects of one chunk, as a scan sees them. They all have the same mix.
 pub type Batch {
   // There's at least one, and they're in the same order as each component's values.
-  pub handles: [Handle],
-  internal layout: read Layout,
+  pub readonly handles: [Handle],
+  internal readonly layout: read Layout,
   // The chunk is `before`, then the `lent_size` bytes that an update is editing, and then `after`.
-  internal before: [u8],
-  internal lent_size: Size,
-  internal after: [u8],
+  internal readonly before: [u8],
+  internal readonly lent_size: Size,
+  internal readonly after: [u8],
+}
+
+internal inline fn Batch.new(
+  handles: [Handle],
+  layout: Layout,
+  before: [u8],
+  lent_size: Size,
+  after: [u8],
+) -> Batch {
+  Batch { handles, layout, before, lent_size, after }
 }
 
 pub fn Batch.has(self, component: Component) -> Bool { @layout.has(component) }

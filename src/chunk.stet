@@ -133,7 +133,7 @@ inline fn zero_rows(edit bytes: [u8], layout: Layout, start: Size, end: Size) {
 internal fn Chunk.scan<E>(self, number: u32, column: Column, visit: fn([u8], Batch) fails E)
     fails E {
   (start, end) = column.span_of(@handles.size)
-  batch = Batch { handles: @handles, layout: @layout, before: @bytes, lent_size: 0, after: [] }
+  batch = Batch.new(@handles, @layout.value, before: @bytes, lent_size: 0, after: [])
   show(number, @bytes[start..end], batch, visit)
 }
 
@@ -156,7 +156,7 @@ internal fn Chunk.update<E>(
   handles = @handles
   layout = @layout
   @bytes.edit_split(end, (front, after) => front.edit_split(start, (before, values) => {
-    batch = Batch { handles, layout, before, lent_size: values.size, after }
+    batch = Batch.new(handles, layout.value, before, lent_size: values.size, after)
     lend(number, edit values, batch, visit)
   }))
 }
