@@ -74,6 +74,17 @@ pub fn Pool.register(edit self, size: Int, alignment: Int) -> Component fails Pr
 pub fn Pool.mix(edit self, components: [Component]) -> Mix fails Problem {
   claim every component in components { @has_component(component) }
   claim if succeeds { @is_mix_of(result, components) }
+
+  // `members` is the same set, without its repeats.
+  claim every members: List<Component> {
+    if are_in_order(members)
+        and every component: Component { members.has(component) == components.has(component) } {
+      fails == (bytes_per_object(members) > @chunk_size)
+    }
+  } by {
+    same_members_sorted(members, in_order(components), (a, b) => a.id < b.id)
+  }
+
   claim if have_distinct_ids(components) {
     fails == (bytes_per_object(components) > @chunk_size)
       and if succeeds {

@@ -10,6 +10,12 @@ test "a mix is a set" {
   expect pool.mix([position]) != pool.mix([velocity])
 }
 
+test "a repeat takes no room, so it can't make a mix too large" {
+  var pool = Pool.new(chunk_size: 64)
+  joints = pool.register(64, 8)
+  expect pool.capacity(pool.mix([joints, joints, joints])) == 1
+}
+
 test "a mix's layout can be looked up" {
   var pool = Pool.new()
   mass = pool.register(4, 4)

@@ -48,7 +48,11 @@ pub fn Scene.new() -> Scene {
   Scene { directory: Directory.new(), storage: Storage.new() }
 }
 
-pub fn Scene.object_count(self) -> Size { @directory.count }
+pub fn Scene.object_count(self) -> Size {
+  claim result == @storage.object_count()
+
+  @directory.count
+}
 
 pub fn Scene.chunk_count(self) -> Int { @storage.chunk_count() }
 
