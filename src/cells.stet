@@ -101,5 +101,6 @@ internal proof fn one_cell_changes(
     }
   }
 
+  // The other cells share no byte with this one.
   other_cells_stay(layout, now, bytes, changed, at, at + 1)
 }

@@ -14,6 +14,7 @@ inline fn Storage.first_stop(self, start: Size, component: Component) -> Stop? {
   }
 
   for position in start..@scan_order.size {
+    // No mix that has been skipped has a chunk with the component.
     invariant every number: u32 {
       if @has_array(number, component) {
         @is_listed_from(position, number) == @is_listed_from(start, number)

@@ -27,7 +27,6 @@ internal proof fn Chunk.cell_is_in_place(self, row: Size, component: Component) 
   claim @is_in_place(row, component)
 
   layout = @layout.value
-  layout.lookup_is_right(component)
   layout.array_is_in_place(component)
   if @cell(row, component) is not none and component.stride > 0 {
     cell_is_inside(layout, @bytes, layout.strip_of(component), row)

@@ -7,8 +7,6 @@ internal proof fn Layout.lookup_is_right(self, component: Component) {
   }
 
   claim @has(component) == @holds(component)
-
-  prove every column in @columns { @holds(column.component) }
 }
 
 internal proof fn Layout.lists_its_components(self) {
@@ -42,8 +40,6 @@ proof fn Layout.columns_are_apart(self) {
 
 internal proof fn Layout.components_are_apart(self, a: Component, b: Component) {
   claim if @holds(a) and @holds(b) and a != b and a.stride > 0 { @strip_of(a) != @strip_of(b) }
-
-  @columns_are_apart()
 }
 
 internal proof fn Layout.strips_are_apart(self, a: Strip, b: Strip) {
@@ -70,17 +66,12 @@ internal proof fn Layout.plan_is_right(self, target: Layout) {
           kept.has(Transfer { from, to_offset: target.strip_of(component).offset })
         }
     }
-  } by {
-    @lookup_is_right(component)
   }
 
   @lists_its_components()
   @columns_are_apart()
   @strips_match_components()
   target.strips_match_components()
-  prove every column in @columns {
-    @holds(column.component) and @column(column.component) == column
-  }
 
   prove every a: Component {
     every b: Component {
@@ -144,8 +135,5 @@ proof fn Layout.signature_is_enough(self, other: Layout) {
 
   if @chunk_size == other.chunk_size and @signature == other.signature {
     prove every i in 0..@columns.size { @columns[i] == other.columns[i] }
-    prove @columns == other.columns
-    prove @positions.size == other.positions.size
-    prove @positions == other.positions
   }
 }
