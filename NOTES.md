@@ -1,7 +1,8 @@
 # Notes
 
 ## Open questions about the spec
-- **What if a component's size isn't a multiple of its alignment?** Each value is padded to the next multiple, the last of an array included, as in C. So 12 bytes aligned to 16 take 16, and "the largest number that the layout permits" counts that padding.
+- **Will a program have more than one pool?** If so, pools need an identity. Today each numbers its handles, mixes and components from 0, so a handle from one pool's scene can find an object in another's. `Pool.new` could take a number from its caller, or use the Random port. README.md says what's detected without that.
+- **What if a component's size isn't a multiple of its alignment?** Each value is padded to the next multiple, the last of an array included, as in C. So 12 bytes aligned to 16 take 16, and "the largest number that the layout permits" counts that padding. Without the last value's, a 28-byte chunk would hold two of them and not one, but a slice would no longer be a whole number of strides.
 - **What is an alignment measured from?** From the start of the chunk. Stet code can't see or choose an address, so nothing is promised about where the chunk itself lies.
 - **Where does a reset return chunks to?** To a pool that any number of scenes share, and not to the operating system.
 
@@ -12,7 +13,8 @@
 4. Moving an object keeps its handle and the bytes of its remaining components, and changes no other object.
 5. A scan meets each object that has the component exactly once, in slices with no holes.
 6. A reset returns all of the scene's chunks without visiting its objects, and leaves other scenes alone.
-7. A handle never finds any object but its own, even after a destroy or a reset.
+7. In its own pool's scenes, a handle never finds any object but its own, even after a destroy or a reset.
+8. The wrong pool, or another pool's component, never tears a value or overwrites another object's.
 
 ## Other rules
 - Adding a component that an object already has is refused, and so is removing or setting one that it lacks.

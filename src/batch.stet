@@ -25,7 +25,7 @@ internal inline fn Batch.new(
 pub fn Batch.has(self, component: Component) -> Bool { @layout.has(component) }
 
 // Returns a component's values, `stride` bytes for each object, or none if these objects lack it.
-// It panics if that's the component which an update is editing.
+// It panics if that's the component which an update is editing, unless it's a tag.
 pub fn Batch.values(self, component: Component) -> [u8]? {
   (start, end) = (try @layout.column(component)).span_of(@handles.size)
   if end <= @before.size { return @before[start..end] }

@@ -67,7 +67,7 @@ internal type Layout {
   // The number of objects in a full chunk. It's none if they have no bytes, and so need no chunk.
   internal readonly capacity: Size?,
   internal readonly chunk_size: ChunkSize,
-  // Each component's position in `columns`, by its id. Any other id leads to the first column.
+  // Each component's position in `columns`, by its id. The gaps hold zeros.
   positions: List<u32>,
   internal readonly strips: List<Strip>,
   // The columns again, as one flat list of numbers, which is much quicker to compare.
