@@ -2,9 +2,6 @@
 
 ## Open questions about the spec
 - **Will a program have more than one pool?** If so, pools need an identity. Today each numbers its handles, mixes and components from 0, so a handle from one pool's scene can find an object in another's. `Pool.new` could take a number from its caller, or use the Random port. README.md says what's detected without that.
-- **What if a component's size isn't a multiple of its alignment?** Each value is padded to the next multiple, the last of an array included, as in C. So 12 bytes aligned to 16 take 16, and "the largest number that the layout permits" counts that padding. Without the last value's, a 28-byte chunk would hold two of them and not one, but a slice would no longer be a whole number of strides.
-- **What is an alignment measured from?** From the start of the chunk. Stet code can't see or choose an address, so nothing is promised about where the chunk itself lies.
-- **Where does a reset return chunks to?** To a pool that any number of scenes share, and not to the operating system.
 
 ## Rules that must always hold
 1. A chunk holds as many objects as its aligned layout has room for.
@@ -17,6 +14,10 @@
 8. The wrong pool, or another pool's component, never tears a value or overwrites another object's.
 
 ## Other rules
+- Every value is padded to its alignment, the last of an array included. So 12 bytes aligned to 16 take 16, and a 28-byte chunk holds one of them.
+- Alignment is measured from the chunk's start. Nothing is promised about where the chunk itself lies.
+- A reset returns chunks to the pool, and not to the operating system.
+- A pool never forgets a mix.
 - Adding a component that an object already has is refused, and so is removing or setting one that it lacks.
 - An object may have no components, or only tags. Such objects use no chunk, their mix's capacity is none, and a scan gives all of one mix in a single batch.
 - The order of a mix's components, and any repeats, don't matter.
