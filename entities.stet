@@ -17,4 +17,5 @@ pub type Mix = pool.Mix
 pub type Component = layout.Component
 pub type Alignment = layout.Alignment
 pub type ChunkSize = layout.ChunkSize
+pub type PoolNumber = layout.PoolNumber
 pub type Problem = problem.Problem

@@ -7,6 +7,9 @@ import ./problem { Problem }
 pub type ChunkSize = Size where it >= 1
 pub type Alignment = Int where it.is_power_of_two()
 
+// What tells a pool from the others in its program.
+pub type PoolNumber = Int where 0 <= it <= 1023
+
 // A kind of data that an object can carry, such as its position. One of size 0 is a tag.
 pub type Component {
   internal id: u32,

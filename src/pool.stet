@@ -3,7 +3,7 @@
 part proofs/pool
 
 import ./layout {
-  ChunkSize, Component, Layout, Strip, Transfer, bytes_per_object, have_distinct_ids,
+  ChunkSize, Component, Layout, PoolNumber, Strip, Transfer, bytes_per_object, have_distinct_ids,
 }
 import ./problem { Problem }
 
@@ -21,6 +21,7 @@ pub Mix is Equal
 // A Component or a Mix only has a meaning in the pool that made it.
 pub unique type Pool {
   pub readonly chunk_size: ChunkSize,
+  internal readonly number: PoolNumber,
   components: List<Component> = [],
   mixes: List<KnownMix> = [],
   mix_by_component_ids: Map<List<u32>, Mix> = Map(),
@@ -52,7 +53,12 @@ type KnownMix {
   routes: List<Box<Route>?> = [],
 }
 
-pub fn Pool.new(chunk_size: ChunkSize = default_chunk_size) -> Pool { Pool { chunk_size } }
+// Give each of a program's pools its own number.
+pub fn Pool.new(chunk_size: ChunkSize = default_chunk_size, number: PoolNumber = 0) -> Pool {
+  claim result.chunk_size == chunk_size and result.number == number
+
+  Pool { chunk_size, number }
+}
 
 // Declares a new component. This can be done at any time, even while scenes are in use.
 pub fn Pool.register(edit self, size: Int, alignment: Int) -> Component fails Problem {
@@ -240,6 +246,7 @@ internal spec fn Pool.is_mix_of(self, mix: Mix, components: [Component]) -> Bool
 // Whether all that the pool gave out earlier still means the same.
 internal spec fn Pool.extends(self, earlier: Pool) -> Bool {
   @chunk_size == earlier.chunk_size
+    and @number == earlier.number
     and @next_serial >= earlier.next_serial
     and (every component: Component {
       if earlier.has_component(component) { @has_component(component) }
@@ -268,6 +275,7 @@ internal spec fn Route.leads(self, from: Layout, component: Component, to: Layou
 
 internal spec fn Pool.differs_only_in_chunks(self, earlier: Pool) -> Bool {
   @chunk_size == earlier.chunk_size
+    and @number == earlier.number
     and @components == earlier.components
     and identical(@mixes, earlier.mixes)
     and @next_serial == earlier.next_serial

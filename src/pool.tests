@@ -1,6 +1,17 @@
 import sim
 import tasks
 
+test "a pool's number is 0 unless it's given" {
+  expect Pool.new().number == 0 and Pool.new(64).number == 0
+  expect Pool.new(number: 1023).number == 1023 and Pool.new(64, 7).number == 7
+}
+
+test "no pool can be made with a number or a chunk size that's out of range" {
+  sim.allow_panics(1)
+  (chunk_size, number) = each((64, -1), (64, 1024), (0, 0))
+  expect tasks.isolated(() => Pool.new(chunk_size, number).number) fails tasks.StopReport { .. }
+}
+
 test "a mix is a set" {
   var pool = Pool.new()
   position = pool.register(12, 4)
