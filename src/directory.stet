@@ -278,7 +278,7 @@ internal spec fn Directory.has_drawn(
 ) -> Bool {
   @is_numbered_by(pool) and drawn.serial < @next_serial and every handle: Handle {
     if handle == drawn or @has_reserved(handle) {
-      before.has_reserved(handle) or handle.serial >= old_pool.next_serial
+      before.has_reserved(handle) or old_pool.has_unused(handle.serial)
     }
   }
 }

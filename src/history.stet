@@ -1,5 +1,6 @@
-// Proves the rules that span many calls, for any sequence of them on one pool and any number of
-// scenes. Each method makes one real call. Nothing imports this, so it's in no build.
+// Proves the rules that span many calls, for any sequence of them on any number of scenes, and of
+// pools with different numbers. Each method makes one real call. Nothing imports this, so it's in
+// no build.
 
 import ./directory { Handle }
 import ./layout { ChunkSize, Component }
@@ -7,13 +8,21 @@ import ./pool { Mix, Pool }
 import ./scene { Scene }
 
 internal type History {
-  pool: Pool,
+  // Each pool, by its number. One that's never used stands for a number that no pool has.
+  pools: List<Pool>,
   scenes: List<Scene> = [],
-  // Every handle that `create` has returned, in any scene or episode.
+  // The pool of each scene's first `create`.
+  owners: List<Size?> = [],
+  // Every handle that `create` has returned, in any pool, scene or episode.
   given: List<Handle> = [],
 }
+  claim @owners.size == @scenes.size and every number, pool in @pools { pool.number == number }
   // So the conditions in Scene's claims are always met.
-  claim every scene in @scenes { scene.belongs_to(@pool) }
+  claim every i, scene in @scenes {
+    every pool in @pools {
+      if may_use(@owners[i], pool.number) { scene.belongs_to(pool) }
+    }
+  }
   // A handle is valid in one scene at most, and only if it was given.
   claim every scene in @scenes {
     every handle: Handle {
@@ -23,9 +32,14 @@ internal type History {
   claim every i, a in @scenes {
     every j, b in @scenes { i == j or share_no_handle(a, b) }
   }
-  // No scene could give one of those again.
+  // No pool or scene could give one of those again.
   claim every handle in @given {
-    handle.serial < @pool.next_serial and every scene in @scenes { not scene.has_reserved(handle) }
+    is_drawn(handle, @pools) and every scene in @scenes { not scene.has_reserved(handle) }
+  }
+  claim every scene in @scenes {
+    every handle: Handle {
+      if scene.has_reserved(handle) { is_drawn(handle, @pools) }
+    }
   }
   // A handle that has been given never becomes valid where it isn't, so a stale one stays dead.
   claim every method {
@@ -38,6 +52,12 @@ internal type History {
     }
   }
 
+fn may_use(owner: Size?, pool: Size) -> Bool { owner is none or owner == pool }
+
+spec fn is_drawn(handle: Handle, pools: [Pool]) -> Bool {
+  every pool in pools { not pool.has_unused(handle.serial) }
+}
+
 spec fn share_no_handle(a: Scene, b: Scene) -> Bool {
   every handle: Handle {
     not (a.holds(handle) and b.holds(handle))
@@ -45,36 +65,69 @@ spec fn share_no_handle(a: Scene, b: Scene) -> Bool {
   }
 }
 
-internal fn History.new(chunk_size: ChunkSize) -> History { History { pool: Pool.new(chunk_size) } }
-
-internal fn History.register(edit self, size: Int, alignment: Int) -> Component {
-  @pool.register(size, alignment)
+internal fn History.new(chunk_sizes: [ChunkSize]) -> History {
+  var pools = List<Pool>()
+  for number, chunk_size in chunk_sizes { pools.push(Pool.new(chunk_size, number)) }
+  History { pools }
 }
 
-internal fn History.mix(edit self, components: [Component]) -> Mix { @pool.mix(components) }
+internal fn History.register(edit self, pool: Size, size: Int, alignment: Int) -> Component {
+  @pools[pool].register(size, alignment)
+}
 
-internal fn History.add_scene(edit self) { @scenes.push(Scene.new()) }
+internal fn History.mix(edit self, pool: Size, components: [Component]) -> Mix {
+  @pools[pool].mix(components)
+}
 
-internal fn History.drop_scene(edit self, scene: Size) { @scenes[scene] = Scene.new() }
+internal fn History.add_scene(edit self) {
+  @scenes.push(Scene.new())
+  @owners.push(none)
+}
 
-internal fn History.create(edit self, scene: Size, mix: Mix) -> Handle {
+internal fn History.drop_scene(edit self, scene: Size) {
+  @scenes[scene] = Scene.new()
+  @owners[scene] = none
+}
+
+internal fn History.create(edit self, scene: Size, pool: Size, mix: Mix) -> Handle {
+  require may_use(@owners[scene], pool)
   claim not (old @given).has(result) and @given == old @given + [result]
 
-  object = @scenes[scene].create(edit @pool, mix)
+  object = @scenes[scene].create(edit @pools[pool], mix)
+  @owners[scene] = pool
   @given.push(object)
   object
 }
 
-internal fn History.destroy(edit self, scene: Size, object: Handle) {
-  @scenes[scene].destroy(edit @pool, object)
+internal fn History.destroy(edit self, scene: Size, pool: Size, object: Handle) {
+  require may_use(@owners[scene], pool)
+
+  @scenes[scene].destroy(edit @pools[pool], object)
 }
 
-internal fn History.add(edit self, scene: Size, object: Handle, component: Component, bytes: [u8]) {
-  @scenes[scene].add(edit @pool, object, component, bytes)
+internal fn History.add(
+  edit self,
+  scene: Size,
+  pool: Size,
+  object: Handle,
+  component: Component,
+  bytes: [u8],
+) {
+  require may_use(@owners[scene], pool)
+
+  @scenes[scene].add(edit @pools[pool], object, component, bytes)
 }
 
-internal fn History.remove(edit self, scene: Size, object: Handle, component: Component) {
-  @scenes[scene].remove(edit @pool, object, component)
+internal fn History.remove(
+  edit self,
+  scene: Size,
+  pool: Size,
+  object: Handle,
+  component: Component,
+) {
+  require may_use(@owners[scene], pool)
+
+  @scenes[scene].remove(edit @pools[pool], object, component)
 }
 
 internal fn History.set(edit self, scene: Size, object: Handle, component: Component, bytes: [u8]) {
@@ -98,4 +151,8 @@ internal fn History.update(
   })
 }
 
-internal fn History.reset(edit self, scene: Size) { @scenes[scene].reset(edit @pool) }
+internal fn History.reset(edit self, scene: Size, pool: Size) {
+  require may_use(@owners[scene], pool)
+
+  @scenes[scene].reset(edit @pools[pool])
+}

@@ -230,6 +230,9 @@ internal fn Pool.return_chunk(edit self, take chunk: List<u8>) {
   @free_chunks.push(chunk)
 }
 
+// Whether `take_serials` could still give this number.
+internal spec fn Pool.has_unused(self, serial: Serial) -> Bool { serial >= @next_serial }
+
 internal spec fn Pool.has_component(self, component: Component) -> Bool {
   @components.get(component.id) == component
 }
