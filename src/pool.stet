@@ -13,6 +13,9 @@ const default_chunk_size = 16 * 1024
 // Each object has a number that its pool never gives again.
 internal type Serial = Int where it >= 0
 
+// Each pool number has its own range of serials, so no two pools' handles are equal.
+const serials_per_pool = 1 << 52
+
 // A set of components. A pool gives equal values for equal sets.
 pub type Mix { internal id: u32 }
 
@@ -26,8 +29,9 @@ pub unique type Pool {
   mixes: List<KnownMix> = [],
   mix_by_component_ids: Map<List<u32>, Mix> = Map(),
   free_chunks: List<List<u8>> = [],
-  internal readonly next_serial: Serial = 0,
+  internal readonly next_serial: Serial,
 }
+  claim first_serial_of(@number) <= @next_serial <= first_serial_of(@number + 1)
   claim every chunk in @free_chunks { chunk.size == @chunk_size }
   claim every id, component in @components { component.id == id }
   claim every known in @mixes { known.is_made_from(@components, @chunk_size) }
@@ -57,8 +61,10 @@ type KnownMix {
 pub fn Pool.new(chunk_size: ChunkSize = default_chunk_size, number: PoolNumber = 0) -> Pool {
   claim result.chunk_size == chunk_size and result.number == number
 
-  Pool { chunk_size, number }
+  Pool { chunk_size, number, next_serial: first_serial_of(number) }
 }
+
+fn first_serial_of(pool_number: Size) -> Serial { pool_number * serials_per_pool }
 
 // Declares a new component. This can be done at any time, even while scenes are in use.
 pub fn Pool.register(edit self, size: Int, alignment: Int) -> Component fails Problem {
@@ -210,9 +216,13 @@ fn Pool.add_route(edit self, mix: Mix, component: Component) -> Mix fails Proble
 internal fn Pool.take_serials(edit self, count: Size) -> Serial {
   require count > 0
   claim result >= old @next_serial and @next_serial == result + count
-  claim result % count == 0
+  claim result % count == 0 and @next_serial <= first_serial_of(@number + 1)
 
   first = @next_serial.round_up(count)
+  if first + count > first_serial_of(@number + 1) {
+    panic("the pool has run out of serial numbers")
+  }
+
   @next_serial = first + count
   first
 }
@@ -231,7 +241,9 @@ internal fn Pool.return_chunk(edit self, take chunk: List<u8>) {
 }
 
 // Whether `take_serials` could still give this number.
-internal spec fn Pool.has_unused(self, serial: Serial) -> Bool { serial >= @next_serial }
+internal spec fn Pool.has_unused(self, serial: Serial) -> Bool {
+  @next_serial <= serial < first_serial_of(@number + 1)
+}
 
 internal spec fn Pool.has_component(self, component: Component) -> Bool {
   @components.get(component.id) == component

@@ -68,3 +68,16 @@ test "a mix can't have another pool's component, whose lookup would find the wro
   by_route = each(false, true)
   expect tasks.isolated(() => mix_two_pools(by_route)) fails tasks.StopReport { .. }
 }
+
+fn use_up_serials(number: PoolNumber, extra: Size) {
+  var pool = Pool.new(number: number)
+  _ = pool.take_serials(1 << 52)
+  for _ in 0..extra { _ = pool.take_serials(1) }
+}
+
+test "a pool has 2^52 serial numbers, and panics rather than use the next pool's" {
+  sim.allow_panics(1)
+  number = each(0, 1, 1023)
+  use_up_serials(number, extra: 0)
+  expect tasks.isolated(() => use_up_serials(number, extra: 1)) fails tasks.StopReport { .. }
+}
