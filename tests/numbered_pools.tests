@@ -1,7 +1,10 @@
 // Pools with different numbers never take each other's things for their own, even if they were set
 // up by the same calls.
 
-import entities { Component, Handle, Mix, Pool, PoolNumber, Scene }
+import entities { Component, Handle, Mix, Pool, PoolNumber, Problem, Scene }
+import runtime
+import sim
+import tasks
 
 type Worker {
   pool: Pool,
@@ -46,4 +49,62 @@ test "another pool's handle is treated as a destroyed object's" {
 
   expect b.scene.object_count() == 10_000 and b.total_mass() == 10_000 * to
   expect not Set.of(a.objects).has_any(Set.of(b.objects))
+}
+
+// Sets up pools 1 and 2, and returns the message that a misuse of them panics with, if it does.
+fn panic_of(misuse: concurrent fn(edit Worker, edit Worker) fails Problem) -> Text? {
+  sim.allow_panics(1)
+  tasks.isolated(() => {
+    var a = Worker.new(1), b = Worker.new(2)
+    misuse(edit a, edit b)
+  }) catch _ {
+    return runtime.last_stop()?.message
+  }
+
+  none
+}
+
+const foreign_scene = "the scene is another pool's"
+
+type Call = create | destroy | add | remove | reset
+type State = live | stale | emptied | reset
+
+test "a scene panics on another pool, whatever it holds and whatever the other arguments are" {
+  call = each(Call.all)
+  state = each(State.all)
+  message = panic_of((a, b) => {
+    object = a.objects[0]
+    match state {
+      :live => {}
+      :stale => a.scene.destroy(edit a.pool, object)
+      :emptied => for other in a.objects { a.scene.destroy(edit a.pool, other) }
+      :reset => a.scene.reset(edit a.pool)
+    }
+
+    match call {
+      :create => a.scene.create(edit b.pool, b.mix)
+      :destroy => a.scene.destroy(edit b.pool, object)
+      :add => a.scene.add(edit b.pool, object, b.tag, [])
+      :remove => a.scene.remove(edit b.pool, object, a.mass)
+      :reset => a.scene.reset(edit b.pool)
+    }
+  })
+
+  expect message == foreign_scene
+}
+
+test "it panics on another pool even where its own would refuse the call" {
+  expect panic_of((a, b) => a.scene.add(edit b.pool, a.objects[0], a.tag, [1])) == foreign_scene
+  expect panic_of((a, b) => a.scene.remove(edit b.pool, a.objects[0], a.tag)) == foreign_scene
+}
+
+test "a scene belongs to no pool until its first create" {
+  var a = Worker.new(1), b = Worker.new(2), scene = Scene.new()
+  scene.reset(edit a.pool)
+  expect scene.destroy(edit a.pool, a.objects[0]) fails :no_such_object
+  expect scene.add(edit a.pool, a.objects[0], a.tag, []) fails :no_such_object
+  expect scene.remove(edit a.pool, a.objects[0], a.mass) fails :no_such_object
+
+  object = scene.create(edit b.pool, b.mix)
+  expect scene.mix_of(object) == b.mix
 }
