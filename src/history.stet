@@ -52,7 +52,8 @@ internal type History {
     }
   }
 
-fn may_use(owner: Size?, pool: Size) -> Bool { owner is none or owner == pool }
+// Each call that takes a pool claims this, so with any other it neither returns nor is refused.
+spec fn may_use(owner: Size?, pool: Size) -> Bool { owner is none or owner == pool }
 
 spec fn is_drawn(handle: Handle, pools: [Pool]) -> Bool {
   every pool in pools { not pool.has_unused(handle.serial) }
@@ -90,7 +91,7 @@ internal fn History.drop_scene(edit self, scene: Size) {
 }
 
 internal fn History.create(edit self, scene: Size, pool: Size, mix: Mix) -> Handle {
-  require may_use(@owners[scene], pool)
+  claim may_use((old @owners)[scene], pool)
   claim not (old @given).has(result) and @given == old @given + [result]
 
   object = @scenes[scene].create(edit @pools[pool], mix)
@@ -100,7 +101,7 @@ internal fn History.create(edit self, scene: Size, pool: Size, mix: Mix) -> Hand
 }
 
 internal fn History.destroy(edit self, scene: Size, pool: Size, object: Handle) {
-  require may_use(@owners[scene], pool)
+  claim may_use((old @owners)[scene], pool)
 
   @scenes[scene].destroy(edit @pools[pool], object)
 }
@@ -113,7 +114,7 @@ internal fn History.add(
   component: Component,
   bytes: [u8],
 ) {
-  require may_use(@owners[scene], pool)
+  claim may_use((old @owners)[scene], pool)
 
   @scenes[scene].add(edit @pools[pool], object, component, bytes)
 }
@@ -125,7 +126,7 @@ internal fn History.remove(
   object: Handle,
   component: Component,
 ) {
-  require may_use(@owners[scene], pool)
+  claim may_use((old @owners)[scene], pool)
 
   @scenes[scene].remove(edit @pools[pool], object, component)
 }
@@ -152,7 +153,7 @@ internal fn History.update(
 }
 
 internal fn History.reset(edit self, scene: Size, pool: Size) {
-  require may_use(@owners[scene], pool)
+  claim may_use((old @owners)[scene], pool)
 
   @scenes[scene].reset(edit @pools[pool])
 }
