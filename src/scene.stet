@@ -6,7 +6,7 @@ import ./batch { Batch }
 import ./cells { zeros }
 import ./chunk { lend, show }
 import ./directory { Directory, Handle, Location }
-import ./layout { Component }
+import ./layout { Component, PoolNumber }
 import ./pool { Mix, Pool }
 import ./problem { Problem }
 import ./storage { Storage }
@@ -17,7 +17,8 @@ const lines_per_miss = 16
 // Any more wouldn't stay in a second-level cache until they were needed.
 const max_lines_to_prefetch = 8192
 
-// A set of objects, which owns the chunks that they're in. Always use it with the same pool.
+// A set of objects, which owns the chunks that they're in. It belongs for good to the pool of its
+// first `create`, and panics if it's given a pool with another number.
 pub unique type Scene {
   directory: Directory,
   storage: Storage,
@@ -32,6 +33,7 @@ pub unique type Scene {
       if @holds(object) { (old self).holds(object) }
     }
   }
+  claim every method except [create, get] { @owner() == (old self).owner() }
   // A handle that a scene has given is never given again or revived, whatever pools it meets.
   claim every method except [get] {
     every object: Handle {
@@ -43,7 +45,7 @@ pub unique type Scene {
 
 pub fn Scene.new() -> Scene {
   claim every object: Handle { not result.holds(object) and not result.has_reserved(object) }
-  claim every pool: Pool { result.belongs_to(pool) }
+  claim result.owner() is none and every pool: Pool { result.belongs_to(pool) }
 
   Scene { directory: Directory.new(), storage: Storage.new() }
 }
@@ -95,6 +97,7 @@ pub fn Scene.set(edit self, object: Handle, component: Component, bytes: [u8]) f
 
 // Creates an object whose components are all zeros.
 pub fn Scene.create(edit self, edit pool: Pool, mix: Mix) -> ignorable Handle {
+  claim (old self).accepts(old pool) and @owner() == pool.number
   claim @has(result) and same_objects_except(self, old self, result)
   claim not (old self).has(result) and others_keep_values(self, old self, result)
   claim @directory.has_passed(result)
@@ -107,6 +110,8 @@ pub fn Scene.create(edit self, edit pool: Pool, mix: Mix) -> ignorable Handle {
       }
   }
 
+  @storage.check_owner(pool)
+  @storage.set_owner(pool)
   if @directory.is_full() { @storage.grow_directory(edit @directory) }
   location = @storage.make_room(edit pool, mix)
   object = @directory.insert(edit pool, location)
@@ -115,12 +120,14 @@ pub fn Scene.create(edit self, edit pool: Pool, mix: Mix) -> ignorable Handle {
 }
 
 pub fn Scene.destroy(edit self, edit pool: Pool, object: Handle) fails Problem {
+  claim (old self).accepts(old pool)
   claim succeeds == (old self).has(object)
   claim not @has(object) and pool.extends(old pool)
   claim if (old self).belongs_to(old pool) { @belongs_to(pool) }
   claim same_objects_except(self, old self, object) and others_keep_values(self, old self, object)
   claim if fails { identical(self, old self) }
 
+  @storage.check_owner(pool)
   hole = @locate(object)
   @storage.check_pool(pool, hole.chunk)
   last = @storage.filler_of(hole)
@@ -133,6 +140,7 @@ pub fn Scene.destroy(edit self, edit pool: Pool, object: Handle) fails Problem {
 // Gives an object another component, which moves it to a chunk of its new mix.
 pub fn Scene.add(edit self, edit pool: Pool, object: Handle, component: Component, bytes: [u8])
     fails Problem {
+  claim (old self).accepts(old pool)
   claim every handle: Handle { @has(handle) == (old self).has(handle) }
   claim if fails { identical(self, old self) }
   claim pool.extends(old pool)
@@ -145,6 +153,7 @@ pub fn Scene.add(edit self, edit pool: Pool, object: Handle, component: Componen
     @has_toggled(old self, pool, object, component) and @stores(object, component, bytes)
   }
 
+  @storage.check_owner(pool)
   location = @locate(object)
   check_size(component, bytes)
   if @storage.has(location, component) { fail :component_present }
@@ -157,6 +166,7 @@ pub fn Scene.add(edit self, edit pool: Pool, object: Handle, component: Componen
 // its last component still exists.
 pub fn Scene.remove(edit self, edit pool: Pool, object: Handle, component: Component)
     fails Problem {
+  claim (old self).accepts(old pool)
   claim every handle: Handle { @has(handle) == (old self).has(handle) }
   claim if fails { identical(self, old self) }
   claim pool.extends(old pool)
@@ -164,6 +174,7 @@ pub fn Scene.remove(edit self, edit pool: Pool, object: Handle, component: Compo
   claim succeeds == (old self).carries(object, component)
   claim if succeeds { @has_toggled(old self, pool, object, component) }
 
+  @storage.check_owner(pool)
   location = @locate(object)
   if not @storage.has(location, component) { fail :component_absent }
 
@@ -263,11 +274,13 @@ fn Scene.prefetch_if_busy(edit self) {
 pub fn Scene.reset(edit self, edit pool: Pool) {
   spec total_chunks = (old pool).free_chunk_count() + (old self).chunk_count()
 
+  claim (old self).accepts(old pool)
   claim @object_count() == 0 and every object: Handle { not @has(object) }
   claim @chunk_count() == 0 and pool.free_chunk_count() == total_chunks
   claim pool.extends(old pool) and every object: Handle { not @holds(object) }
   claim if (old self).belongs_to(old pool) { @belongs_to(pool) }
 
+  @storage.check_owner(pool)
   @storage.clear(edit pool)
   @directory.clear()
 }
@@ -317,8 +330,13 @@ internal spec fn Scene.has_reserved(self, handle: Handle) -> Bool {
   @directory.has_reserved(handle)
 }
 
-// This is true of a new scene, and stays true while it's used only with this pool. history.stet
-// proves that.
+// The number of the pool of its first `create`.
+internal spec fn Scene.owner(self) -> PoolNumber? { @storage.owner }
+
+internal spec fn Scene.accepts(self, pool: Pool) -> Bool { @storage.accepts(pool) }
+
+// This is true of any pool that a scene accepts, so long as no other pool has its number.
+// history.stet proves that.
 internal spec fn Scene.belongs_to(self, pool: Pool) -> Bool {
   @storage.belongs_to(pool) and @directory.is_numbered_by(pool)
 }

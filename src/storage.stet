@@ -6,7 +6,7 @@ import ./batch { Batch }
 import ./cells { zeros }
 import ./chunk { Chunk, Rank, cell_at, differ_only_in_bytes, differ_only_in_handles, lend, show }
 import ./directory { Directory, Handle, Location }
-import ./layout { Column, Component, Layout }
+import ./layout { Column, Component, Layout, PoolNumber }
 import ./pool { Mix, Pool }
 import ./rows { Fill }
 
@@ -14,6 +14,8 @@ import ./rows { Fill }
 type Chain { first: u32? = none, last: u32? = none, is_listed: Bool = false }
 
 internal type Storage {
+  // The pool of the first object. It's kept for good, even by `clear`.
+  internal readonly owner: PoolNumber? = none,
   // The chunks of every mix are in one list, so that a Location leads straight to its bytes.
   chunks: List<Chunk> = [],
   // The numbers of the chunks that have been released.
@@ -25,7 +27,7 @@ internal type Storage {
 }
 
 internal fn Storage.new() -> Storage {
-  claim result.is_packed() and result.is_blank()
+  claim result.is_packed() and result.is_blank() and result.owner is none
 
   Storage {}
 }
@@ -91,7 +93,20 @@ internal inline fn Storage.write(
   @chunks[location.chunk].write(location.row, component, bytes)
 }
 
-// A pool's routes and new chunks only suit a chunk if it has the same layout for that mix.
+internal inline fn Storage.check_owner(self, pool: Pool) {
+  claim @accepts(pool)
+
+  if @owner is some(owner) and owner != pool.number { panic("the scene is another pool's") }
+}
+
+internal inline fn Storage.set_owner(edit self, pool: Pool) {
+  proved require @accepts(pool)
+
+  @owner = pool.number
+}
+
+// A pool's routes and new chunks only suit a chunk if it has the same layout for that mix. The
+// owner's number doesn't settle that, since a caller may give two pools the same one.
 internal inline fn Storage.check_pool(self, pool: Pool, number: u32) {
   claim @is_laid_out_at(number, pool)
 

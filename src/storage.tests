@@ -2,6 +2,7 @@ import ./directory { Directory }
 
 // Stores some objects, and returns the handle and the location of each.
 fn Storage.fill(edit self, edit pool: Pool, mix: Mix, count: Size) -> List<(Handle, Location)> {
+  @set_owner(pool)
   List.filled_by(count, _ => {
     var directory = Directory.new()
     location = @make_room(edit pool, mix)

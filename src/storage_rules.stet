@@ -68,6 +68,10 @@ spec fn Storage.has_one_layout_per_mix(self) -> Bool {
   }
 }
 
+internal spec fn Storage.accepts(self, pool: Pool) -> Bool {
+  @owner is none or @owner == pool.number
+}
+
 internal spec fn Storage.belongs_to(self, pool: Pool) -> Bool {
   @is_laid_out_by(pool) and @spare_rows_are_zeros()
 }
