@@ -11,6 +11,7 @@ type Worker {
   mass: Component,
   tag: Component,
   mix: Mix,
+  empty_mix: Mix,
   scene: Scene,
   objects: List<Handle>,
 }
@@ -21,9 +22,10 @@ fn Worker.new(number: PoolNumber) -> Worker {
   mass = pool.register(4, 4)
   tag = pool.register(0, 1)
   mix = pool.mix([mass])
+  empty_mix = pool.mix([])
   objects = List.filled_by(10_000, _ => scene.create(edit pool, mix))
   for object in objects { scene.set(object, mass, u32(number).le_bytes()) }
-  Worker { pool, mass, tag, mix, scene, objects }
+  Worker { pool, mass, tag, mix, empty_mix, scene, objects }
 }
 
 fn Worker.total_mass(self) -> Int {
@@ -65,6 +67,8 @@ fn panic_of(misuse: concurrent fn(edit Worker, edit Worker) fails Problem) -> Te
 }
 
 const foreign_scene = "the scene is another pool's"
+const foreign_component = "the component is another pool's"
+const foreign_mix = "the mix is another pool's"
 
 type Call = create | destroy | add | remove | reset
 type State = live | stale | emptied | reset
@@ -107,4 +111,41 @@ test "a scene belongs to no pool until its first create" {
 
   object = scene.create(edit b.pool, b.mix)
   expect scene.mix_of(object) == b.mix
+}
+
+test "no object has another pool's component, though it was registered just as its own was" {
+  var a = Worker.new(1), b = Worker.new(2), batches = 0
+  object = b.objects[0]
+  expect b.scene.set(object, a.mass, [9, 9, 9, 9]) fails :component_absent
+  expect b.scene.remove(edit b.pool, object, a.mass) fails :component_absent
+  expect b.scene.get(object, a.mass) is none and b.pool.offset(b.mix, a.mass) is none
+  b.scene.scan(b.mass, (_, batch) => {
+    expect not batch.has(a.mass) and batch.values(a.mass) is none
+  })
+
+  b.scene.scan(a.mass, (_, _) => batches += 1)
+  b.scene.update(a.mass, (_, _) => batches += 1)
+  expect batches == 0 and b.total_mass() == 20_000
+  expect a.mass != b.mass and a.tag != b.tag
+}
+
+test "mix and add panic on another pool's component, even along a cached route" {
+  expect panic_of((a, b) => _ = b.pool.mix([a.mass])) == foreign_component
+
+  is_route_cached = each(false, true)
+  message = panic_of((a, b) => {
+    if is_route_cached { b.scene.add(edit b.pool, b.objects[1], b.tag, []) }
+    b.scene.add(edit b.pool, b.objects[0], a.tag, [])
+  })
+
+  expect message == foreign_component
+}
+
+test "create, capacity and offset panic on another pool's mix, even the empty one" {
+  (first, second) = (Worker.new(1), Worker.new(2))
+  (stray, own) = each((first.mix, second.mix), (first.empty_mix, second.empty_mix))
+  expect panic_of((_, b) => b.scene.create(edit b.pool, stray)) == foreign_mix
+  expect panic_of((_, b) => _ = b.pool.capacity(stray)) == foreign_mix
+  expect panic_of((_, b) => _ = b.pool.offset(stray, b.mass)) == foreign_mix
+  expect stray != own
 }
