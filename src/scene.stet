@@ -100,7 +100,7 @@ pub fn Scene.create(edit self, edit pool: Pool, mix: Mix) -> ignorable Handle {
   claim (old self).accepts(old pool) and @owner() == pool.number
   claim @has(result) and same_objects_except(self, old self, result)
   claim not (old self).has(result) and others_keep_values(self, old self, result)
-  claim @directory.has_passed(result)
+  claim @directory.has_passed(result) and (old pool).layout_of(mix) is not none
   claim @mix_held(result) == mix and pool.extends(old pool)
   claim if (old self).belongs_to(old pool) {
     @belongs_to(pool)
@@ -145,6 +145,7 @@ pub fn Scene.add(edit self, edit pool: Pool, object: Handle, component: Componen
   claim if fails { identical(self, old self) }
   claim pool.extends(old pool)
   claim if (old self).belongs_to(old pool) { @belongs_to(pool) }
+  claim if succeeds { (old pool).has_component(component) }
   claim succeeds
     == ((old self).can_toggle(old pool, object, component)
       and not (old self).carries(object, component)

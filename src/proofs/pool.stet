@@ -37,6 +37,14 @@ internal proof fn Pool.equal_sets_are_one_mix(self, a: Mix, b: Mix) {
   same_members_sorted(left.members, right.members, (x, y) => x.id < y.id)
 }
 
+// `register` and `mix` claim that a pool has what they return, and `extends` that it always will.
+// So no component or mix of one pool equals one of another.
+internal proof fn pools_share_nothing(a: Pool, b: Pool, component: Component, mix: Mix) {
+  require a.number != b.number
+  claim not (a.has_component(component) and b.has_component(component))
+  claim a.layout_of(mix) is none or b.layout_of(mix) is none
+}
+
 spec fn is_route(route: Route, from: Layout, component: Component, mixes: [KnownMix]) -> Bool {
   route.mix.id < mixes.size and route.leads(from, component, mixes[route.mix.id].layout.value)
 }

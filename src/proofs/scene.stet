@@ -43,6 +43,18 @@ internal proof fn Scene.values_follow_the_mix(
     and (@cell(object, component) is not none) == is_in_mix
 }
 
+internal proof fn Scene.has_nothing_of_another_pool(
+  self,
+  pool: Pool,
+  other: Pool,
+  object: Handle,
+  component: Component,
+) {
+  require @belongs_to(pool), other.number != pool.number
+  claim if other.has_component(component) { not @carries(object, component) }
+  claim if @mix_held(object) is some(mix) { other.layout_of(mix) is none }
+}
+
 // An edit of what `get` lends does just what `set` would, so it keeps the same rules.
 internal fn Scene.set_in_place(edit self, object: Handle, component: Component, bytes: [u8])
     fails Problem {
