@@ -39,7 +39,7 @@ internal data Chunk {
 internal spec data Rank { value: Int }
 
 internal fn Chunk.new(edit pool: Pool, mix: Mix, previous: u32?, rank: ProofOnly<Rank?>) -> Chunk {
-  proved require rank is not none
+  proved require mix.pool == pool.number and rank is not none
   claim result.is_sound() and result.handles.is_empty() and result.ready_rows == 0
   claim result.mix == mix
     and pool.layout_of(mix) == result.layout.value

@@ -4,6 +4,9 @@ part proofs/layout
 
 import ./problem { Problem }
 
+// A component's id is a u32.
+const ids_per_pool = 1 << 32
+
 pub type ChunkSize = Size where it >= 1
 pub type Alignment = Int where it.is_power_of_two()
 
@@ -12,6 +15,8 @@ pub type PoolNumber = Int where 0 <= it <= 1023
 
 // A kind of data that an object can carry, such as its position. One of size 0 is a tag.
 pub type Component {
+  // Its pool's number. With the id, that takes one word.
+  internal pool: u32,
   internal id: u32,
   pub readonly size: Size,
   pub readonly alignment: Alignment,
@@ -22,14 +27,22 @@ pub type Component {
 
 pub Component is Equal
 
-internal fn Component.new(id: u32, size: Int, alignment: Int, chunk_size: ChunkSize) -> Component
-    fails Problem {
+internal fn Component.new(
+  pool: PoolNumber,
+  id: u32,
+  size: Int,
+  alignment: Int,
+  chunk_size: ChunkSize,
+) -> Component fails Problem {
   claim succeeds
     == (0 <= size <= chunk_size
       and alignment.is_power_of_two()
       and size.round_up(alignment) <= chunk_size)
   claim if succeeds {
-    result.id == id and result.size == size and result.alignment == alignment
+    result.pool == pool
+      and result.id == id
+      and result.size == size
+      and result.alignment == alignment
   }
 
   if size < 0 { fail :negative_size(size) }
@@ -40,7 +53,7 @@ internal fn Component.new(id: u32, size: Int, alignment: Int, chunk_size: ChunkS
     fail :too_large_for_chunk(chunk_size)
   }
 
-  Component { id, size, alignment, stride: size.round_up(alignment) }
+  Component { pool: u32(pool), id, size, alignment, stride: size.round_up(alignment) }
 }
 
 // One component's array, which starts `offset` bytes into each chunk of its mix.
@@ -134,7 +147,8 @@ internal fn Layout.has_bytes(self) -> Bool { @capacity is not none }
 
 internal fn Layout.has(self, component: Component) -> Bool { @offset(component) is not none }
 
-// The whole component has to match, since another pool's may have the same id and another stride.
+// The whole component has to match, since another pool's may have the same id, and even the same
+// pool number but another stride.
 internal fn Layout.offset(self, component: Component) -> Size? {
   claim (result is not none) == @holds(component)
 
@@ -219,8 +233,8 @@ fn signature_of(columns: [Column]) -> List<Int> {
   for at, column in columns {
     invariant numbers.size == 5 * at and every i in 0..at { lists_column(numbers, i, columns[i]) }
 
-    Component { id, size, alignment, stride } = column.component
-    numbers.extend([id, size, alignment, stride, column.offset])
+    Component { pool, id, size, alignment, stride } = column.component
+    numbers.extend([Int(pool) * ids_per_pool + id, size, alignment, stride, column.offset])
   }
 
   numbers
@@ -266,7 +280,7 @@ spec fn is_signature_of(numbers: [Int], columns: [Column]) -> Bool {
 }
 
 spec fn lists_column(numbers: [Int], at: Size, column: Column) -> Bool {
-  numbers.get(5 * at) == Int(column.component.id)
+  numbers.get(5 * at) == Int(column.component.pool) * ids_per_pool + column.component.id
     and numbers.get(5 * at + 1) == column.component.size
     and numbers.get(5 * at + 2) == column.component.alignment
     and numbers.get(5 * at + 3) == column.component.stride

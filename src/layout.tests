@@ -2,23 +2,23 @@
 fn layout_of(shapes: [(Int, Int)], chunk_size: ChunkSize) -> Layout {
   var components = List<Component>()
   for id, (size, alignment) in shapes {
-    components.push(Component.new(u32(id), size, alignment, chunk_size))
+    components.push(Component.new(0, u32(id), size, alignment, chunk_size))
   }
 
   Layout.new(components, chunk_size)
 }
 
 test "a size is padded to a multiple of its alignment" {
-  expect Component.new(0, 12, 4, 64).stride == 12
-  expect Component.new(0, 12, 16, 64).stride == 16
-  expect Component.new(0, 0, 16, 64).stride == 0
+  expect Component.new(0, 0, 12, 4, 64).stride == 12
+  expect Component.new(0, 0, 12, 16, 64).stride == 16
+  expect Component.new(0, 0, 0, 16, 64).stride == 0
 }
 
 test "a component that can't be laid out is refused" {
-  expect Component.new(0, -1, 1, 64) fails :negative_size(-1)
-  expect Component.new(0, 4, each(0, 3, -4, Int.min_value()), 64) fails :bad_alignment(_)
-  expect Component.new(0, each(65, Int.max_value()), 8, 64) fails :too_large_for_chunk(64)
-  expect Component.new(0, 1, each(128, 1 << 62), 64) fails :too_large_for_chunk(64)
+  expect Component.new(0, 0, -1, 1, 64) fails :negative_size(-1)
+  expect Component.new(0, 0, 4, each(0, 3, -4, Int.min_value()), 64) fails :bad_alignment(_)
+  expect Component.new(0, 0, each(65, Int.max_value()), 8, 64) fails :too_large_for_chunk(64)
+  expect Component.new(0, 0, 1, each(128, 1 << 62), 64) fails :too_large_for_chunk(64)
 }
 
 test "no room is lost between arrays" {

@@ -17,11 +17,11 @@ internal type Serial = Int where it >= 0
 const serials_per_pool = 1 << 52
 
 // A set of components. A pool gives equal values for equal sets.
-pub type Mix { internal id: u32 }
+pub type Mix { internal pool: u32, internal id: u32 }
 
 pub Mix is Equal
 
-// A Component or a Mix only has a meaning in the pool that made it.
+// A Component or a Mix only has a meaning in the pool that made it, and carries that pool's number.
 pub unique type Pool {
   pub readonly chunk_size: ChunkSize,
   internal readonly number: PoolNumber,
@@ -33,13 +33,15 @@ pub unique type Pool {
 }
   claim first_serial_of(@number) <= @next_serial <= first_serial_of(@number + 1)
   claim every chunk in @free_chunks { chunk.size == @chunk_size }
-  claim every id, component in @components { component.id == id }
+  claim every id, component in @components { component.pool == @number and component.id == id }
   claim every known in @mixes { known.is_made_from(@components, @chunk_size) }
   claim is_index_of(@mix_by_component_ids, @mixes)
+  claim every _, mix in @mix_by_component_ids { mix.pool == @number }
   claim every known in @mixes {
     every id, route in known.routes {
       if route is some(cached) {
         id < @components.size
+          and cached.mix.pool == @number
           and is_route(cached.value, known.layout.value, @components[id], @mixes)
       }
     }
@@ -77,7 +79,7 @@ pub fn Pool.register(edit self, size: Int, alignment: Int) -> Component fails Pr
     @has_component(result) and not (old self).has_component(result)
   }
 
-  component = Component.new(u32(@components.size), size, alignment, @chunk_size)
+  component = Component.new(@number, u32(@components.size), size, alignment, @chunk_size)
   @components.push(component)
   component
 }
@@ -114,7 +116,7 @@ pub fn Pool.mix(edit self, components: [Component]) -> Mix fails Problem {
   }
 
   layout = Layout.new(members, @chunk_size)
-  mix = Mix { id: u32(@mixes.size) }
+  mix = Mix { pool: u32(@number), id: u32(@mixes.size) }
   @mixes.push(KnownMix { layout: Frozen.of(layout), members: proof_only(members) })
   @mix_by_component_ids[ids] = mix
   mix
@@ -152,6 +154,7 @@ fn in_order(components: [Component]) -> List<Component> {
 pub fn Pool.capacity(self, mix: Mix) -> Size? {
   claim @layout_of(mix) is some(layout) and result == layout.capacity
 
+  @check_mix(mix)
   @layout(mix).capacity
 }
 
@@ -159,16 +162,28 @@ pub fn Pool.capacity(self, mix: Mix) -> Size? {
 pub fn Pool.offset(self, mix: Mix, component: Component) -> Size? {
   claim @layout_of(mix) is some(layout) and result == layout.offset(component)
 
+  @check_mix(mix)
   @layout(mix).offset(component)
 }
 
 // The number of chunks that scenes have returned, and that are waiting to be used again.
 pub fn Pool.free_chunk_count(self) -> Size { @free_chunks.size }
 
-internal fn Pool.layout(self, mix: Mix) -> read Frozen<Layout> { @mixes[mix.id].layout }
+internal inline fn Pool.check_mix(self, mix: Mix) {
+  claim mix.pool == @number
+
+  if mix.pool != @number { panic("the mix is another pool's") }
+}
+
+internal fn Pool.layout(self, mix: Mix) -> read Frozen<Layout> {
+  proved require mix.pool == @number
+
+  @mixes[mix.id].layout
+}
 
 // Returns the mix with the component added if it was absent, or removed if it was present.
 internal inline fn Pool.toggled(edit self, mix: Mix, component: Component) -> Mix fails Problem {
+  proved require mix.pool == @number
   claim (old self).layout_of(mix) is not none and if succeeds { result != mix }
   claim succeeds == (old self).can_toggle(mix, component)
   claim if succeeds { @route_of(mix, component)?.mix == result }
@@ -187,7 +202,7 @@ internal inline fn Pool.route(self, mix: Mix, component: Component) -> read Box<
 }
 
 fn Pool.add_route(edit self, mix: Mix, component: Component) -> Mix fails Problem {
-  proved require @has_component(component)
+  proved require mix.pool == @number and @has_component(component)
   claim (old self).layout_of(mix) is not none and if succeeds { result != mix }
   claim succeeds == (old self).can_toggle(mix, component)
   claim if succeeds { @route_of(mix, component)?.mix == result }
@@ -250,7 +265,9 @@ internal spec fn Pool.has_component(self, component: Component) -> Bool {
 }
 
 // It's none if the pool has made no such mix.
-internal spec fn Pool.layout_of(self, mix: Mix) -> Layout? { (try @mixes.get(mix.id)).layout.value }
+internal spec fn Pool.layout_of(self, mix: Mix) -> Layout? {
+  if mix.pool == @number { (try @mixes.get(mix.id)).layout.value } else { none }
+}
 
 // Whether a mix's layout has an array for each of these components, and no others.
 internal spec fn Pool.is_mix_of(self, mix: Mix, components: [Component]) -> Bool {

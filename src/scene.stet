@@ -111,6 +111,7 @@ pub fn Scene.create(edit self, edit pool: Pool, mix: Mix) -> ignorable Handle {
   }
 
   @storage.check_owner(pool)
+  pool.check_mix(mix)
   @storage.set_owner(pool)
   if @directory.is_full() { @storage.grow_directory(edit @directory) }
   location = @storage.make_room(edit pool, mix)
@@ -190,7 +191,7 @@ fn Scene.toggle(
   from: Location,
   component: Component,
 ) -> ignorable Location fails Problem {
-  proved require @directory.location_of(object) == from
+  proved require @accepts(pool) and @directory.location_of(object) == from
   claim every handle: Handle { @holds(handle) == (old self).holds(handle) }
   claim if succeeds { @directory.location_of(object) == result } else { identical(self, old self) }
   claim pool.extends(old pool)

@@ -108,6 +108,7 @@ internal inline fn Storage.set_owner(edit self, pool: Pool) {
 // A pool's routes and new chunks only suit a chunk if it has the same layout for that mix. The
 // owner's number doesn't settle that, since a caller may give two pools the same one.
 internal inline fn Storage.check_pool(self, pool: Pool, number: u32) {
+  proved require @has_one_pool() and @accepts(pool)
   claim @is_laid_out_at(number, pool)
 
   if not @chunks[number].layout.matches(pool.layout(@chunks[number].mix).value) {
@@ -117,7 +118,7 @@ internal inline fn Storage.check_pool(self, pool: Pool, number: u32) {
 
 // Returns where a mix's next object goes. The caller has to put one there, by insert or move.
 internal inline fn Storage.make_room(edit self, edit pool: Pool, mix: Mix) -> Location {
-  proved require @is_packed()
+  proved require @is_packed() and @owner == pool.number and mix.pool == pool.number
   claim @has_room_at(result) and @mix_at(result) == mix and @has_same_objects(old self)
   claim @keeps_mixes_of(old self) and pool.differs_only_in_chunks(old pool)
   claim if (old self).is_laid_out_by(old pool) { @is_laid_out_by(pool) }
@@ -134,7 +135,7 @@ internal inline fn Storage.make_room(edit self, edit pool: Pool, mix: Mix) -> Lo
 }
 
 fn Storage.prepare_rows(edit self, edit pool: Pool, mix: Mix) -> Location {
-  proved require @is_packed()
+  proved require @is_packed() and @owner == pool.number and mix.pool == pool.number
   proved require if @chains.get(mix.id)?.last is some(last) { @is_laid_out_at(last, pool) }
   claim @has_room_at(result) and @mix_at(result) == mix and @has_same_objects(old self)
   claim @keeps_mixes_of(old self) and pool.differs_only_in_chunks(old pool)
@@ -260,7 +261,7 @@ internal inline fn Storage.filler_of(self, hole: Location) -> Location {
 
 // Adds an empty chunk to the end of a mix's chain, and returns its number.
 fn Storage.extend_chain(edit self, edit pool: Pool, mix: Mix) -> u32 {
-  proved require @is_packed()
+  proved require @is_packed() and @owner == pool.number and mix.pool == pool.number
   proved require if @chains.get(mix.id)?.last is some(last) {
     @chunks.get(last) is some(chunk) and chunk.is_full() and @is_laid_out_at(last, pool)
   }

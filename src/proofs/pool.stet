@@ -50,7 +50,7 @@ spec fn is_route(route: Route, from: Layout, component: Component, mixes: [Known
 }
 
 internal proof fn Pool.route_is_right(self, mix: Mix, component: Component) {
-  require @has_component(component)
+  require mix.pool == @number, @has_component(component)
   claim if @route_of(mix, component) is some(route) {
     @layout_of(mix) is some(from)
       and @layout_of(route.mix) is some(to)

@@ -32,6 +32,14 @@ internal spec fn Storage.is_linked(self) -> Bool {
     and have_ends(links_of(@chunks), @chains)
     and are_vacant(links_of(@chunks), @vacant)
     and are_listed(@chains, @scan_order)
+    and @has_one_pool()
+}
+
+// Whether every mix here is the owner's, so that its id is enough to find its chain.
+internal spec fn Storage.has_one_pool(self) -> Bool {
+  owner = @owner else return @chunks.is_empty() and @scan_order.is_empty()
+  (every chunk in @chunks { chunk.mix.pool == owner })
+    and every mix in @scan_order { mix.pool == owner }
 }
 
 // Whether the chunks of each mix are linked both ways in the order of their ranks.
