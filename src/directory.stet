@@ -13,6 +13,25 @@ pub type Handle { internal serial: Serial }
 
 pub Handle is Equal
 
+// Returns 8 bytes that a component can store. They hold one more than the serial number, so that a
+// value which was never set names no object.
+pub fn Handle.to_bytes(self) -> [u8; 8] {
+  claim Handle.from_bytes(result) == self
+  claim result != [0; 8]
+
+  (u64(@serial) + 1).le_bytes()
+}
+
+// Returns the handle that has these bytes, or none if no handle could, as for eight zeros or any
+// other length. Only a scene can say whether it finds an object.
+pub fn Handle.from_bytes(bytes: [u8]) -> Handle? {
+  claim never panics
+  claim if bytes.size != 8 or bytes.all(byte => byte == 0) { result is none }
+
+  if bytes.size != 8 { return none }
+  Handle { serial: try Serial.of(try bytes.load_le64(0).checked_sub(1)) }
+}
+
 // The scene's number for a chunk, and a row of that chunk.
 internal data Location { chunk: u32, row: u32 }
 

@@ -1,5 +1,10 @@
 part of directory
 
+// So different handles have different bytes, and no other bytes can stand in for an object's.
+internal proof fn Handle.has_one_encoding(self, bytes: [u8]) {
+  claim (Handle.from_bytes(bytes) == self) == (bytes == @to_bytes())
+}
+
 // Any handle that turns a slot's key into a possible row has the low 32 bits of the slot's owner.
 proof fn Directory.check_key(self, handle: Handle) {
   spec at = home_of(handle, @slots.size)
