@@ -1,6 +1,6 @@
 // Runs generated steps on two scenes of one pool, and compares them with plain maps after each.
 
-import entities { Component, Handle, Pool, Problem, Scene }
+import entities { Component, Handle, Pool, PoolNumber, Problem, Scene }
 import random
 
 const kinds = 5
@@ -10,7 +10,8 @@ type SceneNumber = Int where 0 <= it <= 1
 type SmallChunk = Int where 16 <= it <= 96
 data Shape { size: Int, shift: Int } where 0 <= size <= 16 and 0 <= shift <= 4
 
-// A u8 picks a handle, which may be of the other scene or of an object that's gone.
+// A u8 picks a handle, which may be of the other scene, of another pool or of an object that's
+// gone.
 type Step =
   | create([Bool; kinds])
   | destroy(u8)
@@ -41,8 +42,8 @@ fn Shape.stride(self) -> Int {
   stride
 }
 
-fn Trial.new(shapes: [Shape; kinds], chunk_size: Int) -> Trial {
-  var pool = Pool.new(chunk_size)
+fn Trial.new(shapes: [Shape; kinds], chunk_size: Int, pool_number: PoolNumber = 0) -> Trial {
+  var pool = Pool.new(chunk_size, pool_number)
   components = shapes.map(shape => pool.register(shape.size, 1 << shape.shift))
   Trial { shapes, components, pool, scenes: [Scene.new(), Scene.new()], models: [Map(), Map()] }
 }
@@ -59,7 +60,11 @@ fn Trial.fresh_bytes(edit self, kind: Kind) -> List<u8> {
 // Most picks are of a live object, so that a long run keeps moving things.
 fn Trial.picked(self, number: SceneNumber, pick: u8) -> Handle? {
   choices = if pick % 8 == 7 { @gone + @models[1 - number].keys() } else { @models[number].keys() }
-  if choices.is_empty() { none } else { choices[Int(pick) % choices.size] }
+  if choices.is_empty() { return none }
+
+  handle = choices[Int(pick) % choices.size]
+  expect Handle.from_bytes(handle.to_bytes()) == handle
+  handle
 }
 
 fn Trial.create(edit self, number: SceneNumber, wanted: [Bool; kinds]) {
@@ -222,6 +227,20 @@ test "scenes agree with plain maps" (
   steps: List<(SceneNumber, Step)>,
 ) {
   var trial = Trial.new(shapes, chunk_size)
+  for (number, step) in steps { trial.run(number, step) }
+}
+
+test "a pool treats another's handles as gone, though both take the same steps" (
+  shapes: [Shape; kinds],
+  first: PoolNumber,
+  gap: u16,
+  steps: List<(SceneNumber, Step)>,
+) {
+  second = (first + 1 + gap % 1023) % 1024
+  var twin = Trial.new(shapes, 96, first), trial = Trial.new(shapes, 96, second)
+  for (number, step) in steps { twin.run(number, step) }
+
+  trial.gone = twin.gone + twin.models.flat_map(model => model.keys())
   for (number, step) in steps { trial.run(number, step) }
 }
 

@@ -1,6 +1,7 @@
 // Pools with different numbers never take each other's things for their own, even if they were set
 // up by the same calls.
 
+import cores
 import entities { Component, Handle, Mix, Pool, PoolNumber, Problem, Scene }
 import runtime
 import sim
@@ -51,6 +52,12 @@ test "another pool's handle is treated as a destroyed object's" {
 
   expect b.scene.object_count() == 10_000 and b.total_mass() == 10_000 * to
   expect not Set.of(a.objects).has_any(Set.of(b.objects))
+}
+
+test "workers that create objects in parallel get different handles" {
+  numbers: List<PoolNumber> = [0, 1, 512, 1023]
+  lists = cores.map(numbers, number => Worker.new(number).objects)
+  expect Set.of(lists.flat_map(objects => objects)).size == 40_000
 }
 
 // Sets up pools 1 and 2, and returns the message that a misuse of them panics with, if it does.
