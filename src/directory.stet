@@ -16,6 +16,7 @@ pub Handle is Equal
 // Returns 8 bytes that a component can store. They hold one more than the serial number, so that a
 // value which was never set names no object.
 pub fn Handle.to_bytes(self) -> [u8; 8] {
+  claim never panics
   claim Handle.from_bytes(result) == self
   claim result != [0; 8]
 

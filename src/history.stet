@@ -3,7 +3,7 @@
 // no build.
 
 import ./directory { Handle }
-import ./layout { ChunkSize, Component }
+import ./layout { ChunkSize, Component, PoolNumber }
 import ./pool { Mix, Pool }
 import ./scene { Scene }
 
@@ -12,11 +12,12 @@ internal type History {
   pools: List<Pool>,
   scenes: List<Scene> = [],
   // The pool of each scene's first `create`.
-  owners: List<Size?> = [],
+  owners: List<PoolNumber?> = [],
   // Every handle that `create` has returned, in any pool, scene or episode.
   given: List<Handle> = [],
 }
-  claim @owners.size == @scenes.size and every number, pool in @pools { pool.number == number }
+  claim every number, pool in @pools { pool.number == number }
+  claim @owners.size == @scenes.size and every i, scene in @scenes { scene.owner() == @owners[i] }
   // So the conditions in Scene's claims are always met.
   claim every i, scene in @scenes {
     every pool in @pools {
@@ -53,7 +54,7 @@ internal type History {
   }
 
 // Each call that takes a pool claims this, so with any other it neither returns nor is refused.
-spec fn may_use(owner: Size?, pool: Size) -> Bool { owner is none or owner == pool }
+spec fn may_use(owner: PoolNumber?, pool: Size) -> Bool { owner is none or owner == pool }
 
 spec fn is_drawn(handle: Handle, pools: [Pool]) -> Bool {
   every pool in pools { not pool.has_unused(handle.serial) }

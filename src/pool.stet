@@ -143,6 +143,8 @@ fn in_order(components: [Component]) -> List<Component> {
   var members = components.sorted_by(component => component.id)
   spec sorted = members
   members.dedup()
+  prove every member in members { components.has(member) }
+  prove every i in 1..members.size { members[i - 1].id < members[i].id }
   prove if have_distinct_ids(components) { members == sorted } by {
     same_members_sorted(members, sorted, (a, b) => a.id < b.id)
   }

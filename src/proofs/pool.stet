@@ -45,6 +45,10 @@ internal proof fn pools_share_nothing(a: Pool, b: Pool, component: Component, mi
   claim a.layout_of(mix) is none or b.layout_of(mix) is none
 }
 
+internal proof fn Pool.lays_out_only_its_own(self, mix: Mix, component: Component) {
+  claim if @layout_of(mix) is some(layout) and layout.holds(component) { @has_component(component) }
+}
+
 spec fn is_route(route: Route, from: Layout, component: Component, mixes: [KnownMix]) -> Bool {
   route.mix.id < mixes.size and route.leads(from, component, mixes[route.mix.id].layout.value)
 }

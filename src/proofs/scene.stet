@@ -53,6 +53,9 @@ internal proof fn Scene.has_nothing_of_another_pool(
   require @belongs_to(pool), other.number != pool.number
   claim if other.has_component(component) { not @carries(object, component) }
   claim if @mix_held(object) is some(mix) { other.layout_of(mix) is none }
+
+  @values_follow_the_mix(pool, object, component)
+  if @mix_held(object) is some(mix) { pool.lays_out_only_its_own(mix, component) }
 }
 
 // An edit of what `get` lends does just what `set` would, so it keeps the same rules.
