@@ -28,9 +28,6 @@ internal proof fn Chunk.cell_is_in_place(self, row: Size, component: Component) 
 
   layout = @layout.value
   layout.array_is_in_place(component)
-  if @cell(row, component) is not none and component.stride > 0 {
-    cell_is_inside(layout, @bytes, layout.strip_of(component), row)
-  }
 }
 
 // A write to some rows of one component changes no other value.

@@ -70,7 +70,6 @@ internal proof fn Layout.plan_is_right(self, target: Layout) {
 
   @lists_its_components()
   @columns_are_apart()
-  @strips_match_components()
   target.strips_match_components()
 
   prove every a: Component {
@@ -80,6 +79,7 @@ internal proof fn Layout.plan_is_right(self, target: Layout) {
       }
     }
   } by {
+    // So no two of the kept arrays are sent to the same place.
     target.components_are_apart(a, b)
   }
 
@@ -134,6 +134,7 @@ proof fn Layout.signature_is_enough(self, other: Layout) {
   claim if @chunk_size == other.chunk_size and @signature == other.signature { self == other }
 
   if @chunk_size == other.chunk_size and @signature == other.signature {
+    // The signature settles the columns, and they settle the other fields.
     prove every i in 0..@columns.size { @columns[i] == other.columns[i] }
   }
 }

@@ -54,7 +54,6 @@ internal proof fn Scene.has_nothing_of_another_pool(
   claim if other.has_component(component) { not @carries(object, component) }
   claim if @mix_held(object) is some(mix) { other.layout_of(mix) is none }
 
-  @values_follow_the_mix(pool, object, component)
   if @mix_held(object) is some(mix) { pool.lays_out_only_its_own(mix, component) }
 }
 
