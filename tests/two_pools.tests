@@ -1,5 +1,5 @@
-// A caller who has two pools can give a scene something from the wrong one. That may be refused or
-// may panic, but it mustn't damage the scene's objects.
+// A caller who has two pools with the same number can give a scene something from the wrong one.
+// That may be refused or may panic, but it mustn't damage the scene's objects.
 
 import entities { Pool, Scene }
 import sim
