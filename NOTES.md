@@ -6,7 +6,7 @@ None.
 ## Rules that must always hold
 1. A chunk holds as many objects as its aligned layout has room for.
 2. Every value is aligned, lies inside its chunk, and shares no byte with another.
-3. A mix has at most one partly filled chunk in a scene, and no empty one.
+3. A mix has at most one partly filled chunk in a scene, and no empty one, even after a copy.
 4. Moving an object keeps its handle and the bytes of its remaining components, and changes no other object.
 5. A scan meets each object that has the component exactly once, in slices with no holes.
 6. A reset returns all of the scene's chunks without visiting its objects, and leaves other scenes alone.
@@ -14,6 +14,8 @@ None.
 8. The wrong pool, or another pool's component, never tears a value or overwrites another object's, even if the pools have the same number.
 9. A handle that's kept as bytes finds its object through every move, and finds nothing once that object is gone. No other bytes find it, and eight zeros never name an object.
 10. Pools with different numbers never take each other's components, mixes or scenes for their own.
+11. A copy has exactly its original's components and bytes, except that each link to an object copied with it names that object's copy.
+12. Copying changes no object that already exists, and an original's handle never finds its copy, nor the other way round.
 
 ## Other rules
 - Every value is padded to its alignment, the last of an array included. So 12 bytes aligned to 16 take 16, and a 28-byte chunk holds one of them.
@@ -23,12 +25,16 @@ None.
 - Adding a component that an object already has is refused, and so is removing or setting one that it lacks.
 - An object may have no components, or only tags. Such objects use no chunk, their mix's capacity is none, and a scan gives all of one mix in a single batch.
 - The order of a mix's components, and any repeats, don't matter.
-- Until its first `create`, a scene accepts any pool.
+- Until an object is first created in it or copied into it, a scene accepts any pool.
 - An `add` with no such object or the wrong number of bytes is refused for that, even if the component is another pool's.
 - Components can be registered at any time.
+- A bad size or alignment is reported before a bad link. Of several bad links, the problem names the lowest, and of two that overlap, the later.
+- Links aren't part of what makes two components equal. So among pools with the same number, a copy goes by the links of the pool that it's given.
 - A chunk's arrays go from the strictest alignment to the loosest, and ties go in the order of registration.
 - A chunk returns to the pool as soon as it's empty. A move takes its new chunk before it returns the old one.
 - A scan's order is the same for the same calls, but changes as objects move.
+- A copy fills the target's partly filled chunks, then the pool's free ones, and only then new ones. It keeps its original's padding.
+- Mixes that are new to a copy's target come after the others in its scans. A whole copy brings them in the source's order, even those that are empty there, and a list in the order that they're met.
 - If an update's closure fails, the changes that it has already made stay.
 - A pool has 2^52 serial numbers for handles, and panics if they run out. It skips some, but on average uses at most a few dozen for each object.
 - A scene panics if it would need more than 2^32 - 1 chunks.
