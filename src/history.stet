@@ -73,8 +73,14 @@ internal fn History.new(chunk_sizes: [ChunkSize]) -> History {
   History { pools }
 }
 
-internal fn History.register(edit self, pool: Size, size: Int, alignment: Int) -> Component {
-  @pools[pool].register(size, alignment)
+internal fn History.register(
+  edit self,
+  pool: Size,
+  size: Int,
+  alignment: Int,
+  links: [Int],
+) -> Component {
+  @pools[pool].register(size, alignment, links)
 }
 
 internal fn History.mix(edit self, pool: Size, components: [Component]) -> Mix {

@@ -5,6 +5,7 @@ part proofs/pool
 import ./layout {
   ChunkSize, Component, Layout, PoolNumber, Strip, Transfer, bytes_per_object, have_distinct_ids,
 }
+import ./links { Links, are_valid_links }
 import ./problem { Problem }
 
 // A chunk this size fits in a processor's first-level cache, with room to spare.
@@ -26,6 +27,8 @@ pub unique type Pool {
   pub readonly chunk_size: ChunkSize,
   internal readonly number: PoolNumber,
   components: List<Component> = [],
+  // Each component's links, by its id.
+  links: List<Links> = [],
   mixes: List<KnownMix> = [],
   mix_by_component_ids: Map<List<u32>, Mix> = Map(),
   free_chunks: List<List<u8>> = [],
@@ -34,6 +37,7 @@ pub unique type Pool {
   claim first_serial_of(@number) <= @next_serial <= first_serial_of(@number + 1)
   claim every chunk in @free_chunks { chunk.size == @chunk_size }
   claim every id, component in @components { component.pool == @number and component.id == id }
+  claim @links.size == @components.size
   claim every known in @mixes { known.is_made_from(@components, @chunk_size) }
   claim is_index_of(@mix_by_component_ids, @mixes)
   claim every _, mix in @mix_by_component_ids { mix.pool == @number }
@@ -69,17 +73,25 @@ pub fn Pool.new(chunk_size: ChunkSize = default_chunk_size, number: PoolNumber =
 fn first_serial_of(pool_number: Size) -> Serial { pool_number * serials_per_pool }
 
 // Declares a new component. This can be done at any time, even while scenes are in use.
-pub fn Pool.register(edit self, size: Int, alignment: Int) -> Component fails Problem {
+// `links` has the offsets at which its values hold a handle's bytes, in any order.
+pub fn Pool.register(edit self, size: Int, alignment: Int, links: [Int] = []) -> Component
+    fails Problem {
   claim succeeds
     == (0 <= size <= @chunk_size
       and alignment.is_power_of_two()
-      and size.round_up(alignment) <= @chunk_size)
+      and size.round_up(alignment) <= @chunk_size
+      and are_valid_links(links, size))
   claim if succeeds { result.size == size and result.alignment == alignment }
   claim if succeeds {
     @has_component(result) and not (old self).has_component(result)
   }
 
+  claim if succeeds {
+    every offset: Int { @link_offsets(result).has(offset) == links.has(offset) }
+  }
+
   component = Component.new(@number, u32(@components.size), size, alignment, @chunk_size)
+  @links.push(Links.new(links, component.size))
   @components.push(component)
   component
 }
@@ -264,6 +276,10 @@ internal spec fn Pool.has_unused(self, serial: Serial) -> Bool {
 
 internal spec fn Pool.has_component(self, component: Component) -> Bool {
   @components.get(component.id) == component
+}
+
+internal spec fn Pool.link_offsets(self, component: Component) -> [Int] {
+  if component.id < @links.size { @links[component.id].offsets } else { [] }
 }
 
 // It's none if the pool has made no such mix.
