@@ -3,6 +3,7 @@
 pub module
 
 import ./src/batch
+import ./src/copies
 import ./src/directory
 import ./src/layout
 import ./src/pool
@@ -13,6 +14,7 @@ pub type Pool = pool.Pool
 pub type Scene = scene.Scene
 pub type Handle = directory.Handle
 pub type Batch = batch.Batch
+pub type Copies = copies.Copies
 pub type Mix = pool.Mix
 pub type Component = layout.Component
 pub type Alignment = layout.Alignment

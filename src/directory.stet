@@ -101,7 +101,7 @@ internal fn Directory.new() -> Directory {
   Directory { slots: List.filled(min_slots, vacant), entries: proof_only(no_entries(min_slots)) }
 }
 
-inline fn slot_of(handle: Handle, slot_count: Size) -> Int {
+internal inline fn slot_of(handle: Handle, slot_count: Size) -> Int {
   proved require slot_count.is_power_of_two()
   claim result == home_of(handle, slot_count)
 
@@ -128,6 +128,15 @@ internal fn Directory.is_exact(self) -> Bool { @next_serial - @first_serial <= 1
 
 // An eighth of the slots stay vacant, so that a lap skips at most seven for each one that it uses.
 fn room_in(slot_count: Size) -> Size { slot_count - slot_count / 8 }
+
+// The fewest slots that have room for this many objects.
+internal fn slots_for(count: Size) -> Size {
+  claim result.is_power_of_two()
+
+  var size = min_slots
+  while count > room_in(size) { size *= 2 }
+  size
+}
 
 internal fn Directory.is_full(self) -> Bool { @count >= room_in(@slots.size) }
 
