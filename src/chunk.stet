@@ -130,6 +130,17 @@ inline fn zero_rows(edit bytes: [u8], layout: Layout, start: Size, end: Size) {
   }
 }
 
+// Fills the first unused rows from a chunk with the same layout, and so makes them ready.
+internal fn Chunk.copy_rows(edit self, source: Chunk, start: Size, count: Size) {
+  first = @handles.size
+  for strip in @layout.strips {
+    values = source.bytes[strip.start_of(start)..strip.start_of(start + count)]
+    @bytes[strip.start_of(first)..strip.start_of(first + count)].copy_from(values)
+  }
+
+  @ready_rows = max(@ready_rows, first + count)
+}
+
 internal fn Chunk.scan<E>(self, number: u32, column: Column, visit: fn([u8], Batch) fails E)
     fails E {
   (start, end) = column.span_of(@handles.size)

@@ -140,16 +140,21 @@ internal fn slots_for(count: Size) -> Size {
 
 internal fn Directory.is_full(self) -> Bool { @count >= room_in(@slots.size) }
 
+internal fn Directory.has_room_for(self, more: Size) -> Bool {
+  @count + more <= room_in(@slots.size)
+}
+
 // Doubles the slots. That forgets where the objects are, so the caller has to place each again.
 internal fn Directory.grow(edit self) {
   claim @count == old @count and @has_grown_from(old self) and @is_blank()
 
+  // If the first lap hasn't begun, it still has to set first_serial, which keeps `find` exact.
   size = 2 * @slots.size
+  @unvisited = if @unvisited == @slots.size { size } else { 0 }
   @slots.clear()
   @slots.reserve_exact(size)
   @slots.grow_to(size, vacant)
   @end_of_lap = @next_serial
-  @unvisited = 0
   @entries = proof_only(no_entries(size))
 }
 

@@ -40,6 +40,13 @@ test "a directory that was once large doesn't go on using up serial numbers" {
   expect pool.next_serial == 100 * min_slots
 }
 
+test "a directory that grows before its first object is still exact" {
+  var pool = Pool.new(number: 5), directory = Directory.new()
+  directory.grow()
+  handle = directory.insert(edit pool, here)
+  expect directory.is_exact() and directory.find(handle) == here
+}
+
 fn switch_pools() {
   var pool = Pool.new(), other = Pool.new(), directory = Directory.new()
   _ = directory.insert(edit pool, here)

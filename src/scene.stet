@@ -1,15 +1,16 @@
 // A scene ties the directory of its objects to the storage that holds their bytes.
 
-part proofs/scene
+part copying, proofs/scene
 
 import ./batch { Batch }
 import ./cells { zeros }
 import ./chunk { lend, show }
+import ./copies { Copies }
 import ./directory { Directory, Handle, Location }
 import ./layout { Component, PoolNumber }
 import ./pool { Mix, Pool }
 import ./problem { Problem }
-import ./storage { Storage }
+import ./storage { Span, Storage }
 
 // About this many cache lines can be loaded in a row in the time that one miss takes.
 const lines_per_miss = 16
@@ -18,7 +19,7 @@ const lines_per_miss = 16
 const max_lines_to_prefetch = 8192
 
 // A set of objects, which owns the chunks that they're in. It belongs for good to the pool of its
-// first `create`, and panics if it's given a pool with another number.
+// first object, and panics if it's given a pool with another number.
 pub unique type Scene {
   directory: Directory,
   storage: Storage,
@@ -27,13 +28,13 @@ pub unique type Scene {
 }
   claim @storage.agrees_with(@directory)
   claim @storage.is_packed()
-  // Only `create` can make a handle valid, or reserve one.
-  claim every method except [create, get] {
+  // Only creating or copying an object can make a handle valid, or reserve one.
+  claim every method except [create, copy_all, copy_spans, copy_rows, get] {
     @directory.reserves_no_more_than(old @directory) and every object: Handle {
       if @holds(object) { (old self).holds(object) }
     }
   }
-  claim every method except [create, get] { @owner() == (old self).owner() }
+  claim every method except [create, copy_all, get] { @owner() == (old self).owner() }
   // A handle that a scene has given is never given again or revived, whatever pools it meets.
   claim every method except [get] {
     every object: Handle {
@@ -332,7 +333,7 @@ internal spec fn Scene.has_reserved(self, handle: Handle) -> Bool {
   @directory.has_reserved(handle)
 }
 
-// The number of the pool of its first `create`.
+// The number of the pool of its first object.
 internal spec fn Scene.owner(self) -> PoolNumber? { @storage.owner }
 
 internal spec fn Scene.accepts(self, pool: Pool) -> Bool { @storage.accepts(pool) }

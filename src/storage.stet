@@ -1,6 +1,6 @@
 // Packs a scene's objects into chunks. Each mix has a chain of them, and all but its last are full.
 
-part scans, storage_rules, proofs/scans, proofs/storage
+part scans, spans, storage_rules, proofs/scans, proofs/storage
 
 import ./batch { Batch }
 import ./cells { zeros }
@@ -259,6 +259,16 @@ internal inline fn Storage.filler_of(self, hole: Location) -> Location {
   Location { chunk, row: u32(@chunks[chunk].handles.size - 1) }
 }
 
+// Gives a mix a chain, and the next place in the scan order, unless it already has them.
+inline fn Storage.list_mix(edit self, mix: Mix) {
+  @chains.grow_to(Int(mix.id) + 1, Chain {})
+  edit chain = @chains[mix.id]
+  if not chain.is_listed {
+    @scan_order.push(mix)
+    chain.is_listed = true
+  }
+}
+
 // Adds an empty chunk to the end of a mix's chain, and returns its number.
 fn Storage.extend_chain(edit self, edit pool: Pool, mix: Mix) -> u32 {
   proved require @is_packed() and @owner == pool.number and mix.pool == pool.number
@@ -272,13 +282,8 @@ fn Storage.extend_chain(edit self, edit pool: Pool, mix: Mix) -> u32 {
   claim if (old self).is_laid_out_by(old pool) { @is_laid_out_by(pool) }
   claim @keeps_bytes_of(old self) and @is_laid_out_at(result, pool)
 
-  @chains.grow_to(Int(mix.id) + 1, Chain {})
+  @list_mix(mix)
   edit chain = @chains[mix.id]
-  if not chain.is_listed {
-    @scan_order.push(mix)
-    chain.is_listed = true
-  }
-
   chunk =
     Chunk.new(edit pool, mix, chain.last, proof_only(rank_after(links_of(@chunks), chain.last)))
   number = @vacant.pop() else u32(@chunks.size)

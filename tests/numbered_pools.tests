@@ -77,7 +77,7 @@ const foreign_scene = "the scene is another pool's"
 const foreign_component = "the component is another pool's"
 const foreign_mix = "the mix is another pool's"
 
-type Call = create | destroy | add | remove | reset
+type Call = create | destroy | add | remove | reset | copy_all
 type State = live | stale | emptied | reset
 
 test "a scene panics on another pool, whatever it holds and whatever the other arguments are" {
@@ -98,6 +98,7 @@ test "a scene panics on another pool, whatever it holds and whatever the other a
       :add => a.scene.add(edit b.pool, object, b.tag, [])
       :remove => a.scene.remove(edit b.pool, object, a.mass)
       :reset => a.scene.reset(edit b.pool)
+      :copy_all => a.scene.copy_all(edit b.pool, b.scene)
     }
   })
 
@@ -118,6 +119,29 @@ test "a scene belongs to no pool until its first create" {
 
   object = scene.create(edit b.pool, b.mix)
   expect scene.mix_of(object) == b.mix
+}
+
+test "a copy panics if the source is another pool's, even if it's empty" {
+  (is_target_new, is_source_empty) = (each(false, true), each(false, true))
+  message = panic_of((a, b) => {
+    if is_target_new { b.scene = Scene.new() }
+    if is_source_empty { a.scene.reset(edit a.pool) }
+    b.scene.copy_all(edit b.pool, a.scene)
+  })
+
+  expect message == foreign_scene
+}
+
+test "a scene belongs to the pool of its first copy, unless that had no objects" {
+  is_source_empty = each(false, true)
+  message = panic_of((a, b) => {
+    var scene = Scene.new()
+    if is_source_empty { a.scene.reset(edit a.pool) }
+    scene.copy_all(edit a.pool, a.scene)
+    scene.create(edit b.pool, b.mix)
+  })
+
+  expect message == if is_source_empty { none } else { foreign_scene }
 }
 
 test "no object has another pool's component, though it was registered just as its own was" {

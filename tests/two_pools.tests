@@ -44,11 +44,11 @@ test "adding another pool's component panics, whatever has been added before" {
   expect tasks.isolated(() => add_foreign(is_cached)) fails tasks.StopReport { .. }
 }
 
-type Call = create | destroy | add | remove
+type Call = create | destroy | add | remove | copy_from_it | copy_into_it
 
 // The pools have the same components, but number their mixes in different orders.
 fn call_with_the_wrong_pool(call: Call) {
-  var pool = Pool.new(), other = Pool.new(), scene = Scene.new()
+  var pool = Pool.new(), other = Pool.new(), scene = Scene.new(), stranger = Scene.new()
   mass = pool.register(2, 2)
   charge = pool.register(1, 1)
   sensor = pool.register(4, 4)
@@ -65,6 +65,11 @@ fn call_with_the_wrong_pool(call: Call) {
     :destroy => scene.destroy(edit other, robots[0])
     :add => scene.add(edit other, robots[0], sensor, [1, 2, 3, 4])
     :remove => scene.remove(edit other, robots[0], charge)
+    :copy_from_it => stranger.copy_all(edit other, scene)
+    :copy_into_it => {
+      stranger.create(edit other, other.mix([charge]))
+      scene.copy_all(edit other, stranger)
+    }
   }
 }
 

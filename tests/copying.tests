@@ -1,0 +1,124 @@
+import entities { Component, Copies, Handle, Pool, PoolNumber, Scene }
+
+// A pool, and a scene that has a robot.
+type Workshop {
+  pool: Pool,
+  mass: Component,
+  joint: Component,
+  tag: Component,
+  robot: Scene,
+  // Two bodies, a hinge between them, an object with only a tag, and one with no components.
+  parts: List<Handle> = [],
+}
+
+fn Workshop.new(number: PoolNumber = 0) -> Workshop {
+  var pool = Pool.new(64, number), robot = Scene.new()
+  mass = pool.register(4, 4)
+  joint = pool.register(16, 8, links: [0, 8])
+  tag = pool.register(0, 1)
+  first = create_with(edit robot, edit pool, mass, u32(3).le_bytes())
+  second = create_with(edit robot, edit pool, mass, u32(5).le_bytes())
+  hinge = create_with(edit robot, edit pool, joint, concat([first.to_bytes(), second.to_bytes()]))
+  tagged = create_with(edit robot, edit pool, tag, [])
+  bare = robot.create(edit pool, pool.mix([]))
+  Workshop { pool, mass, joint, tag, robot, parts: [first, second, hinge, tagged, bare] }
+}
+
+fn create_with(edit scene: Scene, edit pool: Pool, component: Component, bytes: [u8]) -> Handle {
+  object = scene.create(edit pool, pool.mix([component]))
+  scene.set(object, component, bytes)
+  object
+}
+
+fn copies_of(originals: [Handle], copies: Copies) -> List<Handle> {
+  originals.map(original => copies.get(original) else panic("each of these was copied"))
+}
+
+fn Workshop.mass_of(self, scene: Scene, object: Handle) -> u32? {
+  (try scene.get(object, @mass)).load_le32(0)
+}
+
+fn Workshop.masses(self, scene: Scene) -> List<u32> {
+  var masses = List<u32>()
+  scene.scan(@mass, (values, _) => masses.extend(values.chunks(4).map(value => value.load_le32(0))))
+  masses
+}
+
+fn batch_sizes(scene: Scene, component: Component) -> List<Int> {
+  var sizes = List<Int>()
+  scene.scan(component, (_, batch) => sizes.push(batch.handles.size))
+  sizes
+}
+
+test "a copy of the robot has its objects, under new handles" {
+  var shop = Workshop.new(), scene = Scene.new()
+  copies = scene.copy_all(edit shop.pool, shop.robot)
+  parts = copies_of(shop.parts, copies)
+  expect scene.object_count() == 5 and scene.chunk_count() == 2
+  for i, original in shop.parts {
+    expect scene.has(parts[i]) and scene.mix_of(parts[i]) == shop.robot.mix_of(original)
+    expect not scene.has(original) and not shop.robot.has(parts[i]) and copies.get(parts[i]) is none
+  }
+
+  scene.set(parts[0], shop.mass, u32(7).le_bytes())
+  expect shop.masses(scene) == [7, 5] and shop.mass_of(shop.robot, shop.parts[0]) == 3
+}
+
+test "nine robots share their chunks, and nine more reuse them" {
+  var shop = Workshop.new(), scene = Scene.new()
+  results = List.filled_by(9, _ => scene.copy_all(edit shop.pool, shop.robot))
+  robots = results.map(copies => copies_of(shop.parts, copies))
+  expect scene.object_count() == 45 and scene.chunk_count() == 5
+  expect batch_sizes(scene, shop.mass) == [16, 2]
+  expect shop.masses(scene) == List.filled_by(18, i => u32(if i % 2 == 0 { 3 } else { 5 }))
+  expect batch_sizes(scene, shop.joint) == [4, 4, 1] and batch_sizes(scene, shop.tag) == [9]
+
+  scene.reset(edit shop.pool)
+  expect shop.pool.free_chunk_count() == 5
+  for _ in 0..9 { scene.copy_all(edit shop.pool, shop.robot) }
+  expect shop.pool.free_chunk_count() == 0 and scene.chunk_count() == 5
+  expect not robots.any(parts => parts.any(object => scene.has(object)))
+
+  shop.robot.reset(edit shop.pool)
+  expect copies_of(shop.parts, results[0]) == robots[0]
+}
+
+test "a mix that's empty in the source keeps its place in the copy's scans" {
+  var shop = Workshop.new(), source = Scene.new(), scene = Scene.new()
+  if each(false, true) {
+    scene.create(edit shop.pool, shop.pool.mix([shop.mass, shop.tag]))
+    scene.reset(edit shop.pool)
+  }
+
+  first = create_with(edit source, edit shop.pool, shop.mass, u32(1).le_bytes())
+  second = source.create(edit shop.pool, shop.pool.mix([shop.mass, shop.tag]))
+  source.set(second, shop.mass, u32(2).le_bytes())
+  source.destroy(edit shop.pool, first)
+  scene.copy_all(edit shop.pool, source)
+
+  _ = create_with(edit source, edit shop.pool, shop.mass, u32(3).le_bytes())
+  _ = create_with(edit scene, edit shop.pool, shop.mass, u32(3).le_bytes())
+  expect shop.masses(source) == [3, 2] and shop.masses(scene) == [3, 2]
+}
+
+test "copying a source whose objects are all gone leaves no mark on the scans" {
+  var shop = Workshop.new(), scene = Scene.new()
+  for object in shop.parts { shop.robot.destroy(edit shop.pool, object) }
+  expect scene.copy_all(edit shop.pool, shop.robot).get(shop.parts[0]) is none
+
+  scene.create(edit shop.pool, shop.pool.mix([shop.mass, shop.tag]))
+  _ = create_with(edit scene, edit shop.pool, shop.mass, u32(3).le_bytes())
+  expect shop.masses(scene) == [0, 3]
+}
+
+test "an object that's created after a copy is all zeros, even in a used chunk" {
+  var shop = Workshop.new(), scene = Scene.new()
+  for _ in 0..8 { scene.copy_all(edit shop.pool, shop.robot) }
+  scene.reset(edit shop.pool)
+
+  for _ in 0..each(1, 2, 3) { scene.copy_all(edit shop.pool, shop.robot) }
+  for _ in 0..16 {
+    body = scene.create(edit shop.pool, shop.pool.mix([shop.mass]))
+    expect shop.mass_of(scene, body) == 0
+  }
+}
