@@ -4,8 +4,10 @@ part proofs/chunk
 
 import ./batch { Batch }
 import ./cells { cell_is_inside, cell_of, is_same_outside, other_cells_stay, zeros }
+import ./copies { Copies }
 import ./directory { Handle, Location }
 import ./layout { Column, Component, Layout, Strip }
+import ./links { Links }
 import ./pool { Mix, Pool }
 
 // A row's number is a u32.
@@ -139,6 +141,30 @@ internal fn Chunk.copy_rows(edit self, source: Chunk, start: Size, count: Size) 
   }
 
   @ready_rows = max(@ready_rows, first + count)
+}
+
+// Redirects the links in some rows, for every component.
+internal fn Chunk.relink(edit self, pool: Pool, start: Size, end: Size, copies: Copies) {
+  for column in @layout.columns {
+    links = pool.links_of(column.component)
+    if links.offsets.is_empty() { continue }
+
+    relink_array(edit @bytes, column, links, start, end, copies)
+  }
+}
+
+inline fn relink_array(
+  edit bytes: [u8],
+  column: Column,
+  links: Links,
+  start: Size,
+  end: Size,
+  copies: Copies,
+) {
+  for row in start..end {
+    at = column.start_of(row)
+    links.redirect(edit bytes[at..at + column.component.stride], copies)
+  }
 }
 
 internal fn Chunk.scan<E>(self, number: u32, column: Column, visit: fn([u8], Batch) fails E)

@@ -2,8 +2,9 @@
 
 part of scene
 
-// Copies all of the source's objects into this scene, and returns the handles of their copies. If
-// this scene is new or has just been reset, it then scans in the same order as the source.
+// Copies all of the source's objects into this scene, and returns the handles of their copies. A
+// copy's links to any of those objects now name their copies. If this scene is new or has just been
+// reset, it then scans in the same order as the source.
 pub fn Scene.copy_all(edit self, edit pool: Pool, source: Scene) -> ignorable Copies {
   @storage.check_owner(pool)
   source.storage.check_owner(pool)
@@ -24,15 +25,18 @@ fn Scene.copy_spans(
 ) -> Copies {
   while not @directory.has_room_for(count) { @storage.grow_directory(edit @directory) }
 
-  var copies = Copies.new(count)
+  var copies = Copies.new(count), filled = List<Span>()
   for span in spans {
     var rest = span
     while rest.start < rest.end {
-      filled = @copy_rows(edit pool, source, rest, edit copies)
-      rest.start += filled.end - filled.start
+      to = @copy_rows(edit pool, source, rest, edit copies)
+      filled.push(to)
+      rest.start += to.end - to.start
     }
   }
 
+  // A link may name an object that was copied after its own, so this has to come last.
+  @storage.relink(pool, filled, copies)
   copies
 }
 

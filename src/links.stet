@@ -1,5 +1,7 @@
 // A link is 8 bytes of a value that hold a handle's bytes. Only copying looks at links.
 
+import ./copies { Copies }
+import ./directory { Handle }
 import ./problem { Problem }
 
 const link_size = 8
@@ -23,6 +25,16 @@ internal fn Links.new(offsets: [Int], value_size: Size) -> Links fails Problem {
   }
 
   Links { offsets: sorted }
+}
+
+// Makes each link that names a copied object name its copy.
+internal inline fn Links.redirect(self, edit value: [u8], copies: Copies) {
+  for offset in @offsets {
+    edit link = value[offset..offset + link_size]
+    if Handle.from_bytes(link) is some(object) and copies.get(object) is some(duplicate) {
+      link.copy_from(duplicate.to_bytes())
+    }
+  }
 }
 
 // Whether each link is wholly inside a value, and shares no byte with another.

@@ -195,6 +195,8 @@ internal fn Pool.layout(self, mix: Mix) -> read Frozen<Layout> {
   @mixes[mix.id].layout
 }
 
+internal fn Pool.links_of(self, component: Component) -> read Links { @links[component.id] }
+
 // Returns the mix with the component added if it was absent, or removed if it was present.
 internal inline fn Pool.toggled(edit self, mix: Mix, component: Component) -> Mix fails Problem {
   proved require mix.pool == @number

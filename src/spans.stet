@@ -36,3 +36,9 @@ internal fn Storage.copy_values(edit self, edit pool: Pool, source: Storage, fro
   @chunks[to.chunk].copy_rows(source.chunks[from.chunk], from.start, count)
   Span { chunk: to.chunk, start: to.row, end: to.row + count }
 }
+
+internal fn Storage.relink(edit self, pool: Pool, spans: [Span], copies: Copies) {
+  for span in spans {
+    @chunks[span.chunk].relink(pool, span.start, span.end, copies)
+  }
+}

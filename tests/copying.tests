@@ -44,6 +44,16 @@ fn Workshop.masses(self, scene: Scene) -> List<u32> {
   masses
 }
 
+fn Workshop.ends_of(self, scene: Scene, hinge: Handle) -> List<List<u8>> {
+  (scene.get(hinge, @joint) else panic("a hinge has a joint")).chunks(8).map(link => copy link)
+}
+
+fn Workshop.linked_masses(self, scene: Scene, ends: [List<u8>]) -> List<u32?> {
+  ends.map(link => @mass_of(scene, try Handle.from_bytes(link)))
+}
+
+fn link_to(object: Handle) -> List<u8> { copy object.to_bytes()[..] }
+
 fn batch_sizes(scene: Scene, component: Component) -> List<Int> {
   var sizes = List<Int>()
   scene.scan(component, (_, batch) => sizes.push(batch.handles.size))
@@ -60,6 +70,10 @@ test "a copy of the robot has its objects, under new handles" {
     expect not scene.has(original) and not shop.robot.has(parts[i]) and copies.get(parts[i]) is none
   }
 
+  ends = shop.ends_of(scene, parts[2])
+  expect shop.linked_masses(scene, ends) == [3, 5]
+  expect shop.linked_masses(shop.robot, ends) == [none, none]
+
   scene.set(parts[0], shop.mass, u32(7).le_bytes())
   expect shop.masses(scene) == [7, 5] and shop.mass_of(shop.robot, shop.parts[0]) == 3
 }
@@ -72,6 +86,9 @@ test "nine robots share their chunks, and nine more reuse them" {
   expect batch_sizes(scene, shop.mass) == [16, 2]
   expect shop.masses(scene) == List.filled_by(18, i => u32(if i % 2 == 0 { 3 } else { 5 }))
   expect batch_sizes(scene, shop.joint) == [4, 4, 1] and batch_sizes(scene, shop.tag) == [9]
+  for parts in robots {
+    expect shop.ends_of(scene, parts[2]) == parts[..2].map(link_to)
+  }
 
   scene.reset(edit shop.pool)
   expect shop.pool.free_chunk_count() == 5
@@ -81,6 +98,49 @@ test "nine robots share their chunks, and nine more reuse them" {
 
   shop.robot.reset(edit shop.pool)
   expect copies_of(shop.parts, results[0]) == robots[0]
+}
+
+test "only a link to an object that was copied with it changes" {
+  var shop = Workshop.new(), source = Scene.new(), scene = Scene.new()
+  name = shop.pool.register(8, 8)
+  floor = create_with(edit scene, edit shop.pool, shop.mass, u32(100).le_bytes())
+  body = create_with(edit source, edit shop.pool, shop.mass, u32(3).le_bytes())
+  source.add(edit shop.pool, body, name, body.to_bytes())
+  destroyed = source.create(edit shop.pool, shop.pool.mix([]))
+  source.destroy(edit shop.pool, destroyed)
+  hinges = List.filled_by(5, _ => source.create(edit shop.pool, shop.pool.mix([shop.joint])))
+  kept = [link_to(floor), List.filled(8, u8(0)), link_to(destroyed), List.filled(8, u8(255))]
+  for i, end in kept[..] + [link_to(hinges[4])] {
+    source.set(hinges[i], shop.joint, link_to(body) + end)
+  }
+
+  copies = scene.copy_all(edit shop.pool, source)
+  new_body = try copies.get(body)
+  new_hinges = copies_of(hinges, copies)
+  for i, end in kept[..] + [link_to(new_hinges[4])] {
+    expect shop.ends_of(scene, new_hinges[i]) == [link_to(new_body), end]
+  }
+
+  expect shop.linked_masses(scene, shop.ends_of(scene, new_hinges[0])) == [3, 100]
+  expect (try scene.get(new_body, name)) == body.to_bytes()
+}
+
+test "a link that isn't aligned changes, and the bytes around it don't" {
+  var pool = Pool.new(chunk_size: 64), source = Scene.new(), scene = Scene.new()
+  parent = pool.register(12, 16, links: [1])
+  object = source.create(edit pool, pool.mix([parent]))
+  source.set(object, parent, [u8(7)] + link_to(object) + [u8(8), 9, 10])
+
+  duplicate = try scene.copy_all(edit pool, source).get(object)
+  expect (try scene.get(duplicate, parent)) == [u8(7)] + link_to(duplicate) + [u8(8), 9, 10]
+}
+
+test "a later copy leaves alone the links of objects that are already there" {
+  var shop = Workshop.new(), scene = Scene.new()
+  ends = shop.ends_of(shop.robot, shop.parts[2])
+  hinge = create_with(edit scene, edit shop.pool, shop.joint, ends[0] + ends[1])
+  scene.copy_all(edit shop.pool, shop.robot)
+  expect shop.ends_of(scene, hinge) == ends
 }
 
 test "a mix that's empty in the source keeps its place in the copy's scans" {
