@@ -15,6 +15,36 @@ pub fn Scene.copy_all(edit self, edit pool: Pool, source: Scene) -> ignorable Co
   @copy_spans(edit pool, source, source.storage.spans(), source.object_count())
 }
 
+// Like copy_all, but for just these objects, in the order that they're first listed. It's refused
+// unless the source has them all.
+pub fn Scene.copy_listed(
+  edit self,
+  edit pool: Pool,
+  source: Scene,
+  objects: [Handle],
+) -> ignorable Copies fails Problem {
+  @storage.check_owner(pool)
+  source.storage.check_owner(pool)
+  spans = source.spans_of(objects)
+  if spans.is_empty() { return Copies.new(0) }
+
+  @storage.set_owner(pool)
+  @copy_spans(edit pool, source, spans, spans.size)
+}
+
+// Returns a span for each object, with no repeats.
+fn Scene.spans_of(self, objects: [Handle]) -> List<Span> fails Problem {
+  var spans = List<Span>(), seen = Set<Handle>()
+  for object in objects {
+    at = @locate(object)
+    if seen.add(object) {
+      spans.push(Span { chunk: at.chunk, start: at.row, end: Int(at.row) + 1 })
+    }
+  }
+
+  spans
+}
+
 // The spans have `count` objects in all.
 fn Scene.copy_spans(
   edit self,

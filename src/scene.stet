@@ -29,12 +29,12 @@ pub unique type Scene {
   claim @storage.agrees_with(@directory)
   claim @storage.is_packed()
   // Only creating or copying an object can make a handle valid, or reserve one.
-  claim every method except [create, copy_all, copy_spans, copy_rows, get] {
+  claim every method except [create, copy_all, copy_listed, copy_spans, copy_rows, get] {
     @directory.reserves_no_more_than(old @directory) and every object: Handle {
       if @holds(object) { (old self).holds(object) }
     }
   }
-  claim every method except [create, copy_all, get] { @owner() == (old self).owner() }
+  claim every method except [create, copy_all, copy_listed, get] { @owner() == (old self).owner() }
   // A handle that a scene has given is never given again or revived, whatever pools it meets.
   claim every method except [get] {
     every object: Handle {

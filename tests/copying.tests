@@ -143,6 +143,32 @@ test "a later copy leaves alone the links of objects that are already there" {
   expect shop.ends_of(scene, hinge) == ends
 }
 
+test "a list copies each of its objects once, in the order that they're first listed" {
+  var shop = Workshop.new(), scene = Scene.new()
+  (first, second, hinge) = (shop.parts[0], shop.parts[1], shop.parts[2])
+  copies = scene.copy_listed(edit shop.pool, shop.robot, [hinge, second, hinge])
+  new_hinge = try copies.get(hinge)
+  ends = shop.ends_of(scene, new_hinge)
+  expect scene.object_count() == 2 and copies.get(first) is none
+  expect ends[0] == link_to(first) and shop.linked_masses(scene, ends) == [none, 5]
+
+  scene.copy_listed(edit shop.pool, shop.robot, [second, first])
+  expect shop.masses(scene) == [5, 5, 3] and shop.ends_of(scene, new_hinge) == ends
+
+  expect scene.copy_listed(edit shop.pool, shop.robot, [first, new_hinge]) fails :no_such_object
+  expect scene.object_count() == 4 and scene.chunk_count() == 2
+}
+
+test "a list that's empty or refused doesn't even change the handles that come next" {
+  var shop = Workshop.new(), twin = Workshop.new(), scene = Scene.new(), twin_scene = Scene.new()
+  shop.robot.destroy(edit shop.pool, shop.parts[4])
+  expect scene.copy_listed(edit shop.pool, shop.robot, shop.parts) fails :no_such_object
+  scene.copy_listed(edit shop.pool, shop.robot, [])
+
+  expect scene.create(edit shop.pool, shop.pool.mix([]))
+    == twin_scene.create(edit twin.pool, twin.pool.mix([]))
+}
+
 test "a mix that's empty in the source keeps its place in the copy's scans" {
   var shop = Workshop.new(), source = Scene.new(), scene = Scene.new()
   if each(false, true) {

@@ -77,7 +77,7 @@ const foreign_scene = "the scene is another pool's"
 const foreign_component = "the component is another pool's"
 const foreign_mix = "the mix is another pool's"
 
-type Call = create | destroy | add | remove | reset | copy_all
+type Call = create | destroy | add | remove | reset | copy_all | copy_listed
 type State = live | stale | emptied | reset
 
 test "a scene panics on another pool, whatever it holds and whatever the other arguments are" {
@@ -99,6 +99,7 @@ test "a scene panics on another pool, whatever it holds and whatever the other a
       :remove => a.scene.remove(edit b.pool, object, a.mass)
       :reset => a.scene.reset(edit b.pool)
       :copy_all => a.scene.copy_all(edit b.pool, b.scene)
+      :copy_listed => a.scene.copy_listed(edit b.pool, b.scene, [object])
     }
   })
 
@@ -121,27 +122,54 @@ test "a scene belongs to no pool until its first create" {
   expect scene.mix_of(object) == b.mix
 }
 
-test "a copy panics if the source is another pool's, even if it's empty" {
+type Selection = whole | nothing | one | unknown
+
+test "a copy panics if the source is another pool's, whatever it holds and whatever is listed" {
+  selection = each(Selection.all)
   (is_target_new, is_source_empty) = (each(false, true), each(false, true))
   message = panic_of((a, b) => {
     if is_target_new { b.scene = Scene.new() }
     if is_source_empty { a.scene.reset(edit a.pool) }
-    b.scene.copy_all(edit b.pool, a.scene)
+    match selection {
+      :whole => b.scene.copy_all(edit b.pool, a.scene)
+      :nothing => b.scene.copy_listed(edit b.pool, a.scene, [])
+      :one => b.scene.copy_listed(edit b.pool, a.scene, a.objects[..1])
+      :unknown => b.scene.copy_listed(edit b.pool, a.scene, b.objects[..1])
+    }
   })
 
   expect message == foreign_scene
 }
 
+test "a copy panics if only the target is another pool's, even with an empty list" {
+  expect panic_of((a, b) => b.scene.copy_all(edit a.pool, a.scene)) == foreign_scene
+  expect panic_of((a, b) => b.scene.copy_listed(edit a.pool, a.scene, [])) == foreign_scene
+}
+
 test "a scene belongs to the pool of its first copy, unless that had no objects" {
-  is_source_empty = each(false, true)
+  (is_source_empty, is_listed) = (each(false, true), each(false, true))
   message = panic_of((a, b) => {
     var scene = Scene.new()
     if is_source_empty { a.scene.reset(edit a.pool) }
-    scene.copy_all(edit a.pool, a.scene)
+    if is_listed {
+      scene.copy_listed(edit a.pool, a.scene, a.objects[..a.scene.object_count()])
+    } else {
+      scene.copy_all(edit a.pool, a.scene)
+    }
+
     scene.create(edit b.pool, b.mix)
   })
 
   expect message == if is_source_empty { none } else { foreign_scene }
+}
+
+test "an empty list or a refused one leaves a new scene free to take any pool" {
+  var a = Worker.new(1), b = Worker.new(2), scene = Scene.new()
+  scene.copy_listed(edit a.pool, a.scene, [])
+  expect scene.copy_listed(edit a.pool, a.scene, [a.objects[0], b.objects[0]]) fails :no_such_object
+
+  object = scene.create(edit b.pool, b.mix)
+  expect scene.mix_of(object) == b.mix
 }
 
 test "no object has another pool's component, though it was registered just as its own was" {
