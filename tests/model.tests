@@ -5,6 +5,9 @@ import random
 
 const kinds = 5
 
+// Whole copies back and forth would double the objects every few steps.
+const most_to_copy = 40
+
 type Kind = Int where 0 <= it < kinds
 type SceneNumber = Int where 0 <= it <= 1
 type SmallChunk = Int where 16 <= it <= 96
@@ -20,6 +23,8 @@ type Step =
   | set(u8, Kind)
   | invert(Kind)
   | reset
+  | copy_all
+  | copy_listed([u8; 3])
 
 // The bytes of each kind of component that an object has.
 type Object = Map<Int, List<u8>>
@@ -139,6 +144,32 @@ fn Trial.change_model(
   none
 }
 
+// Copies from the other scene. These components have no links, which plain.tests covers.
+fn Trial.copy_into(edit self, number: SceneNumber, listed: [Handle]?) {
+  originals = Set.of(listed else @models[1 - number].keys())
+  if originals.size > most_to_copy { return }
+
+  is_refused = originals.any(original => not @models[1 - number].has(original))
+  copies = @scenes.edit_two(number, 1 - number, (scene, source) => {
+    objects = listed else return scene.copy_all(edit @pool, source)
+    scene.copy_listed(edit @pool, source, objects)
+  }) catch problem {
+    expect is_refused and problem == :no_such_object
+    return
+  }
+
+  expect not is_refused
+  for handle in @gone + @models.flat_map(model => model.keys()) {
+    expect (copies.get(handle) is not none) == originals.has(handle)
+  }
+
+  for original in originals {
+    handle = copies.get(original) else panic("it has just been found")
+    expect not @gone.has(handle) and not @models.any(model => model.has(handle))
+    @models[number][handle] = copy @models[1 - number][original]
+  }
+}
+
 fn invert(edit bytes: [u8]) {
   for edit byte in bytes { byte = ~byte }
 }
@@ -163,6 +194,8 @@ fn Trial.run(edit self, number: SceneNumber, step: Step) {
       @gone.extend(@models[number].keys())
       @models[number].clear()
     }
+    :copy_all => @copy_into(number, none)
+    :copy_listed(picks) => @copy_into(number, picks.filter_map(pick => @picked(1 - number, pick)))
   }
 
   for i, scene in @scenes {

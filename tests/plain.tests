@@ -1,7 +1,7 @@
 // A plain version of a scene, which gives each value a list of its own. Unlike the maps in
 // model.tests, it also says what order a scan goes in, and what the padding holds.
 
-import entities { Component, Handle, Pool, Scene }
+import entities { Component, Copies, Handle, Pool, Scene }
 import random { Rng }
 
 // The values are padded, and are kept by their component's position in Pair.components.
@@ -22,6 +22,8 @@ fn PlainScene.extract(edit self, handle: Handle) -> Row {
   panic("the test only extracts live objects")
 }
 
+fn PlainScene.rows(self) -> List<Row> { @mixes.values().flat_map(rows => rows) }
+
 // The two versions, side by side.
 type Pair {
   pool: Pool,
@@ -32,6 +34,9 @@ type Pair {
   gone: List<Handle> = [],
   rng: Rng,
 }
+
+// The scene that isn't being changed at the moment, which copies come from.
+type Source { scene: Scene, plain: PlainScene = PlainScene {}, live: List<Handle> = [] }
 
 fn Pair.create(edit self) {
   var values = Map<Int, List<u8>>()
@@ -90,6 +95,68 @@ fn Pair.overwrite(edit self, kind: Int) {
       bytes.grow_to(component.stride, padding)
     }
   }
+}
+
+// Where the links are, in the tests that have any.
+fn links_in(size: Int) -> List<Int> {
+  if size >= 17 { [size - 8, 1] } else if size >= 8 { [size - 8] } else { [] }
+}
+
+// Points every link at an object of either scene, or at one that's gone.
+fn Pair.link(edit self, source: Source) {
+  choices = @live + source.live + @gone.last_items(3)
+  for _, edit rows in @plain.mixes {
+    for edit row in rows {
+      for kind, edit bytes in row.values {
+        component = @components[kind]
+        for at in links_in(component.size) {
+          bytes[at..at + 8].copy_from(choices[@rng.below(choices.size)].to_bytes())
+        }
+
+        @scene.set(row.handle, component, bytes[..component.size])
+      }
+    }
+  }
+}
+
+fn Pair.copy_all(edit self, source: Source) {
+  copies = @scene.copy_all(edit @pool, source.scene)
+  if source.live.is_empty() { return }
+
+  for mix, _ in source.plain.mixes { _ = @plain.mixes.get_or_insert(mix, []) }
+  @copy_rows(source.plain.rows(), copies)
+}
+
+fn Pair.copy_listed(edit self, source: Source) {
+  listed =
+    List.filled_by(@rng.below(source.live.size + 1), _ => source.live[@rng.below(source.live.size)])
+  copies = @scene.copy_listed(edit @pool, source.scene, listed)
+  rows = Map.of(source.plain.rows(), row => (row.handle, row))
+  @copy_rows(Set.of(listed).map(handle => rows[handle]), copies)
+}
+
+fn Pair.copy_rows(edit self, originals: [Row], copies: Copies) {
+  handles = originals.map(row => copies.get(row.handle) else panic("every original has a copy"))
+  for i, original in originals {
+    var row = Row { ..original, handle: handles[i] }
+    for kind, edit bytes in row.values {
+      for at in links_in(@components[kind].size) {
+        named =
+          originals.find_where(other => bytes[at..at + 8] == other.handle.to_bytes()) else continue
+        bytes[at..at + 8].copy_from(handles[named].to_bytes())
+      }
+    }
+
+    @plain.insert(row)
+  }
+
+  @live.extend(handles)
+}
+
+fn Pair.trade_places(edit self, edit source: Source) {
+  swap(edit @scene, edit source.scene)
+  swap(edit @plain, edit source.plain)
+  swap(edit @live, edit source.live)
 }
 
 fn Pair.reset(edit self) {
@@ -154,4 +221,39 @@ test "it agrees on generated components" (drawn: [Shape; 3], spare: u8, seed: u3
   shapes = drawn.map(shape => (shape.size, 1 << shape.shift))
   largest = shapes.sum(((size, alignment)) => size.round_up(alignment))
   compare(shapes, chunk_size: 1 + largest + 7 * Int(spare), turns: 200, seed)
+}
+
+// Two scenes take turns, and copy each other's objects among their other changes.
+fn compare_copies(shapes: [(Int, Int)], chunk_size: Int, turns: Int, seed: Int) {
+  var pool = Pool.new(chunk_size), source = Source { scene: Scene.new() }
+  components = shapes.map(((size, alignment)) => pool.register(size, alignment, links_in(size)))
+  var pair = Pair { pool, components, scene: Scene.new(), rng: random.new(seed) }
+  for _ in 0..turns {
+    kind = pair.rng.below(shapes.size)
+    match pair.rng.below(if pair.live.is_empty() { 9 } else { 20 }) {
+      0..=3 => pair.create()
+      4..=5 => pair.copy_all(source)
+      6 => pair.copy_listed(source)
+      7..=8 => pair.trade_places(edit source)
+      9..=11 => pair.destroy()
+      12..=15 => pair.toggle(kind)
+      16 => pair.overwrite(kind)
+      else => pair.link(source)
+    }
+
+    pair.expect_same()
+    if pair.live.size > 50 { pair.reset() }
+  }
+}
+
+test "copies agree with the plain version on a robot's components" {
+  shapes = [(16, 8), (4, 4), (0, 1), (12, 16), (41, 8), (1, 1)]
+  compare_copies(shapes, chunk_size: each(100, 300, 16 * 1024), turns: 500, seed: 1)
+}
+
+test "they agree on generated components" (drawn: [Shape; 3], spare: u8, seed: u32) {
+  set_time_limit(120s)
+  shapes = drawn.map(shape => (shape.size, 1 << shape.shift))
+  largest = shapes.sum(((size, alignment)) => size.round_up(alignment))
+  compare_copies(shapes, chunk_size: 1 + largest + 7 * Int(spare), turns: 80, seed)
 }
