@@ -1,5 +1,5 @@
 // Times each call on a scene of eight mixes. The argument is the number of objects.
-import entities { Handle, Pool, Scene }
+import entities { Component, Handle, Mix, Pool, Scene }
 import random
 
 const default_count = 10_000
@@ -23,6 +23,59 @@ simd fn advance(edit positions: [u8], velocities: [u8]) {
     position = F32.from_bits(positions.load_le32(4 * i))
     velocity = F32.from_bits(velocities.load_le32(4 * i))
     positions.store_le32(4 * i, (position + velocity * 0.01).bits())
+  }
+}
+
+// One way to create an object.
+data Recipe { mix: Mix, components: List<Component> }
+
+// Builds a scene value by value, and then links each joint to the objects on either side of it.
+fn build(
+  edit scene: Scene,
+  edit pool: Pool,
+  recipes: [Recipe],
+  joints: Component,
+  count: Size,
+) -> List<Handle> {
+  bytes = [u8(1); 48]
+  objects = List.filled_by(count, i => {
+    recipe = recipes[i % recipes.size]
+    object = scene.create(edit pool, recipe.mix)
+    for component in recipe.components { scene.set(object, component, bytes[..component.size]) }
+    object
+  })
+
+  for i, object in objects {
+    edit links = scene.get(object, joints) else continue
+    links[..8].copy_from(objects[i - 1].to_bytes())
+    links[8..16].copy_from(objects[(i + 1) % count].to_bytes())
+  }
+
+  objects
+}
+
+// Times three ways to start an episode. Half of the objects have two links.
+fn time_copies(edit times: Times, count: Size) {
+  var pool = Pool.new(), source = Scene.new(), scene = Scene.new(), rng = random.new(1)
+  position = pool.register(12, 4)
+  velocity = pool.register(12, 4)
+  mass = pool.register(4, 4)
+  joints = pool.register(48, 16, links: [0, 8])
+  extras: List<List<Component>> = [[], [velocity], [joints], [velocity, joints]]
+  recipes = extras.map(extra => {
+    components = extra + [position, mass]
+    Recipe { mix: pool.mix(components), components }
+  })
+
+  var objects = build(edit source, edit pool, recipes, joints, count)
+  rng.shuffle(edit objects)
+  for _ in 0..episodes {
+    timed(edit times, "rebuild", () => _ = build(edit scene, edit pool, recipes, joints, count))
+    scene.reset(edit pool)
+    timed(edit times, "copy_all", () => scene.copy_all(edit pool, source))
+    scene.reset(edit pool)
+    timed(edit times, "copy_listed", () => scene.copy_listed(edit pool, source, objects))
+    scene.reset(edit pool)
   }
 }
 
@@ -84,10 +137,11 @@ fn run(count: Size) {
     timed(edit times, "reset", () => scene.reset(edit pool))
   }
 
+  time_copies(edit times, count)
   Console.print("{count} objects, {pool.free_chunk_count()} chunks, checksum {checksum}")
   for phase, best in times {
     each = (best.float_seconds() * 1e9 / F64(count)).to_fixed(2)
-    Console.print("{phase.pad_end(8)}{each.pad_start(8)} ns an object, {best} in all")
+    Console.print("{phase.pad_end(12)}{each.pad_start(8)} ns an object, {best} in all")
   }
 }
 

@@ -158,7 +158,7 @@ internal fn Directory.grow(edit self) {
   @entries = proof_only(no_entries(size))
 }
 
-internal fn Directory.insert(edit self, edit pool: Pool, location: Location) -> Handle {
+internal inline fn Directory.insert(edit self, edit pool: Pool, location: Location) -> Handle {
   require not @is_full()
   proved require @can_store(location)
   claim (old self).location_of(result) is none and @location_of(result) == location
