@@ -6,29 +6,36 @@
 import ./directory { Handle, slot_of, slots_for }
 
 // What a copy returns. It has its own record of the handles, so its answers never change.
-pub type Copies { slots: List<Pair>, clashes: Map<Handle, Handle> = Map() }
+pub type Copies {
+  pairs: List<Pair> = [],
+  // Positions in `pairs`. Slots are filled in no order, so they're kept small enough to be cached.
+  slots: List<u32>,
+  clashes: Map<Handle, Handle> = Map(),
+}
   claim @slots.size.is_power_of_two()
 
-// The original is its serial number, so that a vacant slot takes no more room than a used one.
-type Pair { original: Int, duplicate: Handle }
+type Pair { original: Handle, duplicate: Handle }
 
-const vacant = Pair { original: -1, duplicate: Handle { serial: 0 } }
+const vacant = u32.max_value()
 
 internal fn Copies.new(count: Size) -> Copies {
-  Copies { slots: List.filled(slots_for(count), vacant) }
+  var copies = Copies { slots: List.filled(slots_for(count), vacant) }
+  copies.pairs.reserve_exact(count)
+  copies
 }
 
 // Returns the handle of an object's copy, or none if that call didn't copy the object.
-pub fn Copies.get(self, original: Handle) -> Handle? {
-  pair = @slots[slot_of(original, @slots.size)]
-  if pair.original == original.serial { pair.duplicate } else { @clashes.get(original) }
+pub inline fn Copies.get(self, original: Handle) -> Handle? {
+  pair = try @pairs.get(@slots[slot_of(original, @slots.size)])
+  if pair.original == original { pair.duplicate } else { @clashes.get(original) }
 }
 
-internal inline fn Copies.insert(edit self, original: Handle, duplicate: Handle) {
-  edit pair = @slots[slot_of(original, @slots.size)]
-  if pair.original == vacant.original {
-    pair = Pair { original: original.serial, duplicate }
-  } else {
-    @clashes[original] = duplicate
+internal fn Copies.extend(edit self, originals: [Handle], duplicates: [Handle]) {
+  require originals.size == duplicates.size
+
+  for i, original in originals {
+    edit slot = @slots[slot_of(original, @slots.size)]
+    if slot == vacant { slot = u32(@pairs.size) } else { @clashes[original] = duplicates[i] }
+    @pairs.push(Pair { original, duplicate: duplicates[i] })
   }
 }

@@ -79,12 +79,11 @@ fn Scene.copy_rows(
   edit copies: Copies,
 ) -> Span {
   to = @storage.copy_values(edit pool, source.storage, from)
-  for i in 0..to.end - to.start {
-    location = to.location(to.start + i)
-    object = @directory.insert(edit pool, location)
-    @storage.insert(location, object)
-    copies.insert(source.storage.handle_at(from.location(from.start + i)), object)
+  for row in to.start..to.end {
+    location = to.location(row)
+    @storage.insert(location, @directory.insert(edit pool, location))
   }
 
+  copies.extend(source.storage.handles_in(from)[..to.end - to.start], @storage.handles_in(to))
   to
 }

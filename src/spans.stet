@@ -7,6 +7,10 @@ internal data Span { chunk: u32, start: Size, end: Size }
 
 internal fn Span.location(self, row: Size) -> Location { Location { chunk: @chunk, row: u32(row) } }
 
+internal fn Storage.handles_in(self, span: Span) -> [Handle] {
+  @chunks[span.chunk].handles[span.start..span.end]
+}
+
 // Returns the objects of each chunk, in the order that a scan would meet them.
 internal fn Storage.spans(self) -> List<Span> {
   var spans = List<Span>()
