@@ -273,7 +273,7 @@ internal spec fn Directory.occupant(self, handle: Handle) -> Handle {
   }
 }
 
-spec fn home_of(handle: Handle, slot_count: Int) -> Int {
+internal spec fn home_of(handle: Handle, slot_count: Int) -> Int {
   claim if slot_count > 0 { 0 <= result < slot_count }
 
   if slot_count > 0 { handle.serial % slot_count } else { 0 }

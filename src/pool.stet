@@ -195,7 +195,11 @@ internal fn Pool.layout(self, mix: Mix) -> read Frozen<Layout> {
   @mixes[mix.id].layout
 }
 
-internal fn Pool.links_of(self, component: Component) -> read Links { @links[component.id] }
+internal fn Pool.links_of(self, component: Component) -> read Links {
+  claim result.offsets == @link_offsets(component)
+
+  @links[component.id]
+}
 
 // Returns the mix with the component added if it was absent, or removed if it was present.
 internal inline fn Pool.toggled(edit self, mix: Mix, component: Component) -> Mix fails Problem {
@@ -300,6 +304,7 @@ internal spec fn Pool.extends(self, earlier: Pool) -> Bool {
   @chunk_size == earlier.chunk_size
     and @number == earlier.number
     and @next_serial >= earlier.next_serial
+    and earlier.links.is_prefix_of(@links)
     and (every component: Component {
       if earlier.has_component(component) { @has_component(component) }
     })
@@ -329,6 +334,7 @@ internal spec fn Pool.differs_only_in_chunks(self, earlier: Pool) -> Bool {
   @chunk_size == earlier.chunk_size
     and @number == earlier.number
     and @components == earlier.components
+    and @links == earlier.links
     and identical(@mixes, earlier.mixes)
     and @next_serial == earlier.next_serial
 }
