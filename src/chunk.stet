@@ -7,7 +7,7 @@ import ./cells { cell_is_inside, cell_of, is_same_outside, other_cells_stay, zer
 import ./copies { Copies }
 import ./directory { Handle, Location }
 import ./layout { Column, Component, Layout, Strip }
-import ./links { Links }
+import ./links { Links, is_relinked, is_relinked_cell }
 import ./pool { Mix, Pool }
 
 // A row's number is a u32.
@@ -134,36 +134,128 @@ inline fn zero_rows(edit bytes: [u8], layout: Layout, start: Size, end: Size) {
 
 // Fills the first unused rows from a chunk with the same layout, and so makes them ready.
 internal fn Chunk.copy_rows(edit self, source: Chunk, start: Size, count: Size) {
-  first = @handles.size
-  for strip in @layout.strips {
-    values = source.bytes[strip.start_of(start)..strip.start_of(start + count)]
-    @bytes[strip.start_of(first)..strip.start_of(first + count)].copy_from(values)
+  proved require @is_sound() and @is_in_use() and @handles.size + count <= @capacity
+  proved require source.is_sound() and source.is_in_use() and start + count <= source.handles.size
+  proved require source.layout.value == @layout.value
+  claim identical(self, Chunk { ..old self, bytes: @bytes, ready_rows: @ready_rows })
+  claim @is_sound() and @ready_rows >= @handles.size + count
+  claim every row: Size {
+    every component: Component {
+      @cell(row, component)
+        == if @handles.size <= row < @handles.size + count {
+          source.cell(start + row - @handles.size, component)
+        } else {
+          (old self).cell(row, component)
+        }
+    }
   }
 
-  @ready_rows = max(@ready_rows, first + count)
+  proof @layout.value.strips_match_components()
+  copy_cells(edit @bytes, source.bytes, @layout.value, @handles.size, start, count)
+  @ready_rows = max(@ready_rows, @handles.size + count)
+}
+
+inline fn copy_cells(
+  edit bytes: [u8],
+  source: [u8],
+  layout: Layout,
+  to: Size,
+  from: Size,
+  count: Size,
+) {
+  proved require bytes.size == layout.byte_count() and source.size == bytes.size
+  proved require if layout.capacity is some(capacity) { max(to, from) + count <= capacity }
+  claim are_copied(bytes, old bytes, source, layout, layout.strips, to, from, count)
+
+  for at, strip in layout.strips {
+    invariant are_copied(bytes, old bytes, source, layout, layout.strips[..at], to, from, count)
+
+    spec before = bytes
+    values = source[strip.start_of(from)..strip.start_of(from + count)]
+    bytes[strip.start_of(to)..strip.start_of(to + count)].copy_from(values)
+    proof {
+      other_cells_stay(layout, bytes, before, strip, to, to + count)
+      prove every row in to..to + count {
+        cell_of(bytes, strip, row) == cell_of(source, strip, from + row - to)
+      } by {
+        cell_is_inside(layout, bytes, strip, row)
+        cell_is_inside(layout, source, strip, from + row - to)
+      }
+    }
+  }
 }
 
 // Redirects the links in some rows, for every component.
 internal fn Chunk.relink(edit self, pool: Pool, start: Size, end: Size, copies: Copies) {
-  for column in @layout.columns {
-    links = pool.links_of(column.component)
-    if links.offsets.is_empty() { continue }
+  proved require @is_sound() and end <= @handles.size
+  claim identical(self, Chunk { ..old self, bytes: @bytes }) and @bytes.size == old @bytes.size
+  claim every row: Size {
+    every component: Component {
+      (now, before) = (@cell(row, component), (old self).cell(row, component))
+      if start <= row < end {
+        is_relinked_cell(now, before, pool.link_offsets(component), copies)
+      } else {
+        now == before
+      }
+    }
+  }
 
-    relink_array(edit @bytes, column, links, start, end, copies)
+  proof @layout.value.lists_its_components()
+  for at, column in @layout.columns {
+    invariant identical(self, Chunk { ..old self, bytes: @bytes })
+      and @bytes.size == old @bytes.size
+    invariant every row: Size {
+      every component: Component {
+        (now, before) = (@cell(row, component), (old self).cell(row, component))
+        if start <= row < end and any i in 0..at { @layout.columns[i].component == component } {
+          is_relinked_cell(now, before, pool.link_offsets(component), copies)
+        } else {
+          now == before
+        }
+      }
+    }
+
+    spec earlier = self
+    strip = Strip { offset: column.offset, stride: column.component.stride }
+    relink_array(edit @bytes, strip, pool.links_of(column.component), start, end, copies)
+    proof {
+      @layout.value.lookup_is_right(column.component)
+      @other_values_stay(earlier, column.component, start, end)
+    }
   }
 }
 
 inline fn relink_array(
   edit bytes: [u8],
-  column: Column,
+  strip: Strip,
   links: Links,
   start: Size,
   end: Size,
   copies: Copies,
 ) {
+  claim is_same_outside(bytes, old bytes, strip, start, end)
+  claim every row in start..end {
+    is_relinked(cell_of(bytes, strip, row), cell_of(old bytes, strip, row), links.offsets, copies)
+  }
+
+  if links.offsets.is_empty() { return }
+
   for row in start..end {
-    at = column.start_of(row)
-    links.redirect(edit bytes[at..at + column.component.stride], copies)
+    invariant is_same_outside(bytes, old bytes, strip, start, row)
+    invariant every done in start..row {
+      is_relinked(
+        cell_of(bytes, strip, done),
+        cell_of(old bytes, strip, done),
+        links.offsets,
+        copies,
+      )
+    }
+
+    spec before = bytes
+    at = strip.start_of(row)
+    links.redirect(edit bytes[at..at + strip.stride], copies)
+    prove cell_of(before, strip, row) == cell_of(old bytes, strip, row)
+    prove every done in start..row { cell_of(bytes, strip, done) == cell_of(before, strip, done) }
   }
 }
 

@@ -80,6 +80,20 @@ internal spec fn is_relinked(now: [u8], before: [u8], offsets: [Int], copies: Co
     }
 }
 
+// The same, for a value that an object may not have.
+internal spec fn is_relinked_cell(
+  now: [u8]?,
+  before: [u8]?,
+  offsets: [Int],
+  copies: Copies,
+) -> Bool {
+  if before is some(original) {
+    now is some(cell) and is_relinked(cell, original, offsets, copies)
+  } else {
+    now is none
+  }
+}
+
 // Whether a link names the copy of the object that it named, or is the same if there's no such
 // copy.
 spec fn is_redirected(now: [u8], before: [u8], copies: Copies) -> Bool {

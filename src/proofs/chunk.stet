@@ -22,6 +22,30 @@ spec fn are_zeroed(
   }
 }
 
+spec fn are_copied(
+  now: [u8],
+  before: [u8],
+  source: [u8],
+  layout: Layout,
+  strips: [Strip],
+  to: Int,
+  from: Int,
+  count: Int,
+) -> Bool {
+  every strip: Strip {
+    every row: Size {
+      if layout.has_cell(strip, row) {
+        cell_of(now, strip, row)
+          == if strips.has(strip) and to <= row < to + count {
+            cell_of(source, strip, from + row - to)
+          } else {
+            cell_of(before, strip, row)
+          }
+      }
+    }
+  }
+}
+
 internal proof fn Chunk.cell_is_in_place(self, row: Size, component: Component) {
   require @is_sound()
   claim @is_in_place(row, component)
