@@ -61,7 +61,7 @@ fn Scene.copy_spans(
     while rest.start < rest.end {
       to = @copy_rows(edit pool, source, rest, edit copies)
       filled.push(to)
-      rest.start += to.end - to.start
+      rest.start += to.size()
     }
   }
 
@@ -79,11 +79,7 @@ fn Scene.copy_rows(
   edit copies: Copies,
 ) -> Span {
   to = @storage.copy_values(edit pool, source.storage, from)
-  for row in to.start..to.end {
-    location = to.location(row)
-    @storage.insert(location, @directory.insert(edit pool, location))
-  }
-
-  copies.extend(source.storage.handles_in(from)[..to.end - to.start], @storage.handles_in(to))
+  @storage.insert_all(edit @directory, edit pool, to)
+  copies.extend(source.storage.handles_in(from)[..to.size()], @storage.handles_in(to))
   to
 }

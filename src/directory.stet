@@ -316,3 +316,26 @@ internal spec fn Directory.has_drawn(
     }
   }
 }
+
+// Whether every object is where it was, and any others have numbers that were still to be given.
+internal spec fn Directory.has_only_gained(
+  self,
+  pool: Pool,
+  before: Directory,
+  old_pool: Pool,
+) -> Bool {
+  @next_serial >= before.next_serial
+    and (if before.is_numbered_by(old_pool) { @is_numbered_by(pool) })
+    and every handle: Handle {
+      if before.location_of(handle) is some(location) {
+        @location_of(handle) == location
+      } else if @location_of(handle) is not none or @has_reserved(handle) {
+        not before.has_passed(handle)
+          and if before.is_numbered_by(old_pool) {
+            before.has_reserved(handle) or old_pool.has_unused(handle.serial)
+          }
+      } else {
+        true
+      }
+    }
+}

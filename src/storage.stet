@@ -8,6 +8,7 @@ import ./chunk { Chunk, Rank, cell_at, differ_only_in_bytes, differ_only_in_hand
 import ./copies { Copies }
 import ./directory { Directory, Handle, Location }
 import ./layout { Column, Component, Layout, PoolNumber }
+import ./links { is_relinked_cell }
 import ./pool { Mix, Pool }
 import ./rows { Fill }
 

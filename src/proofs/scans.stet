@@ -12,6 +12,20 @@ spec fn Storage.is_listed_from(self, start: Int, number: u32) -> Bool {
   any position, mix in @scan_order { position >= start and @is_chunk_of(number, mix) }
 }
 
+spec fn Storage.is_listed_before(self, end: Int, number: u32) -> Bool {
+  any position, mix in @scan_order { position < end and @is_chunk_of(number, mix) }
+}
+
+// Whether each span has all the objects of a different chunk.
+spec fn Storage.are_whole_chunks(self, spans: [Span]) -> Bool {
+  every j, span in spans {
+    @has_span(span)
+      and span.start == 0
+      and span.end == @chunks[span.chunk].handles.size
+      and every i in 0..j { spans[i].chunk != span.chunk }
+  }
+}
+
 spec fn Storage.is_stop(self, stop: Stop, component: Component) -> Bool {
   stop.position < @scan_order.size
     and @is_chunk_of(stop.chunk, @scan_order[stop.position])
