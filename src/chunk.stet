@@ -11,7 +11,7 @@ import ./links { Links, is_relinked, is_relinked_cell }
 import ./pool { Mix, Pool }
 
 // A row's number is a u32.
-const max_rows = 1 << 32
+internal const max_rows = 1 << 32
 
 // The fewest handles that a chunk makes room for.
 const first_handles = 16

@@ -97,6 +97,12 @@ internal spec fn Copies.duplicates(self) -> [Handle] {
   @pairs.map(pair => pair.duplicate)
 }
 
+internal spec fn Copies.is_one_to_one(self) -> Bool {
+  every a: Handle {
+    every b: Handle { a == b or @copy_of(a) is none or @copy_of(a) != @copy_of(b) }
+  }
+}
+
 // The duplicates are just the handles that `get` returns.
 internal proof fn Copies.lists_its_answers(self) {
   claim every original: Handle {

@@ -8,9 +8,10 @@ import ./chunk { lend, show }
 import ./copies { Copies }
 import ./directory { Directory, Handle, Location }
 import ./layout { Component, PoolNumber }
+import ./links { is_relinked_cell }
 import ./pool { Mix, Pool }
 import ./problem { Problem }
-import ./storage { Span, Storage }
+import ./storage { Span, Storage, covers }
 
 // About this many cache lines can be loaded in a row in the time that one miss takes.
 const lines_per_miss = 16

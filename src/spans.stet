@@ -3,7 +3,9 @@
 part of storage
 
 // Some rows of one chunk that are next to each other.
-internal data Span { chunk: u32, start: Size, end: Size }
+internal data Span { chunk: u32, start: RowCount, end: RowCount }
+
+type RowCount = Size where it <= max_rows
 
 internal fn Span.size(self) -> Int { @end - @start }
 

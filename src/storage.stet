@@ -4,7 +4,9 @@ part scans, spans, storage_rules, proofs/scans, proofs/storage
 
 import ./batch { Batch }
 import ./cells { zeros }
-import ./chunk { Chunk, Rank, cell_at, differ_only_in_bytes, differ_only_in_handles, lend, show }
+import ./chunk {
+  Chunk, Rank, cell_at, differ_only_in_bytes, differ_only_in_handles, lend, max_rows, show,
+}
 import ./copies { Copies }
 import ./directory { Directory, Handle, Location }
 import ./layout { Column, Component, Layout, PoolNumber }

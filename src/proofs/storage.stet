@@ -166,3 +166,19 @@ internal proof fn Storage.cell_is_in_place(self, at: Location, component: Compon
 
   @chunks[at.chunk].cell_is_in_place(at.row, component)
 }
+
+// Rows that had no objects can't be in any earlier span.
+internal proof fn Storage.gains_a_span(self, before: Storage, spans: [Span], gained: Span) {
+  require before.has_spans(spans), @has_span(gained)
+  require every at: Location {
+    if before.object_at(at) is not none { @object_at(at) is not none and not gained.has(at) }
+  }
+
+  claim @has_spans(spans + [gained])
+
+  prove before.object_at(gained.location(gained.start)) is none
+  prove every span in spans {
+    last = span.location(span.end - 1)
+    before.object_at(last) is not none and @object_at(last) is not none and @has_span(span)
+  }
+}
