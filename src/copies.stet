@@ -41,6 +41,12 @@ pub inline fn Copies.get(self, original: Handle) -> Handle? {
   if pair.original == original { pair.duplicate } else { @clashes.get(original) }
 }
 
+internal fn Copies.is_empty(self) -> Bool {
+  claim result == @duplicates().is_empty()
+
+  @pairs.is_empty()
+}
+
 internal fn Copies.extend(edit self, originals: [Handle], duplicates: [Handle]) {
   require originals.size == duplicates.size
   proved require every j, original in originals {

@@ -48,7 +48,7 @@ pub fn Scene.copy_listed(
     @has_copies(source, pool, result) and @has_gained(result, pool, old self, old pool)
   }
 
-  claim if fails or objects.is_empty() {
+  claim if fails or result.duplicates().is_empty() {
     identical(self, old self) and identical(pool, old pool)
   } else {
     @owner() == pool.number

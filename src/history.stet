@@ -2,6 +2,7 @@
 // pools with different numbers. Each method makes one real call. Nothing imports this, so it's in
 // no build.
 
+import ./copies { Copies }
 import ./directory { Handle }
 import ./layout { ChunkSize, Component, PoolNumber }
 import ./pool { Mix, Pool }
@@ -11,10 +12,10 @@ internal type History {
   // Each pool, by its number. One that's never used stands for a number that no pool has.
   pools: List<Pool>,
   scenes: List<Scene> = [],
-  // The pool of each scene's first `create`.
+  // The pool of each scene's first object.
   owners: List<PoolNumber?> = [],
-  // Every handle that `create` has returned, in any pool, scene or episode.
-  given: List<Handle> = [],
+  // Every handle that `create` or a copy has given, in any pool, scene or episode.
+  given: ProofOnly<List<Handle>> = proof_only([]),
 }
   claim every number, pool in @pools { pool.number == number }
   claim @owners.size == @scenes.size and every i, scene in @scenes { scene.owner() == @owners[i] }
@@ -103,8 +104,49 @@ internal fn History.create(edit self, scene: Size, pool: Size, mix: Mix) -> Hand
 
   object = @scenes[scene].create(edit @pools[pool], mix)
   @owners[scene] = pool
-  @given.push(object)
+  @given = proof_only(@given + [object])
   object
+}
+
+// It copies all of the source's objects, unless some are listed.
+internal fn History.copy_objects(
+  edit self,
+  scene: Size,
+  pool: Size,
+  source: Size,
+  listed: [Handle]?,
+) -> Copies {
+  claim may_use((old @owners)[scene], pool) and may_use((old @owners)[source], pool)
+
+  // A copy's handle is new, and neither it nor its original's finds anything in the other scene.
+  // The claims on History keep that so.
+  claim if succeeds {
+    every original: Handle {
+      if result.copy_of(original) is some(duplicate) {
+        not (old @given).has(duplicate)
+          and @given.has(duplicate)
+          and @given.has(original)
+          and @scenes[scene].holds(duplicate)
+          and not @scenes[source].holds(duplicate)
+          and @scenes[source].holds(original)
+          and not @scenes[scene].holds(original)
+      }
+    }
+  }
+
+  copies = @scenes.edit_two(scene, source, (target, from) => {
+    objects = listed else return target.copy_all(edit @pools[pool], from)
+    target.copy_listed(edit @pools[pool], from, objects)
+  })
+
+  prove @pools[pool].extends((old @pools)[pool]) and @scenes[scene].belongs_to(@pools[pool])
+  prove if copies.is_empty() { identical(@scenes[scene], (old @scenes)[scene]) }
+  prove every i, other in @scenes { i == scene or identical(other, (old @scenes)[i]) }
+  prove every i, other in @pools { i == pool or identical(other, (old @pools)[i]) }
+  proof copies.lists_its_answers()
+  if not copies.is_empty() { @owners[scene] = pool }
+  @given = proof_only(@given + copies.duplicates())
+  copies
 }
 
 internal fn History.destroy(edit self, scene: Size, pool: Size, object: Handle) {
