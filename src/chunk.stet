@@ -202,8 +202,6 @@ internal fn Chunk.relink(edit self, pool: Pool, start: Size, end: Size, copies: 
 
   proof @layout.value.lists_its_components()
   for at, column in @layout.columns {
-    invariant identical(self, Chunk { ..old self, bytes: @bytes })
-      and @bytes.size == old @bytes.size
     invariant every row: Size {
       every component: Component {
         (now, before) = (@cell(row, component), (old self).cell(row, component))

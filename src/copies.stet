@@ -60,8 +60,6 @@ internal fn Copies.extend(edit self, originals: [Handle], duplicates: [Handle]) 
   }
 
   for i, original in originals {
-    invariant @duplicates() == (old self).duplicates() + duplicates[..i]
-    invariant every done in 0..i { @copy_of(originals[done]) == duplicates[done] }
     invariant every other: Handle {
       originals[..i].has(other) or @copy_of(other) == (old self).copy_of(other)
     }
@@ -118,6 +116,4 @@ internal proof fn Copies.lists_its_answers(self) {
   claim every duplicate in @duplicates() {
     any original: Handle { @copy_of(original) == duplicate }
   }
-
-  prove every pair in @pairs { @copy_of(pair.original) == pair.duplicate }
 }

@@ -122,15 +122,15 @@ fn Scene.copy_spans(
   for at, span in spans {
     invariant @owner() == pool.number and @has_gained(copies, pool, old self, old pool)
     invariant @has_exact_copies(source, copies) and @has_filled(filled, old self)
+    invariant copies.duplicates().is_empty() == (at == 0)
+
+    // The spans don't overlap, so none of this one's objects has been copied yet.
     invariant every original: Handle {
       (copies.copy_of(original) is not none) == source.is_in(spans[..at], original)
     }
 
-    invariant copies.duplicates().is_empty() == (at == 0)
-
     var rest = span
     while rest.start < rest.end {
-      invariant @owner() == pool.number and @has_gained(copies, pool, old self, old pool)
       invariant @has_exact_copies(source, copies) and @has_filled(filled, old self)
       invariant rest.chunk == span.chunk and span.start <= rest.start <= rest.end == span.end
       invariant every original: Handle {
@@ -138,8 +138,6 @@ fn Scene.copy_spans(
           == (source.is_in(spans[..at], original)
             or source.is_at(Span { ..span, end: rest.start }, original))
       }
-
-      invariant copies.duplicates().is_empty() == (at == 0 and rest.start == span.start)
 
       spec earlier = @storage
       to = @copy_rows(edit pool, source, rest, edit copies)
@@ -274,29 +272,4 @@ spec fn Scene.has_only_gained(self, pool: Pool, before: Scene, old_pool: Pool) -
     and every object: Handle {
       if before.holds(object) { @is_exact_copy(object, before, object) }
     }
-}
-
-// Whether these spans have each row that has gained an object, once.
-spec fn Scene.has_filled(self, spans: [Span], before: Scene) -> Bool {
-  @storage.has_spans(spans) and every at: Location {
-    covers(spans, at)
-      == (@storage.object_at(at) is not none and before.storage.object_at(at) is none)
-  }
-}
-
-// A span's handles are those of the objects that the directory has there, each once and in order.
-proof fn Scene.lists_objects_at(self, span: Span) {
-  spec handles = @storage.handles_in(span)
-
-  require @storage.has_span(span)
-
-  claim every i, object in handles {
-    @directory.location_of(object) is some(at)
-      and at.chunk == span.chunk
-      and at.row == span.start + i
-  }
-
-  claim every object: Handle { handles.has(object) == @is_at(span, object) }
-
-  prove every i, object in handles { @storage.object_at(span.location(span.start + i)) == object }
 }

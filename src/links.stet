@@ -18,10 +18,8 @@ internal fn Links.new(offsets: [Int], value_size: Size) -> Links fails Problem {
   }
 
   sorted = offsets.sorted()
-  prove are_apart(sorted) == are_apart(offsets)
   var end = 0
   for at, offset in sorted {
-    invariant end == if at == 0 { 0 } else { sorted[at - 1] + 8 }
     invariant every j in 0..at {
       0 <= sorted[j]
         and sorted[j] + 8 <= min(end, value_size)
@@ -42,7 +40,6 @@ internal inline fn Links.redirect(self, edit value: [u8], copies: Copies) {
   for at, offset in @offsets {
     invariant is_relinked(value, old value, @offsets[..at], copies)
 
-    spec before = value
     prove if 0 <= offset and offset + 8 <= value.size {
       value[offset..offset + 8] == (old value)[offset..offset + 8]
     }
@@ -51,9 +48,6 @@ internal inline fn Links.redirect(self, edit value: [u8], copies: Copies) {
     if Handle.from_bytes(link) is some(object) and copies.get(object) is some(duplicate) {
       link.copy_from(duplicate.to_bytes())
     }
-
-    prove every other in @offsets[..at] { value[other..other + 8] == before[other..other + 8] }
-    prove is_redirected(value[offset..offset + 8], (old value)[offset..offset + 8], copies)
   }
 }
 

@@ -23,7 +23,6 @@ internal fn Storage.spans(self) -> List<Span> {
 
   var spans = List<Span>()
   for position, mix in @scan_order {
-    invariant @are_whole_chunks(spans)
     invariant every number: u32 {
       (any span in spans { span.chunk == number }) == @is_listed_before(position, number)
     }
@@ -54,11 +53,7 @@ internal fn Storage.list_mixes_of(edit self, source: Storage) {
   proved require source.owner is none or source.owner == @owner
   claim @is_packed()
 
-  for mix in source.scan_order {
-    invariant @is_packed()
-
-    @list_mix(mix)
-  }
+  for mix in source.scan_order { @list_mix(mix) }
 }
 
 // Copies the values of as many of a span's rows as fit in one chunk, and returns where they went.
@@ -87,9 +82,7 @@ internal fn Storage.copy_values(edit self, edit pool: Pool, source: Storage, fro
   source.check_pool(pool, from.chunk)
   to = @make_room(edit pool, source.chunks[from.chunk].mix)
   count = min(from.size(), @chunks[to.chunk].capacity - to.row)
-  spec roomy = self
   @chunks[to.chunk].copy_rows(source.chunks[from.chunk], from.start, count)
-  prove links_of(@chunks) == links_of(roomy.chunks) and @has_same_objects(roomy)
   Span { chunk: to.chunk, start: to.row, end: to.row + count }
 }
 
@@ -129,8 +122,6 @@ internal fn Storage.relink(edit self, pool: Pool, spans: [Span], copies: Copies)
 
     @chunks[span.chunk].relink(pool, span.start, span.end, copies)
   }
-
-  proof @bytes_are_ignored(old self)
 }
 
 internal spec fn Span.has(self, at: Location) -> Bool {

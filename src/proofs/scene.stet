@@ -91,3 +91,28 @@ internal proof fn Scene.batch_lists_its_objects(
 
   @storage.batch_is_dense(at.chunk, component, values, batch, at.row)
 }
+
+// Whether these spans have each row that has gained an object, once.
+spec fn Scene.has_filled(self, spans: [Span], before: Scene) -> Bool {
+  @storage.has_spans(spans) and every at: Location {
+    covers(spans, at)
+      == (@storage.object_at(at) is not none and before.storage.object_at(at) is none)
+  }
+}
+
+// A span's handles are those of the objects that the directory has there, each once and in order.
+proof fn Scene.lists_objects_at(self, span: Span) {
+  spec handles = @storage.handles_in(span)
+
+  require @storage.has_span(span)
+
+  claim every i, object in handles {
+    @directory.location_of(object) is some(at)
+      and at.chunk == span.chunk
+      and at.row == span.start + i
+  }
+
+  claim every object: Handle { handles.has(object) == @is_at(span, object) }
+
+  prove every i, object in handles { @storage.object_at(span.location(span.start + i)) == object }
+}
