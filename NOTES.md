@@ -28,7 +28,7 @@ None.
 - Until an object is first created in it or copied into it, a scene accepts any pool.
 - An `add` with no such object or the wrong number of bytes is refused for that, even if the component is another pool's.
 - Components can be registered at any time.
-- A bad size or alignment is reported before a bad link. Of several bad links, the problem names the lowest, and of two that overlap, the later.
+- A bad size or alignment is reported before a bad link. Of several bad links, the problem names the lowest, and of two that overlap, the higher.
 - Links aren't part of what makes two components equal. So among pools with the same number, a copy goes by the links of the pool that it's given.
 - A chunk's arrays go from the strictest alignment to the loosest, and ties go in the order of registration.
 - A chunk returns to the pool as soon as it's empty. A move takes its new chunk before it returns the old one.
