@@ -1,12 +1,12 @@
 # Notes
 
 ## Open questions about the spec
-None.
+- **What should putting a robot back do if one of its copies has been destroyed, or the target has been reset?** The ticket says "whatever the episode has done to it", and that each copy comes back under its old handle. But rules 7 and 9 say that a handle finds nothing once its object is gone, and the ticket doesn't lift them. So `restore` is refused with `:no_such_object`, and changes nothing. An episode can take away a part's components instead of destroying it, and then it does come back.
 
 ## Rules that must always hold
 1. A chunk holds as many objects as its aligned layout has room for.
 2. Every value is aligned, lies inside its chunk, and shares no byte with another.
-3. A mix has at most one partly filled chunk in a scene, and no empty one, even after a copy.
+3. A mix has at most one partly filled chunk in a scene, and no empty one, even after a copy or a restore.
 4. Moving an object keeps its handle and the bytes of its remaining components, and changes no other object.
 5. A scan meets each object that has the component exactly once, in slices with no holes.
 6. A reset returns all of the scene's chunks without visiting its objects, and leaves other scenes alone.
@@ -16,6 +16,8 @@ None.
 10. Pools with different numbers never take each other's components, mixes or scenes for their own.
 11. A copy has exactly its original's components and bytes, except that each link to an object copied with it names that object's copy.
 12. Copying changes no object that already exists, and an original's handle never finds its copy, nor the other way round.
+13. After a restore that succeeds, rule 11 holds of each copy that it was given and its original as it is now, and the copy has kept its handle.
+14. A restore changes no other object's components or bytes, in either scene. One that's refused changes nothing.
 
 ## Other rules
 - Every value is padded to its alignment, the last of an array included. So 12 bytes aligned to 16 take 16, and a 28-byte chunk holds one of them.
@@ -29,12 +31,13 @@ None.
 - An `add` with no such object or the wrong number of bytes is refused for that, even if the component is another pool's.
 - Components can be registered at any time.
 - A bad size or alignment is reported before a bad link. Of several bad links, the problem names the lowest, and of two that overlap, the higher.
-- Links aren't part of what makes two components equal. So among pools with the same number, a copy goes by the links of the pool that it's given.
+- Links aren't part of what makes two components equal. So among pools with the same number, a copy or a restore goes by the links of the pool that it's given.
 - A chunk's arrays go from the strictest alignment to the loosest, and ties go in the order of registration.
 - A chunk returns to the pool as soon as it's empty. A move takes its new chunk before it returns the old one.
 - A scan's order is the same for the same calls, but changes as objects move.
 - A copy fills the target's partly filled chunks, then the pool's free ones, and only then new ones. It keeps its original's padding.
 - Mixes that are new to a copy's target come after the others in its scans. A whole copy brings them in the source's order, even those that are empty there, and a list in the order that they're met.
+- A restore takes the copies in the order that they were made. One with the wrong mix moves straight to the end of the right one, and its old mix's last object fills the hole. Each gets its original's padding.
 - If an update's closure fails, the changes that it has already made stay.
 - A pool has 2^52 serial numbers for handles, and panics if they run out. It skips some, but on average uses at most a few dozen for each object.
 - A scene panics if it would need more than 2^32 - 1 chunks.
