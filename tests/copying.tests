@@ -1,64 +1,5 @@
-import entities { Component, Copies, Handle, Pool, PoolNumber, Scene }
-
-// A pool, and a scene that has a robot.
-type Workshop {
-  pool: Pool,
-  mass: Component,
-  joint: Component,
-  tag: Component,
-  robot: Scene,
-  // Two bodies, a hinge between them, an object with only a tag, and one with no components.
-  parts: List<Handle> = [],
-}
-
-fn Workshop.new(number: PoolNumber = 0) -> Workshop {
-  var pool = Pool.new(64, number), robot = Scene.new()
-  mass = pool.register(4, 4)
-  joint = pool.register(16, 8, links: [0, 8])
-  tag = pool.register(0, 1)
-  first = create_with(edit robot, edit pool, mass, u32(3).le_bytes())
-  second = create_with(edit robot, edit pool, mass, u32(5).le_bytes())
-  hinge = create_with(edit robot, edit pool, joint, concat([first.to_bytes(), second.to_bytes()]))
-  tagged = create_with(edit robot, edit pool, tag, [])
-  bare = robot.create(edit pool, pool.mix([]))
-  Workshop { pool, mass, joint, tag, robot, parts: [first, second, hinge, tagged, bare] }
-}
-
-fn create_with(edit scene: Scene, edit pool: Pool, component: Component, bytes: [u8]) -> Handle {
-  object = scene.create(edit pool, pool.mix([component]))
-  scene.set(object, component, bytes)
-  object
-}
-
-fn copies_of(originals: [Handle], copies: Copies) -> List<Handle> {
-  originals.map(original => copies.get(original) else panic("each of these was copied"))
-}
-
-fn Workshop.mass_of(self, scene: Scene, object: Handle) -> u32? {
-  (try scene.get(object, @mass)).load_le32(0)
-}
-
-fn Workshop.masses(self, scene: Scene) -> List<u32> {
-  var masses = List<u32>()
-  scene.scan(@mass, (values, _) => masses.extend(values.chunks(4).map(value => value.load_le32(0))))
-  masses
-}
-
-fn Workshop.ends_of(self, scene: Scene, hinge: Handle) -> List<List<u8>> {
-  (scene.get(hinge, @joint) else panic("a hinge has a joint")).chunks(8).map(link => copy link)
-}
-
-fn Workshop.linked_masses(self, scene: Scene, ends: [List<u8>]) -> List<u32?> {
-  ends.map(link => @mass_of(scene, try Handle.from_bytes(link)))
-}
-
-fn link_to(object: Handle) -> List<u8> { copy object.to_bytes()[..] }
-
-fn batch_sizes(scene: Scene, component: Component) -> List<Int> {
-  var sizes = List<Int>()
-  scene.scan(component, (_, batch) => sizes.push(batch.handles.size))
-  sizes
-}
+import entities { Pool, Scene }
+import ./workshop { Workshop, batch_sizes, copies_of, create_with, link_to }
 
 test "a copy of the robot has its objects, under new handles" {
   var shop = Workshop.new(), scene = Scene.new()
