@@ -132,18 +132,18 @@ inline fn zero_rows(edit bytes: [u8], layout: Layout, start: Size, end: Size) {
   }
 }
 
-// Fills the first unused rows from a chunk with the same layout, and so makes them ready.
-internal fn Chunk.copy_rows(edit self, source: Chunk, start: Size, count: Size) {
-  proved require @is_sound() and @is_in_use() and @handles.size + count <= @capacity
-  proved require source.is_sound() and source.is_in_use() and start + count <= source.handles.size
+// Overwrites some rows from a chunk with the same layout. Any that are unused become ready.
+internal fn Chunk.copy_rows(edit self, to: Size, source: Chunk, from: Size, count: Size) {
+  proved require @is_sound() and @is_in_use() and to <= @handles.size and to + count <= @capacity
+  proved require source.is_sound() and source.is_in_use() and from + count <= source.handles.size
   proved require source.layout.value == @layout.value
   claim identical(self, Chunk { ..old self, bytes: @bytes, ready_rows: @ready_rows })
-  claim @is_sound() and @ready_rows >= @handles.size + count
+  claim @is_sound() and @ready_rows == max(old @ready_rows, to + count)
   claim every row: Size {
     every component: Component {
       @cell(row, component)
-        == if @handles.size <= row < @handles.size + count {
-          source.cell(start + row - @handles.size, component)
+        == if to <= row < to + count {
+          source.cell(from + row - to, component)
         } else {
           (old self).cell(row, component)
         }
@@ -151,8 +151,8 @@ internal fn Chunk.copy_rows(edit self, source: Chunk, start: Size, count: Size) 
   }
 
   proof @layout.value.strips_match_components()
-  copy_cells(edit @bytes, source.bytes, @layout.value, @handles.size, start, count)
-  @ready_rows = max(@ready_rows, @handles.size + count)
+  copy_cells(edit @bytes, source.bytes, @layout.value, to, from, count)
+  @ready_rows = max(@ready_rows, to + count)
 }
 
 inline fn copy_cells(

@@ -7,7 +7,8 @@ import ./directory { Handle, home_of, slot_of, slots_for }
 
 // What a copy returns. It has its own record of the handles, so its answers never change.
 pub type Copies {
-  pairs: List<Pair> = [],
+  // In the order that the copies were made.
+  internal readonly pairs: List<Pair> = [],
   // Positions in `pairs`. Slots are filled in no order, so they're kept small enough to be cached.
   slots: List<u32>,
   clashes: Map<Handle, Handle> = Map(),
@@ -20,7 +21,7 @@ pub type Copies {
   }
   claim every original, duplicate in @clashes { @pairs.has(Pair { original, duplicate }) }
 
-type Pair { original: Handle, duplicate: Handle }
+internal data Pair { original: Handle, duplicate: Handle }
 
 const vacant = u32.max_value()
 

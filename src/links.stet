@@ -1,4 +1,4 @@
-// A link is 8 bytes of a value that hold a handle's bytes. Only copying looks at links.
+// A link is 8 bytes of a value that hold a handle's bytes. Only copies and restores look at them.
 
 import ./copies { Copies }
 import ./directory { Handle }

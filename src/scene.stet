@@ -1,6 +1,6 @@
 // A scene ties the directory of its objects to the storage that holds their bytes.
 
-part copying, proofs/scene
+part copying, restoring, proofs/scene
 
 import ./batch { Batch }
 import ./cells { zeros }

@@ -82,7 +82,7 @@ internal fn Storage.copy_values(edit self, edit pool: Pool, source: Storage, fro
   source.check_pool(pool, from.chunk)
   to = @make_room(edit pool, source.chunks[from.chunk].mix)
   count = min(from.size(), @chunks[to.chunk].capacity - to.row)
-  @chunks[to.chunk].copy_rows(source.chunks[from.chunk], from.start, count)
+  @chunks[to.chunk].copy_rows(to.row, source.chunks[from.chunk], from.start, count)
   Span { chunk: to.chunk, start: to.row, end: to.row + count }
 }
 
@@ -122,6 +122,22 @@ internal fn Storage.relink(edit self, pool: Pool, spans: [Span], copies: Copies)
 
     @chunks[span.chunk].relink(pool, span.start, span.end, copies)
   }
+}
+
+// Gives an object the values of one in the source that has the same mix, and redirects their links.
+internal fn Storage.overwrite(
+  edit self,
+  pool: Pool,
+  to: Location,
+  source: Storage,
+  from: Location,
+  copies: Copies,
+) {
+  source.check_pool(pool, from.chunk)
+  @check_pool(pool, to.chunk)
+  edit chunk = @chunks[to.chunk]
+  chunk.copy_rows(to.row, source.chunks[from.chunk], from.row, 1)
+  chunk.relink(pool, to.row, Int(to.row) + 1, copies)
 }
 
 internal spec fn Span.has(self, at: Location) -> Bool {

@@ -146,6 +146,20 @@ test "a copy panics if only the target is another pool's, even with an empty lis
   expect panic_of((a, b) => b.scene.copy_listed(edit a.pool, a.scene, [])) == foreign_scene
 }
 
+test "a restore panics if either scene is another pool's, even if it names no copies" {
+  (is_target_foreign, is_source_foreign) = each((true, true), (true, false), (false, true))
+  count = each(0, 3)
+  message = panic_of((a, b) => {
+    var scene = Scene.new()
+    scene.create(edit a.pool, a.mix)
+    copies = scene.copy_listed(edit a.pool, a.scene, a.objects[..count])
+    if not is_target_foreign { scene = Scene.new() }
+    scene.restore(edit b.pool, if is_source_foreign { a.scene } else { b.scene }, copies)
+  })
+
+  expect message == foreign_scene
+}
+
 test "a scene belongs to the pool of its first copy, unless that had no objects" {
   (is_source_empty, is_listed) = (each(false, true), each(false, true))
   message = panic_of((a, b) => {

@@ -2,6 +2,7 @@
 // That may be refused or may panic, but it mustn't damage the scene's objects.
 
 import entities { Pool, Scene }
+import runtime
 import sim
 import tasks
 
@@ -44,7 +45,7 @@ test "adding another pool's component panics, whatever has been added before" {
   expect tasks.isolated(() => add_foreign(is_cached)) fails tasks.StopReport { .. }
 }
 
-type Call = create | destroy | add | remove | copy_from_it | copy_into_it
+type Call = create | destroy | add | remove | copy_from_it | copy_into_it | restore_from_it
 
 // The pools have the same components, but number their mixes in different orders.
 fn call_with_the_wrong_pool(call: Call) {
@@ -70,6 +71,7 @@ fn call_with_the_wrong_pool(call: Call) {
       stranger.create(edit other, other.mix([charge]))
       scene.copy_all(edit other, stranger)
     }
+    :restore_from_it => stranger.restore(edit other, scene, stranger.copy_all(edit pool, scene))
   }
 }
 
@@ -77,6 +79,33 @@ test "a scene panics rather than move bytes by another pool's layout" {
   sim.allow_panics(1)
   call = each(Call.all)
   expect tasks.isolated(() => call_with_the_wrong_pool(call)) fails tasks.StopReport { .. }
+}
+
+// Each pool's first object has the same handle, and its first mix the same number. So the stranger
+// seems to have the original, but with wider values than its copy has room for.
+fn restore_from_a_stranger(is_with_its_pool: Bool, has_copy_moved: Bool) {
+  var pool = Pool.new(), other = Pool.new()
+  var source = Scene.new(), scene = Scene.new(), stranger = Scene.new()
+  mass = pool.register(2, 2)
+  original = source.create(edit pool, pool.mix([mass]))
+  stranger.create(edit other, other.mix([other.register(6, 2)]))
+  _ = other.mix([])
+  copies = scene.copy_all(edit pool, source)
+  duplicate = copies.get(original) else return
+  if has_copy_moved { scene.remove(edit pool, duplicate, mass) }
+  scene.create(edit pool, pool.mix([mass]))
+
+  if is_with_its_pool { pool = other }
+  scene.restore(edit pool, stranger, copies)
+}
+
+test "a restore panics rather than take bytes that have another pool's layout" {
+  sim.allow_panics(1)
+  (is_with_its_pool, has_copy_moved) = (each(false, true), each(false, true))
+  expect tasks.isolated(
+    () => restore_from_a_stranger(is_with_its_pool, has_copy_moved)
+  ) fails tasks.StopReport { .. }
+  expect runtime.last_stop()?.message == "a scene has to be used with only one pool"
 }
 
 // Returns whether a handle from the first episode finds an object in the second.

@@ -6,27 +6,40 @@ import entities { Component, Copies, Handle, Pool, PoolNumber, Scene }
 pub data Workshop {
   pool: Pool,
   mass: Component,
+  heat: Component,
   joint: Component,
   tag: Component,
   robot: Scene,
-  // Two bodies, a hinge between them, an object with only a tag, and one with no components.
   parts: List<Handle> = [],
 }
 
-pub fn Workshop.new(number: PoolNumber = 0) -> Workshop {
+// Its parts are two bodies, and a hinge between them.
+pub fn Workshop.of_three_parts(number: PoolNumber = 0) -> Workshop {
   var pool = Pool.new(64, number), robot = Scene.new()
   mass = pool.register(4, 4)
+  heat = pool.register(8, 8)
   joint = pool.register(16, 8, links: [0, 8])
   tag = pool.register(0, 1)
   first = create_with(edit robot, edit pool, mass, u32(3).le_bytes())
   second = create_with(edit robot, edit pool, mass, u32(5).le_bytes())
   hinge = create_with(edit robot, edit pool, joint, concat([first.to_bytes(), second.to_bytes()]))
-  tagged = create_with(edit robot, edit pool, tag, [])
-  bare = robot.create(edit pool, pool.mix([]))
-  Workshop { pool, mass, joint, tag, robot, parts: [first, second, hinge, tagged, bare] }
+  Workshop { pool, mass, heat, joint, tag, robot, parts: [first, second, hinge] }
 }
 
-pub fn create_with(edit scene: Scene, edit pool: Pool, component: Component, bytes: [u8]) -> Handle {
+// This one also has an object with only a tag, and one with no components.
+pub fn Workshop.new() -> Workshop {
+  var shop = Workshop.of_three_parts()
+  shop.parts.push(create_with(edit shop.robot, edit shop.pool, shop.tag, []))
+  shop.parts.push(shop.robot.create(edit shop.pool, shop.pool.mix([])))
+  shop
+}
+
+pub fn create_with(
+  edit scene: Scene,
+  edit pool: Pool,
+  component: Component,
+  bytes: [u8],
+) -> Handle {
   object = scene.create(edit pool, pool.mix([component]))
   scene.set(object, component, bytes)
   object
