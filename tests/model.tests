@@ -1,6 +1,6 @@
 // Runs generated steps on two scenes of one pool, and compares them with plain maps after each.
 
-import entities { Component, Handle, Pool, PoolNumber, Problem, Scene }
+import entities { Component, Copies, Handle, Pool, PoolNumber, Problem, Scene }
 import random
 
 const kinds = 5
@@ -25,10 +25,14 @@ type Step =
   | reset
   | copy_all
   | copy_listed([u8; 3])
+  | restore(u8)
 
 // The bytes of each kind of component that an object has.
 type Object = Map<Int, List<u8>>
 type Model = Map<Handle, Object>
+
+// What a copy returned, and each original's handle with its copy's.
+data Copied { copies: Copies, pairs: List<(Handle, Handle)> }
 
 type Trial {
   shapes: [Shape; kinds],
@@ -37,6 +41,7 @@ type Trial {
   scenes: List<Scene>,
   models: List<Model>,
   gone: List<Handle> = [],
+  copied: List<Copied> = [],
   peak_chunks: Int = 0,
   next_byte: u8 = 0,
 }
@@ -134,14 +139,18 @@ fn Trial.change_model(
     return :too_large_for_chunk(@pool.chunk_size)
   }
 
+  @replace(number, handle, object)
+  none
+}
+
+fn Trial.replace(edit self, number: SceneNumber, handle: Handle, take object: Object) {
   // While an object moves, it has a place in both of its mixes.
-  if step is not :set(..) {
+  if object.keys().sorted() != @models[number][handle].keys().sorted() {
     here = @chunks_needed(@models[number].values() + [object])
     @peak_chunks = max(@peak_chunks, here + @chunks_needed(@models[1 - number].values()))
   }
 
   @models[number][handle] = object
-  none
 }
 
 // Copies from the other scene. These components have no links, which plain.tests covers.
@@ -163,11 +172,39 @@ fn Trial.copy_into(edit self, number: SceneNumber, listed: [Handle]?) {
     expect (copies.get(handle) is not none) == originals.has(handle)
   }
 
+  var pairs = List<(Handle, Handle)>()
   for original in originals {
     handle = copies.get(original) else panic("it has just been found")
     expect not @gone.has(handle) and not @models.any(model => model.has(handle))
     @models[number][handle] = copy @models[1 - number][original]
+    pairs.push((original, handle))
   }
+
+  // The peak depends on the order of a restore's moves. That's the order that the copies were made
+  // in, and a scene's handles count upward.
+  pairs.sort_by(((_, handle)) => handle.to_bytes().load_le64(0))
+  @copied.push(Copied { copies, pairs })
+}
+
+// The result that's picked may be of a copy into either scene.
+fn Trial.restore(edit self, number: SceneNumber, pick: u8) {
+  if @copied.is_empty() { return }
+  Copied { copies, pairs } = copy @copied[Int(pick) % @copied.size]
+  is_refused = pairs.any(((original, handle)) => {
+    not @models[1 - number].has(original) or not @models[number].has(handle)
+  })
+
+  @scenes.edit_two(
+    number,
+    1 - number,
+    (scene, source) => scene.restore(edit @pool, source, copies),
+  ) catch problem {
+    expect is_refused and problem == :no_such_object
+    return
+  }
+
+  expect not is_refused
+  for (original, handle) in pairs { @replace(number, handle, @models[1 - number][original]) }
 }
 
 fn invert(edit bytes: [u8]) {
@@ -196,6 +233,7 @@ fn Trial.run(edit self, number: SceneNumber, step: Step) {
     }
     :copy_all => @copy_into(number, none)
     :copy_listed(picks) => @copy_into(number, picks.filter_map(pick => @picked(1 - number, pick)))
+    :restore(pick) => @restore(number, pick)
   }
 
   for i, scene in @scenes {
@@ -296,6 +334,34 @@ test "they still agree as scenes grow and shrink over a long run" (
       80..=95 => :set(pick, kind)
       96 if turn > 300 => :reset
       else => :invert(kind)
+    }
+
+    trial.run(Int(rng.below(4) == 0), step)
+  }
+}
+
+// In a generated list, a copy seldom changes its mix and is then put back.
+test "they still agree as copies change and are put back" (
+  shapes: [Shape; kinds],
+  chunk_size: SmallChunk,
+  seed: u32,
+) {
+  set_time_limit(120s)
+  var trial = Trial.new(shapes, chunk_size), rng = random.new(seed)
+  for _ in 0..4 {
+    trial.run(1, :create([true, rng.below(2) == 0, false, false, false]))
+  }
+
+  for _ in 0..3 { trial.run(0, :copy_all) }
+  for turn in 0..60 {
+    pick = u8(rng.below(256))
+    kind = rng.below(kinds)
+    step: Step = match rng.below(20) {
+      0 if turn > 40 => :destroy(pick)
+      0..=7 => :add(pick, kind)
+      8..=13 => :remove(pick, kind)
+      14..=15 => :invert(kind)
+      else => :restore(pick)
     }
 
     trial.run(Int(rng.below(4) == 0), step)

@@ -22,7 +22,23 @@ fn PlainScene.extract(edit self, handle: Handle) -> Row {
   panic("the test only extracts live objects")
 }
 
+// A row keeps its place unless its mix changes.
+fn PlainScene.replace(edit self, take row: Row) {
+  if edit @mixes.get(row.values.keys().sorted()) is some(rows)
+      and rows.find_where(other => other.handle == row.handle) is some(at) {
+    rows[at] = row
+    return
+  }
+
+  _ = @extract(row.handle)
+  @insert(row)
+}
+
 fn PlainScene.rows(self) -> List<Row> { @mixes.values().flat_map(rows => rows) }
+
+// What a copy returned, and each original's handle with its copy's, in the order that they were
+// made.
+data Copied { copies: Copies, handles: Map<Handle, Handle> }
 
 // The two versions, side by side.
 type Pair {
@@ -32,6 +48,7 @@ type Pair {
   plain: PlainScene = PlainScene {},
   live: List<Handle> = [],
   gone: List<Handle> = [],
+  copied: List<Copied> = [],
   rng: Rng,
 }
 
@@ -136,21 +153,42 @@ fn Pair.copy_listed(edit self, source: Source) {
 }
 
 fn Pair.copy_rows(edit self, originals: [Row], copies: Copies) {
-  handles = originals.map(row => copies.get(row.handle) else panic("every original has a copy"))
-  for i, original in originals {
-    var row = Row { ..original, handle: handles[i] }
-    for kind, edit bytes in row.values {
-      for at in links_in(@components[kind].size) {
-        named =
-          originals.find_where(other => bytes[at..at + 8] == other.handle.to_bytes()) else continue
-        bytes[at..at + 8].copy_from(handles[named].to_bytes())
-      }
-    }
+  handles = Map.of(
+    originals,
+    row => (row.handle, copies.get(row.handle) else panic("every original has a copy")),
+  )
+  for original in originals { @plain.insert(@copy_of(original, handles)) }
+  @live.extend(handles.values())
+  @copied.push(Copied { copies, handles })
+}
 
-    @plain.insert(row)
+fn Pair.copy_of(self, original: Row, handles: Map<Handle, Handle>) -> Row {
+  var row = Row { ..original, handle: handles[original.handle] }
+  for kind, edit bytes in row.values {
+    for at in links_in(@components[kind].size) {
+      named =
+        handles.keys().first_where(other => bytes[at..at + 8] == other.to_bytes()) else continue
+      bytes[at..at + 8].copy_from(handles[named].to_bytes())
+    }
   }
 
-  @live.extend(handles)
+  row
+}
+
+// Puts back one of the latest copies, which may have been into the other scene or lost objects
+// since.
+fn Pair.restore(edit self, source: Source) {
+  Copied { copies, handles } = @rng.choice(@copied.last_items(3)) else return
+  if handles.any(
+    (original, duplicate) => not source.live.has(original) or not @live.has(duplicate)
+  ) {
+    expect @scene.restore(edit @pool, source.scene, copies) fails :no_such_object
+    return
+  }
+
+  @scene.restore(edit @pool, source.scene, copies)
+  originals = Map.of(source.plain.rows(), row => (row.handle, row))
+  for original, _ in handles { @plain.replace(@copy_of(originals[original], handles)) }
 }
 
 fn Pair.trade_places(edit self, edit source: Source) {
@@ -256,4 +294,47 @@ test "they agree on generated components" (drawn: [Shape; 3], spare: u8, seed: u
   shapes = drawn.map(shape => (shape.size, 1 << shape.shift))
   largest = shapes.sum(((size, alignment)) => size.round_up(alignment))
   compare_copies(shapes, chunk_size: 1 + largest + 7 * Int(spare), turns: 80, seed)
+}
+
+// A few copies of a robot share a scene. Both they and the robot change, and they're put back.
+fn compare_restores(shapes: [(Int, Int)], chunk_size: Int, turns: Int, seed: Int) {
+  var pool = Pool.new(chunk_size), source = Source { scene: Scene.new() }
+  components = shapes.map(((size, alignment)) => pool.register(size, alignment, links_in(size)))
+  var pair = Pair { pool, components, scene: Scene.new(), rng: random.new(seed) }
+  for _ in 0..6 { pair.create() }
+  pair.trade_places(edit source)
+
+  for turn in 0..turns {
+    if turn % 10 == 0 or pair.live.is_empty() {
+      if pair.rng.below(2) == 0 { pair.copy_all(source) } else { pair.copy_listed(source) }
+    }
+
+    is_source_changed = pair.rng.below(4) == 0
+    if is_source_changed { pair.trade_places(edit source) }
+    kind = pair.rng.below(shapes.size)
+    match if pair.live.is_empty() { 0 } else { pair.rng.below(25) } {
+      0 => pair.create()
+      1 => pair.destroy()
+      2..=13 => pair.toggle(kind)
+      14..=15 => pair.overwrite(kind)
+      16..=18 => pair.link(source)
+      else => pair.restore(source)
+    }
+
+    pair.expect_same()
+    if is_source_changed { pair.trade_places(edit source) }
+    if pair.live.size > 30 { pair.reset() }
+  }
+}
+
+test "restores agree with the plain version on a robot's components" {
+  shapes = [(16, 8), (4, 4), (0, 1), (12, 16), (41, 8), (1, 1)]
+  compare_restores(shapes, chunk_size: each(100, 300, 16 * 1024), turns: 500, seed: 1)
+}
+
+test "restores agree on generated components" (drawn: [Shape; 3], spare: u8, seed: u32) {
+  set_time_limit(120s)
+  shapes = drawn.map(shape => (shape.size, 1 << shape.shift))
+  largest = shapes.sum(((size, alignment)) => size.round_up(alignment))
+  compare_restores(shapes, chunk_size: 1 + largest + 7 * Int(spare), turns: 50, seed)
 }
