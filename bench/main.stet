@@ -54,7 +54,7 @@ fn build(
   objects
 }
 
-// Times three ways to start an episode. Half of the objects have two links.
+// Times four ways to start an episode. Half of the objects have two links.
 fn time_copies(edit times: Times, count: Size) {
   var pool = Pool.new(), source = Scene.new(), scene = Scene.new(), rng = random.new(1)
   position = pool.register(12, 4)
@@ -76,6 +76,11 @@ fn time_copies(edit times: Times, count: Size) {
     scene.reset(edit pool)
     timed(edit times, "copy_listed", () => scene.copy_listed(edit pool, source, objects))
     scene.reset(edit pool)
+  }
+
+  copies = scene.copy_all(edit pool, source)
+  for _ in 0..episodes {
+    timed(edit times, "restore", () => scene.restore(edit pool, source, copies))
   }
 }
 
