@@ -118,3 +118,14 @@ internal proof fn Copies.lists_its_answers(self) {
     any original: Handle { @copy_of(original) == duplicate }
   }
 }
+
+internal proof fn Copies.pairs_are_its_answers(self) {
+  claim @duplicates().size == @pairs.size
+  claim every pair in @pairs {
+    @copy_of(pair.original) == pair.duplicate and @duplicates().has(pair.duplicate)
+  }
+
+  claim every original: Handle {
+    if @copy_of(original) is some(duplicate) { @pairs.has(Pair { original, duplicate }) }
+  }
+}

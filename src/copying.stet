@@ -222,18 +222,29 @@ spec fn Scene.is_in(self, spans: [Span], object: Handle) -> Bool {
 spec fn Scene.has_copies(self, source: Scene, pool: Pool, copies: Copies) -> Bool {
   copies.is_one_to_one() and every original: Handle {
     if copies.copy_of(original) is some(duplicate) {
-      @holds(duplicate)
-        and @mix_held(duplicate) == source.mix_held(original)
-        and every component: Component {
-          is_relinked_cell(
-            @cell(duplicate, component),
-            source.cell(original, component),
-            pool.link_offsets(component),
-            copies,
-          )
-        }
+      @is_copy(duplicate, source, original, pool, copies)
     }
   }
+}
+
+spec fn Scene.is_copy(
+  self,
+  duplicate: Handle,
+  source: Scene,
+  original: Handle,
+  pool: Pool,
+  copies: Copies,
+) -> Bool {
+  @holds(duplicate)
+    and @mix_held(duplicate) == source.mix_held(original)
+    and every component: Component {
+      is_relinked_cell(
+        @cell(duplicate, component),
+        source.cell(original, component),
+        pool.link_offsets(component),
+        copies,
+      )
+    }
 }
 
 // The same, before the links have been redirected.

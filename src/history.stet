@@ -149,6 +149,12 @@ internal fn History.copy_objects(
   copies
 }
 
+internal fn History.restore(edit self, scene: Size, pool: Size, source: Size, copies: Copies) {
+  claim may_use((old @owners)[scene], pool) and may_use((old @owners)[source], pool)
+
+  @scenes.edit_two(scene, source, (target, from) => target.restore(edit @pools[pool], from, copies))
+}
+
 internal fn History.destroy(edit self, scene: Size, pool: Size, object: Handle) {
   claim may_use((old @owners)[scene], pool)
 

@@ -133,6 +133,25 @@ internal fn Storage.overwrite(
   from: Location,
   copies: Copies,
 ) {
+  proved require @is_packed() and @accepts(pool) and @object_at(to) is not none
+  proved require source.is_packed() and source.accepts(pool) and source.object_at(from) is not none
+  proved require @mix_at(to) == source.mix_at(from)
+  claim differ_only_in_bytes(@chunks, old @chunks) and @is_packed() and @has_same_objects(old self)
+  claim every component: Component {
+    is_relinked_cell(
+      @cell(to, component),
+      source.cell(from, component),
+      pool.link_offsets(component),
+      copies,
+    )
+  }
+
+  claim every at: Location {
+    every component: Component {
+      at == to or @cell(at, component) == (old self).cell(at, component)
+    }
+  }
+
   source.check_pool(pool, from.chunk)
   @check_pool(pool, to.chunk)
   edit chunk = @chunks[to.chunk]
