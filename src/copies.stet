@@ -60,13 +60,7 @@ internal fn Copies.extend(edit self, originals: [Handle], duplicates: [Handle]) 
     originals.has(other) or @copy_of(other) == (old self).copy_of(other)
   }
 
-  for i, original in originals {
-    invariant every other: Handle {
-      originals[..i].has(other) or @copy_of(other) == (old self).copy_of(other)
-    }
-
-    @insert(original, duplicates[i])
-  }
+  for i, original in originals { @insert(original, duplicates[i]) }
 }
 
 inline fn Copies.insert(edit self, original: Handle, duplicate: Handle) {

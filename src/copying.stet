@@ -122,7 +122,6 @@ fn Scene.copy_spans(
   for at, span in spans {
     invariant @owner() == pool.number and @has_gained(copies, pool, old self, old pool)
     invariant @has_exact_copies(source, copies) and @has_filled(filled, old self)
-    invariant copies.duplicates().is_empty() == (at == 0)
 
     // The spans don't overlap, so none of this one's objects has been copied yet.
     invariant every original: Handle {

@@ -78,12 +78,12 @@ fn Scene.change_mix(
   to = @storage.make_room(edit pool, mix)
   @storage.insert(to, object)
   prove @storage.keeps_bytes_of(old @storage)
-  prove if (old self).belongs_to(old pool) { @storage.belongs_to(pool) }
   last = @storage.filler_of(from)
   @directory.place(@storage.handle_at(last), from)
   @storage.remove(edit pool, from, last)
   @directory.place(object, to)
-  prove if (old self).belongs_to(old pool) { @storage.belongs_to(pool) }
+
+  // The only other object that has moved is the one that filled the hole.
   prove every other: Handle {
     before = (old @directory).location_of(other)
     other == object
