@@ -19,3 +19,23 @@ README.md or NOTES.md names each of these gaps, except the last. I tried them al
 3. **Alignment is only from the chunk's start.** A value aligned to 4,096 lay at an address 256 past a multiple of that. Those aligned to 16, 32 and 64 were aligned in memory in that run, but nothing promises it. That matters if a slice is ever handed to a device or to C.
 4. **Padding is never shared or left off.** A component of 12 bytes aligned to 16 and one of 4 aligned to 4 are refused as a mix for a 16-byte chunk, though one object's bytes would fit. A 28-byte chunk holds one of the first, and not two. That's one reading of the spec's "largest whole number of objects its aligned layout permits".
 5. **A scene's memory grows with its pool's mixes, even those that it doesn't use.** With 65,536 mixes of 16 tags, 1,000 scenes that each had one object of the last mix took 600 MB. README.md gives only the pool's cost for each mix.
+
+## 2027-01-08, at ffbacc8: no wrong answer, but mixes take far more memory than README.md says
+I looked where the first review didn't, from callers that I haven't committed. All of these were right:
+
+- **As a dependency:** `stet add`, `stet prove deps` and `stet release` of a program with nested scans, closures that fail or wait, and handles, mixes and components as keys.
+- **On four threads:** 32 scenes of one pool updated at once while all scanned another, and 1,024 numbered pools that each copied and restored 500 robots.
+- **Other targets:** the package's own tests, as far as they run as JavaScript (107) and as Wasm (90).
+- **Misuse:** duplicating a scene, copying it into itself, destroying during a scan, keeping what `get` lends across a reset, and forging a component or a batch don't compile. Writing too much through `get` panics.
+- **Replays:** in 2,000 runs of five generations of copies, a scene and its copy kept the same scan order through matching adds, removes, destroys, copies and 107,000 restores.
+- **Sizes and times:** a destroy, a copy and a restore in chunks of 5 GiB, with links past 2^32 bytes; 200,000 episodes in under 14 MB; and the benchmark before and after the ticket, whose best times of 60 runs are within 2%.
+
+### Bug
+**A pool's mixes can take over 20 times the memory that README.md allows for.**
+
+- **Input:** in `Pool.new()`, register 16 components of 4 bytes, aligned to 4, and create one object with none. Ten million times, pick one at random, and add it if it's absent or remove it if it's present.
+- **Right answer:** about 21 MB at most. README.md says that each mix "keeps up to about 20 bytes for every component that was registered before those it has or gains", and there are only 65,536 mixes. It gives no other cost for a mix. The owner accepted that a pool never forgets one because "README.md's note of the cost is enough" (the ticket at f4f599a).
+- **What it did:** it peaked at about 460 MB, or 7 KB a mix, and 30 million steps took no more. Just naming the 65,536 mixes took 87 MB. An object with 8 fixed components of 12 bytes and 16 changing tags took 435 MB, where the note allows 31 MB. With 24 changing components, a million steps took 2.3 GB and two million took 4.5 GB.
+
+### For the owner to decide
+**`chunk_count` gets slower as the scene grows, and README.md doesn't say so.** That matters to a caller who asks after each `create`, to keep within a memory budget. A million objects of 108 bytes then took 3.5 s in place of 0.09 s, and a million of 1,024 bytes took 84 s in place of 0.3 s. I don't count it as a bug, since the spec's scenes have thousands of objects, and 10,000 took under 5 ms.
