@@ -1,8 +1,5 @@
 # Notes
 
-## Open questions about the spec
-- **What should putting a robot back do if one of its copies has been destroyed, or the target has been reset?** The ticket says "whatever the episode has done to it", and that each copy comes back under its old handle. But rules 7 and 9 say that a handle finds nothing once its object is gone, and the ticket doesn't lift them. So `restore` is refused with `:no_such_object`, and changes nothing. An episode can take away a part's components instead of destroying it, and then it does come back.
-
 ## Rules that must always hold
 1. A chunk holds as many objects as its aligned layout has room for.
 2. Every value is aligned, lies inside its chunk, and shares no byte with another.
@@ -18,6 +15,7 @@
 12. Copying changes no object that already exists, and an original's handle never finds its copy, nor the other way round.
 13. After a restore that succeeds, rule 11 holds of each copy that it was given and its original as it is now, and the copy has kept its handle.
 14. A restore changes no other object's components or bytes, in either scene. One that's refused changes nothing.
+15. A restore is refused with `:no_such_object` if one of its copies has been destroyed, or their scene has been reset. Rules 7 and 9 have no exception for it.
 
 ## Other rules
 - Every value is padded to its alignment, the last of an array included. So 12 bytes aligned to 16 take 16, and a 28-byte chunk holds one of them.
