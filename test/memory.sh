@@ -1,0 +1,40 @@
+#!/bin/sh
+# Measures the memory that mixes take in an optimized build. The loads are in memory/.
+set -eu
+
+folder=$(mktemp -d)
+trap 'rm -r "$folder"' EXIT
+stet build memory/main.stet -o "$folder/memory"
+status=0
+
+fail() {
+  echo "  FAILED: $1"
+  status=1
+}
+
+# Runs a load, and sets `taken` and `answer`.
+run() {
+  "$folder/memory" "$@" > "$folder/report"
+  read -r taken answer < "$folder/report"
+  echo "$*: $answer, in $taken bytes"
+}
+
+answer_is() { [ "$answer" = "$1" ] || fail "the answer should be '$1'"; }
+within_mb() { [ "$taken" -le $(($1 * 1000000)) ] || fail "that's over $1 MB"; }
+
+run walk 1000000 16 4 0
+answer_is "65536 mixes, sum 249993752610, 0 kept"
+within_mb 128
+
+run walk 1000000 16 0 8
+answer_is "65536 mixes, sum 0, 8 kept"
+within_mb 128
+
+run walk 100000 24 4 0
+answer_is "95122 mixes, sum 2498777551, 0 kept"
+within_mb 240
+
+run lone-tags 10000
+answer_is "10000 mixes"
+
+exit $status
