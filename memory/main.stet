@@ -7,6 +7,7 @@ fn run(load: Str, numbers: [Size]) -> Report? {
   match (load, numbers) {
     ("walk", [steps, changing, size, kept]) => pools.walk(steps, changing, size, kept)
     ("lone-tags", [count]) => pools.name_lone_tags(count)
+    ("drawn-walk", [seed]) => pools.drawn_walk(seed)
     else => none
   }
 }
@@ -25,6 +26,6 @@ fn main() -> u8 {
     return 2
   }
 
-  Console.print("{report.taken} {report.answer}")
+  Console.print("{report.taken} {report.allowed} {report.answer}")
   0
 }

@@ -1,10 +1,28 @@
+// What a load takes, and what README.md allows it. Keep the figures here the same as those there.
+import entities { Mix }
 import unix { Process }
 
-// What a load worked out, and the bytes that it took.
-pub data Report { answer: Text, taken: Int }
+// What a load worked out, the bytes that it took, and the most that it may take.
+pub data Report { answer: Text, taken: Int, allowed: Int }
 
 // The most memory that the program has had so far.
 pub fn peak() -> Int {
   :ok(_, _, bytes) = Process.resource_usage() else panic("the system doesn't report memory")
   bytes
+}
+
+// The mixes that a load has met.
+pub type Tally { mixes: Set<Mix> = Set(), members: Int = 0, largest: Int = 0 }
+
+pub fn Tally.new() -> Tally { Tally {} }
+
+pub fn Tally.mix_count(self) -> Size { @mixes.size }
+
+pub fn Tally.add(edit self, mix: Mix, member_count: Int) {
+  if @mixes.add(mix) { @members += member_count }
+  @largest = max(@largest, member_count)
+}
+
+pub fn Tally.pool_bound(self, registered: Size) -> Int {
+  4_000_000 + 140_000 * @largest + (400 + 32 * registered) * @mixes.size + 80 * @members
 }

@@ -12,11 +12,12 @@ fail() {
   status=1
 }
 
-# Runs a load, and sets `taken` and `answer`.
+# Runs a load, which has to stay within README.md's bound. Sets `taken`, `allowed` and `answer`.
 run() {
   "$folder/memory" "$@" > "$folder/report"
-  read -r taken answer < "$folder/report"
-  echo "$*: $answer, in $taken bytes"
+  read -r taken allowed answer < "$folder/report"
+  echo "$*: $answer, in $taken bytes of $allowed"
+  [ "$taken" -le "$allowed" ] || fail "that's more than README.md allows"
 }
 
 answer_is() { [ "$answer" = "$1" ] || fail "the answer should be '$1'"; }
@@ -25,6 +26,7 @@ within_mb() { [ "$taken" -le $(($1 * 1000000)) ] || fail "that's over $1 MB"; }
 run walk 1000000 16 4 0
 answer_is "65536 mixes, sum 249993752610, 0 kept"
 within_mb 128
+[ "$allowed" -le $((2 * taken)) ] || fail "README.md allows over twice what it takes"
 
 run walk 1000000 16 0 8
 answer_is "65536 mixes, sum 0, 8 kept"
@@ -36,5 +38,7 @@ within_mb 240
 
 run lone-tags 10000
 answer_is "10000 mixes"
+
+for seed in $(seq 1 24); do run drawn-walk "$seed"; done
 
 exit $status
