@@ -165,6 +165,7 @@ internal fn Layout.plan_move(self, target: Layout) -> (List<Transfer>, List<Stri
   claim result.0 == @kept_in(target) and result.1 == @dropped_by(target)
 
   var kept = List<Transfer>(), dropped = List<Strip>()
+  kept.reserve_exact(@strips.size)
   for column in @columns {
     from = column.strip() else continue
     if target.offset(column.component) is some(to_offset) {

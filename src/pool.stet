@@ -11,6 +11,10 @@ import ./problem { Problem }
 // A chunk this size fits in a processor's first-level cache, with room to spare.
 const default_chunk_size = 16 * 1024
 
+// Each mix can have a route for every component, and each route lists all of the mix's arrays. So a
+// pool keeps only this many, and plans any other again when it's needed.
+const max_routes = 4096
+
 // Each object has a number that its pool never gives again.
 internal type Serial = Int where it >= 0
 
@@ -31,6 +35,9 @@ pub unique type Pool {
   links: List<Links> = [],
   mixes: List<KnownMix> = [],
   mix_by_component_ids: Map<List<u32>, Mix> = Map(),
+  routes: List<Route> = [],
+  // Where the next route goes. Once the list is full, that's in place of the oldest.
+  next_route: u32 = 0,
   free_chunks: List<List<u8>> = [],
   internal readonly next_serial: Serial,
 }
@@ -41,26 +48,38 @@ pub unique type Pool {
   claim every known in @mixes { known.is_made_from(@components, @chunk_size) }
   claim is_index_of(@mix_by_component_ids, @mixes)
   claim every _, mix in @mix_by_component_ids { mix.pool == @number }
-  claim every known in @mixes {
-    every id, route in known.routes {
-      if route is some(cached) {
-        id < @components.size
-          and cached.mix.pool == @number
-          and is_route(cached.value, known.layout.value, @components[id], @mixes)
-      }
+  claim every from, known in @mixes {
+    known.exits.size <= @components.size and every id, exit in known.exits {
+      exit.to == from or are_neighbors(from, @components[id], exit.to, @mixes)
     }
   }
+  claim @next_route <= @routes.size <= max_routes and @next_route < max_routes
+  claim every route in @routes { route.is_right(@components, @mixes) }
   claim every method { @extends(old self) }
 
-// The mix that an object moves to when it gains or loses a component, and how its values go.
-internal data Route { mix: Mix, kept: List<Transfer>, dropped: List<Strip> }
+// How an object's values go when it gains or loses a component. The first three fields are ids.
+internal data Route {
+  from: u32,
+  component: u32,
+  to: u32,
+  kept: List<Transfer>,
+  dropped: List<Strip>,
+}
+
+fn Route.is_for(self, mix: Mix, component: Component) -> Bool {
+  @from == mix.id and @component == component.id
+}
+
+// The id of the mix that adding or removing a component leads to, and where that route was last
+// put. Another may have taken its place since.
+data Exit { to: u32, route: u32 }
 
 type KnownMix {
   layout: Frozen<Layout>,
   // Its components, in the order of their ids.
   members: ProofOnly<List<Component>>,
-  // The route for adding or removing each component, by its id, as far as they're known.
-  routes: List<Box<Route>?> = [],
+  // Each component's exit, by its id. One that isn't known yet leads back to this mix.
+  exits: List<Exit> = [],
 }
 
 // Give each of a program's pools its own number.
@@ -206,26 +225,63 @@ internal inline fn Pool.toggled(edit self, mix: Mix, component: Component) -> Mi
   proved require mix.pool == @number
   claim (old self).layout_of(mix) is not none and if succeeds { result != mix }
   claim succeeds == (old self).can_toggle(mix, component)
-  claim if succeeds { @route_of(mix, component)?.mix == result }
+  claim if succeeds { @has_route(mix, component, result) }
   claim @has_component(component)
 
   @check_owner(component)
-  if @mixes[mix.id].routes.get(component.id) is some(some(known)) { return known.mix }
+  if @mixes[mix.id].exits.get(component.id) is some(exit)
+      and @routes.get(exit.route) is some(route)
+      and route.is_for(mix, component) {
+    return Mix { ..mix, id: route.to }
+  }
 
   @add_route(mix, component)
 }
 
-internal inline fn Pool.route(self, mix: Mix, component: Component) -> read Box<Route> {
-  claim @route_of(mix, component) == result.value
+// Returns the route that `toggled` has just found or planned.
+internal inline fn Pool.route(self, mix: Mix, component: Component) -> read Route {
+  proved require @route_of(mix, component) is not none
+  claim @route_of(mix, component) == result
 
-  @mixes[mix.id].routes[component.id] else panic("`toggled` has worked out the route")
+  @routes[@mixes[mix.id].exits[component.id].route]
 }
 
 fn Pool.add_route(edit self, mix: Mix, component: Component) -> Mix fails Problem {
   proved require mix.pool == @number and @has_component(component)
   claim (old self).layout_of(mix) is not none and if succeeds { result != mix }
   claim succeeds == (old self).can_toggle(mix, component)
-  claim if succeeds { @route_of(mix, component)?.mix == result }
+  claim if succeeds { @has_route(mix, component, result) }
+
+  neighbor = @neighbor(mix, component)
+  (kept, dropped) = @layout(mix).plan_move(@layout(neighbor))
+  route = Route { from: mix.id, component: component.id, to: neighbor.id, kept, dropped }
+  if @next_route < @routes.size { @routes[@next_route] = route } else { @routes.push(route) }
+
+  edit exits = @mixes[mix.id].exits
+  if component.id >= exits.size {
+    // The list doubles as any other would, but gets no room for components that don't exist.
+    size = (2 * exits.size).clamp(Int(component.id) + 1, @components.size)
+    exits.reserve_exact(size - exits.size)
+    exits.grow_to(size, Exit { to: mix.id, route: 0 })
+  }
+
+  exits[component.id] = Exit { to: neighbor.id, route: @next_route }
+  @next_route = (@next_route + 1) % max_routes
+  neighbor
+}
+
+// Returns what `toggled` does, but plans no route.
+fn Pool.neighbor(edit self, mix: Mix, component: Component) -> Mix fails Problem {
+  proved require mix.pool == @number and @has_component(component)
+  claim (old self).layout_of(mix) is not none and if succeeds { result != mix }
+  claim succeeds == (old self).can_toggle(mix, component)
+  claim if succeeds {
+    result.pool == @number and are_neighbors(mix.id, component, result.id, @mixes)
+  }
+
+  if @mixes[mix.id].exits.get(component.id) is some(exit) and exit.to != mix.id {
+    return Mix { ..mix, id: exit.to }
+  }
 
   var members = @layout(mix).columns.map(column => column.component)
   spec from = @layout(mix).value
@@ -238,13 +294,7 @@ fn Pool.add_route(edit self, mix: Mix, component: Component) -> Mix fails Proble
   }
 
   prove bytes_per_object(members) == from.toggled_size(component)
-  neighbor = @mix(members)
-  (kept, dropped) = @layout(mix).plan_move(@layout(neighbor))
-
-  edit routes = @mixes[mix.id].routes
-  routes.grow_to(Int(component.id) + 1, none)
-  routes[component.id] = Box.of(Route { mix: neighbor, kept, dropped })
-  neighbor
+  @mix(members)
 }
 
 // Returns the first of `count` unused numbers in a row.
@@ -314,20 +364,18 @@ internal spec fn Pool.extends(self, earlier: Pool) -> Bool {
 }
 
 internal spec fn Pool.route_of(self, mix: Mix, component: Component) -> Route? {
-  (try try (try @mixes.get(mix.id)).routes.get(component.id)).value
+  route = try @routes.get((try (try @mixes.get(mix.id)).exits.get(component.id)).route)
+  if route.is_for(mix, component) { route } else { none }
+}
+
+// Whether the pool has the route that takes an object from one mix to the other.
+internal spec fn Pool.has_route(self, from: Mix, component: Component, to: Mix) -> Bool {
+  @layout_of(from) is not none and to.pool == @number and @route_of(from, component)?.to == to.id
 }
 
 // Whether an object would still fit in a chunk once it had gained or lost a component.
 internal spec fn Pool.can_toggle(self, mix: Mix, component: Component) -> Bool {
   @layout_of(mix) is some(layout) and layout.toggled_size(component) <= @chunk_size
-}
-
-// Whether `to` differs from `from` by just this component, and the route has the plan between them.
-internal spec fn Route.leads(self, from: Layout, component: Component, to: Layout) -> Bool {
-  @kept == from.kept_in(to)
-    and @dropped == from.dropped_by(to)
-    and to.object_size() == from.toggled_size(component)
-    and from.differs_by(to, component)
 }
 
 internal spec fn Pool.differs_only_in_chunks(self, earlier: Pool) -> Bool {
@@ -336,6 +384,7 @@ internal spec fn Pool.differs_only_in_chunks(self, earlier: Pool) -> Bool {
     and @components == earlier.components
     and @links == earlier.links
     and identical(@mixes, earlier.mixes)
+    and @routes == earlier.routes
     and @next_serial == earlier.next_serial
 }
 

@@ -81,3 +81,17 @@ test "a pool has 2^52 serial numbers, and panics rather than use the next pool's
   use_up_serials(number, extra: 0)
   expect tasks.isolated(() => use_up_serials(number, extra: 1)) fails tasks.StopReport { .. }
 }
+
+test "a new route replaces the oldest, which is planned again when it's needed" {
+  var pool = Pool.new()
+  parts = List.filled_by(65, _ => pool.register(1, 1))
+  for from in parts {
+    for component in parts { _ = pool.toggled(pool.mix([from]), component) }
+  }
+
+  first = pool.mix([parts[0]])
+  expect pool.routes.size == max_routes and not pool.routes.any(route => route.from == first.id)
+  expect pool.toggled(first, parts[0]) == pool.mix([])
+  route = pool.route(first, parts[0])
+  expect route.kept.is_empty() and route.dropped == [Strip { offset: 0, stride: 1 }]
+}

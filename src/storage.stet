@@ -184,7 +184,7 @@ internal inline fn Storage.move(
   proved require @has_room_at(to) and @can_fill(from, last) and @mix_at(to) != @mix_at(from)
   proved require @is_laid_out_at(from.chunk, pool) and @is_laid_out_at(to.chunk, pool)
   proved require pool.has_component(component)
-    and pool.route_of(@mix_at(from), component)?.mix == @mix_at(to)
+    and pool.has_route(@mix_at(from), component, @mix_at(to))
   claim @is_packed() and @object_count() == (old self).object_count()
   claim (old self).keeps_mixes_of(self) and pool.differs_only_in_chunks(old pool)
   claim every at: Location {
@@ -203,11 +203,11 @@ internal inline fn Storage.move(
   route = pool.route(mix, component)
   spec shifted = self
   spec fill = Fill { chunks: @chunks, hole: from, last }
-  prove fill.is_sound() and fill.can_send(route.value, to) by {
-    pool.route_is_right(mix, component)
+  prove fill.is_sound() and fill.can_send(route, to) by {
+    pool.route_is_right(mix, component, @mix_at(to))
   }
 
-  rows.move(edit @chunks, route.value, to, from, last)
+  rows.move(edit @chunks, route, to, from, last)
   proof @bytes_are_ignored(shifted)
   prove @has_moved_values(old self, from, to, last)
   prove if (old self).spare_rows_are_zeros() { @spare_rows_are_zeros() }

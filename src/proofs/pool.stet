@@ -49,16 +49,25 @@ internal proof fn Pool.lays_out_only_its_own(self, mix: Mix, component: Componen
   claim if @layout_of(mix) is some(layout) and layout.holds(component) { @has_component(component) }
 }
 
-spec fn is_route(route: Route, from: Layout, component: Component, mixes: [KnownMix]) -> Bool {
-  route.mix.id < mixes.size and route.leads(from, component, mixes[route.mix.id].layout.value)
+// Whether the mixes with these ids differ by just this component.
+spec fn are_neighbors(from: Int, component: Component, to: Int, mixes: [KnownMix]) -> Bool {
+  mixes.get(from) is some(a)
+    and mixes.get(to) is some(b)
+    and b.layout.value.object_size() == a.layout.value.toggled_size(component)
+    and a.layout.value.differs_by(b.layout.value, component)
 }
 
-internal proof fn Pool.route_is_right(self, mix: Mix, component: Component) {
-  require mix.pool == @number, @has_component(component)
-  claim if @route_of(mix, component) is some(route) {
-    @layout_of(mix) is some(from)
-      and @layout_of(route.mix) is some(to)
-      and route.leads(from, component, to)
-      and route.suits(from, to)
-  }
+spec fn Route.is_right(self, components: [Component], mixes: [KnownMix]) -> Bool {
+  @component < components.size
+    and are_neighbors(@from, components[@component], @to, mixes)
+    and @suits(mixes[@from].layout.value, mixes[@to].layout.value)
+}
+
+internal proof fn Pool.route_is_right(self, from: Mix, component: Component, to: Mix) {
+  require @has_component(component), @has_route(from, component, to)
+  claim @differ_by(from, to, component)
+  claim @layout_of(from) is some(a)
+    and @layout_of(to) is some(b)
+    and @route_of(from, component) is some(route)
+    and route.suits(a, b)
 }
