@@ -56,6 +56,11 @@ internal fn Component.new(
   Component { pool: u32(pool), id, size, alignment, stride: size.round_up(alignment) }
 }
 
+fn Component.identity(self) -> Int { Int(@pool) * ids_per_pool + @id }
+
+// Its size and alignment in one number. An alignment's exponent is under 64.
+fn Component.shape(self) -> Int { @size * 64 + u64(@alignment).trailing_zeros() }
+
 // One component's array, which starts `offset` bytes into each chunk of its mix.
 internal data Column { component: Component, offset: Size }
 
@@ -78,6 +83,7 @@ internal data Transfer { from: Strip, to_offset: Size }
 
 internal fn Transfer.to(self) -> Strip { Strip { ..@from, offset: @to_offset } }
 
+// A pool keeps every layout for good, so these lists have no spare room.
 internal type Layout {
   internal readonly columns: List<Column>,
   // The number of objects in a full chunk. It's none if they have no bytes, and so need no chunk.
@@ -86,12 +92,13 @@ internal type Layout {
   // Each component's position in `columns`, by its id. The gaps hold zeros.
   positions: List<u32>,
   internal readonly strips: List<Strip>,
-  // The columns again, as one flat list of numbers, which is much quicker to compare.
+  // Each column's identity and shape. They settle all the rest, and are much quicker to compare.
   signature: List<Int>,
 }
   claim @capacity == if @object_size() > 0 { some(@chunk_size / @object_size()) } else { none }
   claim @capacity != 0 and @object_size() <= @chunk_size
   claim @is_carved() and @is_indexed() and is_signature_of(@signature, @columns)
+  claim have_no_gaps(@columns, @capacity else 0)
 
 internal fn Layout.new(components: [Component], chunk_size: ChunkSize) -> Layout fails Problem {
   proved require have_distinct_ids(components)
@@ -125,12 +132,14 @@ internal fn Layout.new(components: [Component], chunk_size: ChunkSize) -> Layout
   capacity: Size? = if size == 0 { none } else { chunk_size / size }
   strictest_first = components.sorted_by(component => -component.alignment)
   columns = end_to_end(strictest_first, capacity else 0)
+  var strips = columns.filter_map(column => column.strip())
+  strips.shrink_to_fit()
   Layout {
     columns,
     capacity,
     chunk_size,
     positions: positions_by_id(columns),
-    strips: columns.filter_map(column => column.strip()),
+    strips,
     signature: signature_of(columns),
   }
 }
@@ -200,12 +209,15 @@ fn end_to_end(components: [Component], capacity: Size) -> List<Column> {
 
   claim result.map(column => column.component) == components
   claim are_aligned(result) and fit_apart(result, capacity, capacity * bytes_per_object(components))
+  claim have_no_gaps(result, capacity)
 
   var columns = List<Column>(), offset = 0
+  columns.reserve_exact(components.size)
   for at, component in components {
     invariant offset == capacity * bytes_per_object(components[..at])
     invariant if at < components.size { offset % components[at].alignment == 0 }
     invariant are_aligned(columns) and fit_apart(columns, capacity, offset)
+    invariant have_no_gaps(columns, capacity) and offset == end_of(columns, capacity)
 
     columns.push(Column { component, offset })
     offset += capacity * component.stride
@@ -219,6 +231,7 @@ fn positions_by_id(columns: [Column]) -> List<u32> {
   claim is_index_of(result, columns)
 
   var positions = List<u32>()
+  positions.reserve_exact(columns.map(column => Int(column.component.id) + 1).max() else 0)
   for at, column in columns {
     positions.grow_to(Int(column.component.id) + 1, 0)
     positions[column.component.id] = u32(at)
@@ -231,11 +244,12 @@ fn signature_of(columns: [Column]) -> List<Int> {
   claim is_signature_of(result, columns)
 
   var numbers = List<Int>()
+  numbers.reserve_exact(2 * columns.size)
   for at, column in columns {
-    invariant numbers.size == 5 * at and every i in 0..at { lists_column(numbers, i, columns[i]) }
+    invariant numbers.size == 2 * at and every i in 0..at { lists_column(numbers, i, columns[i]) }
 
-    Component { pool, id, size, alignment, stride } = column.component
-    numbers.extend([Int(pool) * ids_per_pool + id, size, alignment, stride, column.offset])
+    component = column.component
+    numbers.extend([component.identity(), component.shape()])
   }
 
   numbers
@@ -257,6 +271,16 @@ spec fn fit_apart(columns: [Column], count: Int, size: Int) -> Bool {
   }
 }
 
+// Whether each array of `count` values starts just where those before it end.
+spec fn have_no_gaps(columns: [Column], count: Int) -> Bool {
+  opaque
+  every i, column in columns { column.offset == end_of(columns[..i], count) }
+}
+
+spec fn end_of(columns: [Column], count: Int) -> Int {
+  count * bytes_per_object(columns.map(column => column.component))
+}
+
 internal spec fn have_distinct_ids(components: [Component]) -> Bool {
   every j in 0..components.size {
     every i in 0..j { components[i].id != components[j].id }
@@ -276,16 +300,13 @@ spec fn is_index_of(positions: [u32], columns: [Column]) -> Bool {
 
 spec fn is_signature_of(numbers: [Int], columns: [Column]) -> Bool {
   opaque
-  numbers.size == 5 * columns.size
+  numbers.size == 2 * columns.size
     and every i, column in columns { lists_column(numbers, i, column) }
 }
 
 spec fn lists_column(numbers: [Int], at: Size, column: Column) -> Bool {
-  numbers.get(5 * at) == Int(column.component.pool) * ids_per_pool + column.component.id
-    and numbers.get(5 * at + 1) == column.component.size
-    and numbers.get(5 * at + 2) == column.component.alignment
-    and numbers.get(5 * at + 3) == column.component.stride
-    and numbers.get(5 * at + 4) == column.offset
+  numbers.get(2 * at) == column.component.identity()
+    and numbers.get(2 * at + 1) == column.component.shape()
 }
 
 spec fn Layout.is_indexed(self) -> Bool {

@@ -130,11 +130,21 @@ internal proof fn Layout.array_is_in_place(self, component: Component) {
   }
 }
 
+proof fn Component.two_numbers_are_enough(self, other: Component) {
+  claim if @identity() == other.identity() and @shape() == other.shape() { self == other }
+}
+
 proof fn Layout.signature_is_enough(self, other: Layout) {
   claim if @chunk_size == other.chunk_size and @signature == other.signature { self == other }
 
   if @chunk_size == other.chunk_size and @signature == other.signature {
-    // The signature settles the columns, and they settle the other fields.
+    // The signature settles the components, they settle the offsets, and so the other fields.
+    prove every i in 0..@columns.size { @columns[i].component == other.columns[i].component } by {
+      @columns[i].component.two_numbers_are_enough(other.columns[i].component)
+    }
+
+    prove @columns.map(column => column.component) == other.columns.map(column => column.component)
+    prove @capacity == other.capacity
     prove every i in 0..@columns.size { @columns[i] == other.columns[i] }
   }
 }
