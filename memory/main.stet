@@ -2,12 +2,14 @@
 // needs a run of its own.
 import ./measure { Report }
 import ./pools
+import ./scenes
 
 fn run(load: Str, numbers: [Size]) -> Report? {
   match (load, numbers) {
     ("walk", [steps, changing, size, kept]) => pools.walk(steps, changing, size, kept)
     ("lone-tags", [count]) => pools.name_lone_tags(count)
     ("drawn-walk", [seed]) => pools.drawn_walk(seed)
+    ("lone-objects", [first, gap]) => scenes.lone_objects(first, gap)
     else => none
   }
 }

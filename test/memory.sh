@@ -41,4 +41,10 @@ answer_is "10000 mixes"
 
 for seed in $(seq 1 24); do run drawn-walk "$seed"; done
 
+for places in "65535 0" "0 0" "0 65"; do
+  run lone-objects $places
+  answer_is "1000 objects"
+  within_mb 32
+done
+
 exit $status
