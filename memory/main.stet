@@ -10,6 +10,7 @@ fn run(load: Str, numbers: [Size]) -> Report? {
     ("lone-tags", [count]) => pools.name_lone_tags(count)
     ("drawn-walk", [seed]) => pools.drawn_walk(seed)
     ("lone-objects", [first, gap]) => scenes.lone_objects(first, gap)
+    ("drawn-scenes", [seed]) => scenes.drawn_scenes(seed)
     else => none
   }
 }

@@ -2,6 +2,9 @@
 import entities { Mix }
 import unix { Process }
 
+// The allocator gets memory in large pieces, so a peak can rise by this much for nothing.
+const allocator_step = 4_000_000
+
 // What a load worked out, the bytes that it took, and the most that it may take.
 pub data Report { answer: Text, taken: Int, allowed: Int }
 
@@ -25,4 +28,13 @@ pub fn Tally.add(edit self, mix: Mix, member_count: Int) {
 
 pub fn Tally.pool_bound(self, registered: Size) -> Int {
   4_000_000 + 140_000 * @largest + (400 + 32 * registered) * @mixes.size + 80 * @members
+}
+
+// The most that a scene has had at once, or for `used_mixes`, between two resets.
+pub data SceneUse { used_mixes: Size, occupied_mixes: Size, objects: Size }
+
+// The bound for scenes whose objects have only tags, and so need none of the pool's chunks.
+pub fn scenes_bound(scenes: [SceneUse]) -> Int {
+  allocator_step
+    + scenes.sum(use => 1024 + 128 * use.used_mixes + 768 * use.occupied_mixes + 112 * use.objects)
 }

@@ -1,6 +1,7 @@
 // Loads that name their mixes first. Each reports only the memory that its scenes then add.
-import entities { Component, Mix, Pool, Scene }
-import ./measure { Report, peak }
+import entities { Component, Handle, Mix, Pool, Scene }
+import random { Rng }
+import ./measure { Report, SceneUse, peak, scenes_bound }
 
 // Names every mix of these components. The bits of a mix's place say which it has.
 fn name_all(edit pool: Pool, components: [Component]) -> List<Mix> {
@@ -27,6 +28,86 @@ pub fn lone_objects(first: Size, gap: Size) -> Report {
   Report {
     answer: "{scenes.sum(scene => scene.object_count())} objects",
     taken: peak() - before,
-    allowed: 32_000_000,
+    allowed: scenes_bound(scenes.map(_ => SceneUse {
+      used_mixes: 1,
+      occupied_mixes: 1,
+      objects: 1,
+    })),
+  }
+}
+
+// Small scenes go through a few episodes, in which they come by drawn mixes in every way there is.
+pub fn drawn_scenes(seed: Size) -> Report {
+  var pool = Pool.new(), rng = random.new(seed)
+  tags = List.filled_by(12 + rng.below(5), _ => pool.register(0, 4))
+  mixes = name_all(edit pool, tags)
+  (objects, episodes) = (1 + rng.below(1 << rng.below(7)), 1 + rng.below(20))
+  before = peak()
+
+  var scenes = List.filled_by(500 + rng.below(1000), _ => Scene.new()), usage = List<SceneUse>()
+  for edit scene in scenes {
+    var used_mixes: Size = 0
+    for _ in 0..episodes {
+      scene.reset(edit pool)
+      var used = Set<Mix>()
+      for _ in 0..objects {
+        used.extend(gain_object(edit scene, edit pool, tags, mixes, edit rng))
+      }
+
+      used_mixes = max(used_mixes, used.size)
+    }
+
+    usage.push(SceneUse { used_mixes, occupied_mixes: objects, objects })
+  }
+
+  Report {
+    answer: "{mixes.size} mixes, {scenes.size} scenes of {objects}, {episodes} episodes",
+    taken: peak() - before,
+    allowed: scenes_bound(usage),
+  }
+}
+
+type Way = create | toggle | copy_all | restore
+
+// Gives a scene one more object, and returns the mixes that it has had there.
+fn gain_object(
+  edit scene: Scene,
+  edit pool: Pool,
+  tags: [Component],
+  mixes: [Mix],
+  edit rng: Rng,
+) -> List<Mix> {
+  (place, bit) = (rng.below(mixes.size), rng.below(tags.size))
+  (mix, neighbor) = (mixes[place], mixes[place ^ (1 << bit)])
+  var source = Scene.new()
+  original = source.create(edit pool, mix)
+  match Way.all[rng.below(Way.all.size)] {
+    :create => {
+      scene.create(edit pool, mix)
+      [mix]
+    }
+    :toggle => {
+      object = scene.create(edit pool, mix)
+      toggle(edit scene, edit pool, object, tags[bit])
+      [mix, neighbor]
+    }
+    :copy_all => {
+      scene.copy_all(edit pool, source)
+      [mix]
+    }
+    :restore => {
+      copies = scene.copy_listed(edit pool, source, [original])
+      toggle(edit source, edit pool, original, tags[bit])
+      scene.restore(edit pool, source, copies)
+      [mix, neighbor]
+    }
+  }
+}
+
+fn toggle(edit scene: Scene, edit pool: Pool, object: Handle, tag: Component) {
+  if scene.get(object, tag) is none {
+    scene.add(edit pool, object, tag, [])
+  } else {
+    scene.remove(edit pool, object, tag)
   }
 }

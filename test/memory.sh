@@ -47,4 +47,6 @@ for places in "65535 0" "0 0" "0 65"; do
   within_mb 32
 done
 
+for seed in $(seq 1 12); do run drawn-scenes "$seed"; done
+
 exit $status
