@@ -2,7 +2,7 @@
 
 part of storage
 
-// A chunk that a scan visits, with its mix's position in scan_order and the component's offset.
+// A chunk that a scan visits, with its mix's position among the chains and the component's offset.
 type Stop { position: Size, chunk: u32, offset: Size }
 
 inline fn Storage.first_stop(self, start: Size, component: Component) -> Stop? {
@@ -13,7 +13,7 @@ inline fn Storage.first_stop(self, start: Size, component: Component) -> Stop? {
       == (@has_array(number, component) and @is_listed_from(start, number))
   }
 
-  for position in start..@scan_order.size {
+  for position in start..@chains.size {
     // No mix that has been skipped has a chunk with the component.
     invariant every number: u32 {
       if @has_array(number, component) {
@@ -22,7 +22,7 @@ inline fn Storage.first_stop(self, start: Size, component: Component) -> Stop? {
     }
 
     proof @first_comes_first(position)
-    chunk = @chains[@scan_order[position].id].first else continue
+    chunk = @chains.value_at(position).first else continue
     offset = @chunks[chunk].layout.offset(component) else continue
     return Stop { position, chunk, offset }
   }

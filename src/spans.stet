@@ -22,13 +22,14 @@ internal fn Storage.spans(self) -> List<Span> {
   claim every at: Location { covers(result, at) == (@object_at(at) is not none) }
 
   var spans = List<Span>()
-  for position, mix in @scan_order {
+  for position in 0..@chains.size {
     invariant every number: u32 {
       (any span in spans { span.chunk == number }) == @is_listed_before(position, number)
     }
 
     proof @first_comes_first(position)
-    var next = @chains[mix.id].first
+    spec mix = @chains.key_at(position)
+    var next = @chains.value_at(position).first
     while next is some(chunk) {
       invariant @are_whole_chunks(spans) and if next is some(ahead) { @is_chunk_of(ahead, mix) }
       invariant every number: u32 {
@@ -53,7 +54,7 @@ internal fn Storage.list_mixes_of(edit self, source: Storage) {
   proved require source.owner is none or source.owner == @owner
   claim @is_packed()
 
-  for mix in source.scan_order { @list_mix(mix) }
+  for mix, _ in source.chains { @list_mix(mix) }
 }
 
 // Copies the values of as many of a span's rows as fit in one chunk, and returns where they went.

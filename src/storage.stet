@@ -15,7 +15,7 @@ import ./pool { Mix, Pool }
 import ./rows { Fill }
 
 // The numbers of a mix's first and last chunks, which are none while it has no objects.
-type Chain { first: u32? = none, last: u32? = none, is_listed: Bool = false }
+type Chain { first: u32? = none, last: u32? = none }
 
 internal type Storage {
   // The pool of the first object. It's kept for good, even by `clear`.
@@ -24,10 +24,8 @@ internal type Storage {
   chunks: List<Chunk> = [],
   // The numbers of the chunks that have been released.
   vacant: List<u32> = [],
-  // Each mix's chain, by its id.
-  chains: List<Chain> = [],
-  // The mixes whose chains are listed, in the order of their first use since the last reset.
-  scan_order: List<Mix> = [],
+  // A chain for each mix that has been used since the last reset, in the order of their first use.
+  chains: Map<Mix, Chain> = Map(),
 }
 
 internal fn Storage.new() -> Storage {
@@ -129,7 +127,7 @@ internal inline fn Storage.make_room(edit self, edit pool: Pool, mix: Mix) -> Lo
   claim @keeps_bytes_of(old self)
   claim result.row <= @object_count() and @is_laid_out_at(result.chunk, pool)
 
-  if @chains.get(mix.id)?.last is some(last) {
+  if @chains.get(mix)?.last is some(last) {
     @check_pool(pool, last)
     row = @chunks[last].handles.size
     if row < @chunks[last].ready_rows { return Location { chunk: last, row: u32(row) } }
@@ -140,13 +138,13 @@ internal inline fn Storage.make_room(edit self, edit pool: Pool, mix: Mix) -> Lo
 
 fn Storage.prepare_rows(edit self, edit pool: Pool, mix: Mix) -> Location {
   proved require @is_packed() and @owner == pool.number and mix.pool == pool.number
-  proved require if @chains.get(mix.id)?.last is some(last) { @is_laid_out_at(last, pool) }
+  proved require if @chains.get(mix)?.last is some(last) { @is_laid_out_at(last, pool) }
   claim @has_room_at(result) and @mix_at(result) == mix and @has_same_objects(old self)
   claim @keeps_mixes_of(old self) and pool.differs_only_in_chunks(old pool)
   claim if (old self).is_laid_out_by(old pool) { @is_laid_out_by(pool) }
   claim @keeps_bytes_of(old self) and @is_laid_out_at(result.chunk, pool)
 
-  number = if @chains.get(mix.id)?.last is some(last) and not @chunks[last].is_full() {
+  number = if @chains.get(mix)?.last is some(last) and not @chunks[last].is_full() {
     last
   } else {
     @extend_chain(edit pool, mix)
@@ -259,24 +257,17 @@ internal inline fn Storage.filler_of(self, hole: Location) -> Location {
   proved require @is_linked() and @object_at(hole) is not none
   claim @can_fill(hole, result)
 
-  chunk = @chains[@mix_at(hole).id].last else panic("a mix with an object has a chunk")
+  chunk = @chains[@mix_at(hole)].last else panic("a mix with an object has a chunk")
   Location { chunk, row: u32(@chunks[chunk].handles.size - 1) }
 }
 
 // Gives a mix a chain, and the next place in the scan order, unless it already has them.
-inline fn Storage.list_mix(edit self, mix: Mix) {
-  @chains.grow_to(Int(mix.id) + 1, Chain {})
-  edit chain = @chains[mix.id]
-  if not chain.is_listed {
-    @scan_order.push(mix)
-    chain.is_listed = true
-  }
-}
+inline fn Storage.list_mix(edit self, mix: Mix) { _ = @chains.get_or_insert(mix, Chain {}) }
 
 // Adds an empty chunk to the end of a mix's chain, and returns its number.
 fn Storage.extend_chain(edit self, edit pool: Pool, mix: Mix) -> u32 {
   proved require @is_packed() and @owner == pool.number and mix.pool == pool.number
-  proved require if @chains.get(mix.id)?.last is some(last) {
+  proved require if @chains.get(mix)?.last is some(last) {
     @chunks.get(last) is some(chunk) and chunk.is_full() and @is_laid_out_at(last, pool)
   }
 
@@ -287,7 +278,7 @@ fn Storage.extend_chain(edit self, edit pool: Pool, mix: Mix) -> u32 {
   claim @keeps_bytes_of(old self) and @is_laid_out_at(result, pool)
 
   @list_mix(mix)
-  edit chain = @chains[mix.id]
+  edit chain = @chains[mix]
   chunk =
     Chunk.new(edit pool, mix, chain.last, proof_only(rank_after(links_of(@chunks), chain.last)))
   number = @vacant.pop() else u32(@chunks.size)
@@ -308,7 +299,7 @@ fn Storage.shorten_chain(edit self, edit pool: Pool, number: u32) {
   claim @is_packed() and @has_same_objects(old self) and @keeps_bytes_of(old self)
   claim (old self).keeps_mixes_of(self) and pool.differs_only_in_chunks(old pool)
 
-  edit chain = @chains[@chunks[number].mix.id]
+  edit chain = @chains[@chunks[number].mix]
   chain.last = @chunks[number].previous
   if chain.last is some(last) { @chunks[last].next = none } else { chain.first = none }
 
@@ -323,25 +314,15 @@ internal fn Storage.clear(edit self, edit pool: Pool) {
   claim @is_packed() and @is_blank() and pool.differs_only_in_chunks(old pool)
 
   for edit chunk in @chunks { chunk.release(edit pool) }
-  for at, mix in @scan_order {
-    invariant every id, chain in @chains {
-      (not chain.is_listed and chain.first is none and chain.last is none)
-        or any later in at..@scan_order.size { @scan_order[later].id == id }
-    }
-
-    @chains[mix.id] = Chain {}
-  }
-
   @chunks.clear()
   @vacant.clear()
-  @scan_order.clear()
+  @chains.clear()
 }
 
-// A chunk's record takes about two cache lines, and a chain less than one.
-internal fn Storage.lines_to_prefetch(self) -> Int { 2 * @chunks.size + @chains.size }
+// A chunk's record takes about two cache lines.
+internal fn Storage.lines_to_prefetch(self) -> Int { 2 * @chunks.size }
 
 // Loads the records that lead to an object's bytes, but not the bytes.
 internal fn Storage.prefetch(self) {
   for number in 0..@chunks.size { @chunks.prefetch(number) }
-  for id in 0..@chains.size { @chains.prefetch(id) }
 }

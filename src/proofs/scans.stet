@@ -9,11 +9,11 @@ spec fn Storage.rank_of(self, number: u32) -> Int {
 }
 
 spec fn Storage.is_listed_from(self, start: Int, number: u32) -> Bool {
-  any position, mix in @scan_order { position >= start and @is_chunk_of(number, mix) }
+  any position, mix in @chains.keys() { position >= start and @is_chunk_of(number, mix) }
 }
 
 spec fn Storage.is_listed_before(self, end: Int, number: u32) -> Bool {
-  any position, mix in @scan_order { position < end and @is_chunk_of(number, mix) }
+  any position, mix in @chains.keys() { position < end and @is_chunk_of(number, mix) }
 }
 
 // Whether each span has all the objects of a different chunk.
@@ -27,16 +27,16 @@ spec fn Storage.are_whole_chunks(self, spans: [Span]) -> Bool {
 }
 
 spec fn Storage.is_stop(self, stop: Stop, component: Component) -> Bool {
-  stop.position < @scan_order.size
-    and @is_chunk_of(stop.chunk, @scan_order[stop.position])
+  stop.position < @chains.size
+    and @is_chunk_of(stop.chunk, @chains.keys()[stop.position])
     and @chunks[stop.chunk].layout.offset(component) == stop.offset
 }
 
 // Whether a scan whose next stop is this one has yet to visit a chunk.
 spec fn Storage.is_ahead(self, number: u32, next: Stop?, component: Component) -> Bool {
   stop = next else return false
-  is_in_chain = stop.position < @scan_order.size
-    and @is_chunk_of(number, @scan_order[stop.position])
+  is_in_chain = stop.position < @chains.size
+    and @is_chunk_of(number, @chains.keys()[stop.position])
     and @rank_of(number) >= @rank_of(stop.chunk)
   @has_array(number, component) and (is_in_chain or @is_listed_from(stop.position + 1, number))
 }
@@ -46,15 +46,14 @@ spec fn Storage.is_behind(self, number: u32, next: Stop?, component: Component) 
 }
 
 proof fn Storage.first_comes_first(self, position: Size) {
-  spec mix = @scan_order[position]
+  spec mix = @chains.keys()[position]
 
-  require @is_linked(), position < @scan_order.size
+  require @is_linked(), position < @chains.size
 
-  claim mix.id < @chains.size
-    and if @chains[mix.id].first is some(first) { @is_chunk_of(first, mix) }
+  claim @chains.has(mix) and if @chains[mix].first is some(first) { @is_chunk_of(first, mix) }
   claim every number: u32 {
     if @is_chunk_of(number, mix) {
-      @chains.get(mix.id)?.first is some(first) and @rank_of(first) <= @rank_of(number)
+      @chains.get(mix)?.first is some(first) and @rank_of(first) <= @rank_of(number)
     }
   }
 }

@@ -2,12 +2,12 @@ part of storage
 
 // A chunk's place in its chain. The rules on links read only these, so other edits can't break
 // them.
-spec data Link { is_used: Bool, mix: u32, rank: Int, previous: u32?, next: u32? }
+spec data Link { is_used: Bool, mix: Mix, rank: Int, previous: u32?, next: u32? }
 
 spec fn link_of(chunk: Chunk) -> Link {
   Link {
     is_used: chunk.is_in_use(),
-    mix: chunk.mix.id,
+    mix: chunk.mix,
     rank: if chunk.rank is some(rank) { rank.value } else { 0 },
     previous: chunk.previous,
     next: chunk.next,
@@ -31,15 +31,14 @@ internal spec fn Storage.is_linked(self) -> Bool {
     and are_chained(links_of(@chunks))
     and have_ends(links_of(@chunks), @chains)
     and are_vacant(links_of(@chunks), @vacant)
-    and are_listed(@chains, @scan_order)
     and @has_one_pool()
 }
 
-// Whether every mix here is the owner's, so that its id is enough to find its chain.
+// Whether every mix here is the owner's.
 internal spec fn Storage.has_one_pool(self) -> Bool {
-  owner = @owner else return @chunks.is_empty() and @scan_order.is_empty()
+  owner = @owner else return @chunks.is_empty() and @chains.is_empty()
   (every chunk in @chunks { chunk.mix.pool == owner })
-    and every mix in @scan_order { mix.pool == owner }
+    and every mix, _ in @chains { mix.pool == owner }
 }
 
 // Whether the chunks of each mix are linked both ways in the order of their ranks.
@@ -62,21 +61,21 @@ spec fn are_chained(links: [Link]) -> Bool {
 }
 
 // Whether each chain knows the first and the last chunk of its mix.
-spec fn have_ends(links: [Link], chains: [Chain]) -> Bool {
+spec fn have_ends(links: [Link], chains: Map<Mix, Chain>) -> Bool {
   opaque
   (every link in links {
-    if link.is_used { link.mix < chains.size and chains[link.mix].last is not none }
+    if link.is_used { chains.get(link.mix)?.last is not none }
   })
-    and every id, chain in chains {
+    and every mix, chain in chains {
       (chain.first is none) == (chain.last is none)
         and (if chain.first is some(first) {
-          chain.is_listed and is_of_mix(links, first, id) and links[first].previous is none
+          is_of_mix(links, first, mix) and links[first].previous is none
         })
-        and if chain.last is some(last) { is_of_mix(links, last, id) and links[last].next is none }
+        and if chain.last is some(last) { is_of_mix(links, last, mix) and links[last].next is none }
     }
 }
 
-spec fn is_of_mix(links: [Link], number: u32, mix: Int) -> Bool {
+spec fn is_of_mix(links: [Link], number: u32, mix: Mix) -> Bool {
   number < links.size and links[number].is_used and links[number].mix == mix
 }
 
@@ -85,19 +84,6 @@ spec fn are_vacant(links: [Link], vacant: [u32]) -> Bool {
   every i, number in vacant {
     number < links.size and not links[number].is_used and every j in 0..i { vacant[j] != number }
   }
-}
-
-// Whether the scan order has each listed chain once.
-spec fn are_listed(chains: [Chain], order: [Mix]) -> Bool {
-  opaque
-  (every i, mix in order {
-    mix.id < chains.size and chains[mix.id].is_listed and every j in 0..i { order[j] != mix }
-  })
-    and every id, chain in chains {
-      if chain.is_listed {
-        any mix in order { mix.id == id }
-      }
-    }
 }
 
 proof fn Storage.bytes_are_ignored(self, before: Storage) {
