@@ -14,6 +14,9 @@ import ./links { is_relinked_cell }
 import ./pool { Mix, Pool }
 import ./rows { Fill }
 
+// Mixes share a hint if their ids are the same modulo this.
+const hint_count = 64
+
 // The numbers of a mix's first and last chunks, which are none while it has no objects.
 type Chain { first: u32? = none, last: u32? = none }
 
@@ -26,6 +29,8 @@ internal type Storage {
   vacant: List<u32> = [],
   // A chain for each mix that has been used since the last reset, in the order of their first use.
   chains: Map<Mix, Chain> = Map(),
+  // Where a mix's chain is likely to be among those. A hint may be stale, or another mix's.
+  hints: [u32; hint_count] = [0; hint_count],
 }
 
 internal fn Storage.new() -> Storage {
@@ -127,7 +132,7 @@ internal inline fn Storage.make_room(edit self, edit pool: Pool, mix: Mix) -> Lo
   claim @keeps_bytes_of(old self)
   claim result.row <= @object_count() and @is_laid_out_at(result.chunk, pool)
 
-  if @chains.get(mix)?.last is some(last) {
+  if @last_chunk(mix) is some(last) {
     @check_pool(pool, last)
     row = @chunks[last].handles.size
     if row < @chunks[last].ready_rows { return Location { chunk: last, row: u32(row) } }
@@ -144,7 +149,7 @@ fn Storage.prepare_rows(edit self, edit pool: Pool, mix: Mix) -> Location {
   claim if (old self).is_laid_out_by(old pool) { @is_laid_out_by(pool) }
   claim @keeps_bytes_of(old self) and @is_laid_out_at(result.chunk, pool)
 
-  number = if @chains.get(mix)?.last is some(last) and not @chunks[last].is_full() {
+  number = if @last_chunk(mix) is some(last) and not @chunks[last].is_full() {
     last
   } else {
     @extend_chain(edit pool, mix)
@@ -257,12 +262,23 @@ internal inline fn Storage.filler_of(self, hole: Location) -> Location {
   proved require @is_linked() and @object_at(hole) is not none
   claim @can_fill(hole, result)
 
-  chunk = @chains[@mix_at(hole)].last else panic("a mix with an object has a chunk")
+  chunk = @last_chunk(@mix_at(hole)) else panic("a mix with an object has a chunk")
   Location { chunk, row: u32(@chunks[chunk].handles.size - 1) }
 }
 
+// Every create, destroy and move asks this, so it tries the mix's hint before it hashes.
+inline fn Storage.last_chunk(self, mix: Mix) -> u32? {
+  claim result == @chains.get(mix)?.last
+
+  at = @hints[mix.id % hint_count]
+  if at < @chains.size and @chains.key_at(at) == mix { return @chains.value_at(at).last }
+  @chains.get(mix)?.last
+}
+
 // Gives a mix a chain, and the next place in the scan order, unless it already has them.
-inline fn Storage.list_mix(edit self, mix: Mix) { _ = @chains.get_or_insert(mix, Chain {}) }
+inline fn Storage.list_mix(edit self, mix: Mix) {
+  @hints[mix.id % hint_count] = u32(@chains.position_or_insert(mix, Chain {}))
+}
 
 // Adds an empty chunk to the end of a mix's chain, and returns its number.
 fn Storage.extend_chain(edit self, edit pool: Pool, mix: Mix) -> u32 {

@@ -58,3 +58,16 @@ test "rows with no bytes use no chunk" {
   for _ in 0..20 { _ = storage.vacate(edit pool, objects[0].1) }
   expect pool.free_chunk_count() == 0
 }
+
+test "mixes that share a hint keep their own chains, even after a reset" {
+  var pool = Pool.new(chunk_size: 8), storage = Storage.new()
+  mixes = List.filled_by(hint_count + 1, _ => pool.mix([pool.register(1, 1)]))
+  (low, high) = (mixes[0], mixes[hint_count])
+  for order in [[low, high, low, high], [high, low, high, low]] {
+    for i, mix in order {
+      expect storage.fill(edit pool, mix, 1)[0].1 == Location { chunk: u32(i % 2), row: u32(i / 2) }
+    }
+
+    storage.clear(edit pool)
+  }
+}
