@@ -11,6 +11,7 @@ fn run(load: Str, numbers: [Size]) -> Report? {
     ("drawn-walk", [seed]) => pools.drawn_walk(seed)
     ("lone-objects", [first, gap]) => scenes.lone_objects(first, gap)
     ("drawn-scenes", [seed]) => scenes.drawn_scenes(seed)
+    ("crowd", [count]) => scenes.crowd(count)
     else => none
   }
 }

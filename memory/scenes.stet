@@ -36,6 +36,30 @@ pub fn lone_objects(first: Size, gap: Size) -> Report {
   }
 }
 
+// A crowd of objects goes through each mix of 8 tags, and leaves one of them behind in each.
+pub fn crowd(count: Size) -> Report {
+  var pool = Pool.new(), scene = Scene.new()
+  tags = List.filled_by(8, _ => pool.register(0, 4))
+  mixes = name_all(edit pool, tags)
+  before = peak()
+
+  var moving = List.filled_by(count, _ => scene.create(edit pool, mixes[0]))
+  for turn in 1..mixes.size {
+    moving.pop()
+
+    // This is the order of a Gray code, which meets every mix once.
+    tag = tags[u64(turn).trailing_zeros()]
+    for object in moving { toggle(edit scene, edit pool, object, tag) }
+  }
+
+  use = SceneUse { used_mixes: mixes.size, occupied_mixes: mixes.size, objects: count }
+  Report {
+    answer: "{scene.object_count()} objects",
+    taken: peak() - before,
+    allowed: scenes_bound([use]),
+  }
+}
+
 // Small scenes go through a few episodes, in which they come by drawn mixes in every way there is.
 pub fn drawn_scenes(seed: Size) -> Report {
   var pool = Pool.new(), rng = random.new(seed)

@@ -49,4 +49,7 @@ done
 
 for seed in $(seq 1 12); do run drawn-scenes "$seed"; done
 
+run crowd 50000
+answer_is "50000 objects"
+
 exit $status
