@@ -11,7 +11,8 @@ fn run(load: Str, numbers: [Size]) -> Report? {
     ("drawn-walk", [seed]) => pools.drawn_walk(seed)
     ("lone-objects", [first, gap]) => scenes.lone_objects(first, gap)
     ("drawn-scenes", [seed]) => scenes.drawn_scenes(seed)
-    ("crowd", [count]) => scenes.crowd(count)
+    ("crowd", [count]) => scenes.move_crowd(scenes.Crowd { count })
+    ("drawn-crowd", [seed]) => scenes.drawn_crowd(seed)
     else => none
   }
 }

@@ -30,11 +30,12 @@ pub fn Tally.pool_bound(self, registered: Size) -> Int {
   4_000_000 + 140_000 * @largest + (400 + 32 * registered) * @mixes.size + 80 * @members
 }
 
-// The most that a scene has had at once, or for `used_mixes`, between two resets.
-pub data SceneUse { used_mixes: Size, occupied_mixes: Size, objects: Size }
+// The most that a scene has had at once, or for `used_mixes`, between two resets. A mix whose
+// objects have no bytes counts as one chunk.
+pub data SceneUse { used_mixes: Size, chunks: Size, objects: Size }
 
-// The bound for scenes whose objects have only tags, and so need none of the pool's chunks.
+// This leaves out the bytes of the pool's chunks.
 pub fn scenes_bound(scenes: [SceneUse]) -> Int {
   allocator_step
-    + scenes.sum(use => 1024 + 128 * use.used_mixes + 768 * use.occupied_mixes + 112 * use.objects)
+    + scenes.sum(use => 1024 + 128 * use.used_mixes + 768 * use.chunks + 112 * use.objects)
 }

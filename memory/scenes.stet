@@ -28,36 +28,61 @@ pub fn lone_objects(first: Size, gap: Size) -> Report {
   Report {
     answer: "{scenes.sum(scene => scene.object_count())} objects",
     taken: peak() - before,
-    allowed: scenes_bound(scenes.map(_ => SceneUse {
-      used_mixes: 1,
-      occupied_mixes: 1,
-      objects: 1,
-    })),
+    allowed: scenes_bound(scenes.map(_ => SceneUse { used_mixes: 1, chunks: 1, objects: 1 })),
   }
 }
 
-// A crowd of objects goes through each mix of 8 tags, and leaves one of them behind in each.
-pub fn crowd(count: Size) -> Report {
-  var pool = Pool.new(), scene = Scene.new()
+// Objects that have `size` bytes each. They move from mix to mix, or else are destroyed in one and
+// replaced in the next.
+pub data Crowd { count: Size, size: Size = 0, left_behind: Size = 1, is_replaced: Bool = false }
+
+// A crowd goes through each mix of 8 tags, and leaves a few of its objects behind in each.
+pub fn move_crowd(crowd: Crowd) -> Report {
+  var pool = Pool.new(), scene = Scene.new(), place = 0
   tags = List.filled_by(8, _ => pool.register(0, 4))
-  mixes = name_all(edit pool, tags)
+  body = pool.register(crowd.size, 1)
+  mixes = name_all(edit pool, tags + [body]).filter(mix => pool.offset(mix, body) is not none)
   before = peak()
 
-  var moving = List.filled_by(count, _ => scene.create(edit pool, mixes[0]))
+  var moving = List.filled_by(crowd.count, _ => scene.create(edit pool, mixes[place]))
   for turn in 1..mixes.size {
-    moving.pop()
+    moving.truncate(moving.size - crowd.left_behind)
 
     // This is the order of a Gray code, which meets every mix once.
-    tag = tags[u64(turn).trailing_zeros()]
-    for object in moving { toggle(edit scene, edit pool, object, tag) }
+    bit = u64(turn).trailing_zeros()
+    place ^= 1 << bit
+    for edit object in moving {
+      if crowd.is_replaced {
+        scene.destroy(edit pool, object)
+        object = scene.create(edit pool, mixes[place])
+      } else {
+        toggle(edit scene, edit pool, object, tags[bit])
+      }
+    }
   }
 
-  use = SceneUse { used_mixes: mixes.size, occupied_mixes: mixes.size, objects: count }
-  Report {
-    answer: "{scene.object_count()} objects",
-    taken: peak() - before,
-    allowed: scenes_bound([use]),
+  use = SceneUse {
+    used_mixes: mixes.size,
+    chunks: max(mixes.size, scene.chunk_count()),
+    objects: crowd.count,
   }
+
+  Report {
+    answer: "{scene.object_count()} objects of {crowd.size} bytes",
+    taken: peak() - before,
+    allowed: scenes_bound([use])
+      + (scene.chunk_count() + pool.free_chunk_count()) * pool.chunk_size,
+  }
+}
+
+pub fn drawn_crowd(seed: Size) -> Report {
+  var rng = random.new(seed)
+  move_crowd(Crowd {
+    count: 10_000 + rng.below(20_000),
+    size: rng.below(3),
+    left_behind: 1 + rng.below(20),
+    is_replaced: rng.below(2) == 0,
+  })
 }
 
 // Small scenes go through a few episodes, in which they come by drawn mixes in every way there is.
@@ -81,7 +106,7 @@ pub fn drawn_scenes(seed: Size) -> Report {
       used_mixes = max(used_mixes, used.size)
     }
 
-    usage.push(SceneUse { used_mixes, occupied_mixes: objects, objects })
+    usage.push(SceneUse { used_mixes, chunks: objects, objects })
   }
 
   Report {

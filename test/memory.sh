@@ -50,6 +50,8 @@ done
 for seed in $(seq 1 12); do run drawn-scenes "$seed"; done
 
 run crowd 50000
-answer_is "50000 objects"
+answer_is "50000 objects of 0 bytes"
+
+for seed in $(seq 1 12); do run drawn-crowd "$seed"; done
 
 exit $status
