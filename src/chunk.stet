@@ -66,6 +66,19 @@ internal fn Chunk.release(edit self, edit pool: Pool) {
   if not @bytes.is_empty() { pool.return_chunk(@bytes.take()) }
 }
 
+// Whether most of the rows that it has had are now unused. That doesn't matter after a full chunk,
+// since the mix still has at least as many objects as this one has rows.
+internal inline fn Chunk.is_sparse(self) -> Bool {
+  @ready_rows > 4 * @handles.size + first_handles and @previous is none
+}
+
+// Frees the room for handles that have gone. The ready rows go too, since they're how `is_sparse`
+// knows of that room.
+internal fn Chunk.trim(edit self) {
+  @handles.shrink_to_fit()
+  @ready_rows = @handles.size
+}
+
 internal fn Chunk.is_full(self) -> Bool { @handles.size == @capacity }
 
 // Returns a row's bytes for a component, without their padding.

@@ -215,7 +215,7 @@ internal inline fn Storage.move(
   prove @has_moved_values(old self, from, to, last)
   prove if (old self).spare_rows_are_zeros() { @spare_rows_are_zeros() }
 
-  if last.row == 0 { @shorten_chain(edit pool, last.chunk) }
+  @free_room(edit pool, last)
 }
 
 // Removes an object. Its mix's last object, which may be the same one, takes its place.
@@ -241,7 +241,7 @@ internal inline fn Storage.remove(edit self, edit pool: Pool, hole: Location, la
   spec shifted = self
   rows.remove(edit @chunks, pool.layout(mix).value, hole, last)
   proof @bytes_are_ignored(shifted)
-  if last.row == 0 { @shorten_chain(edit pool, last.chunk) }
+  @free_room(edit pool, last)
 }
 
 inline fn Storage.shift_handle(edit self, hole: Location, last: Location) {
@@ -307,6 +307,19 @@ fn Storage.extend_chain(edit self, edit pool: Pool, mix: Mix) -> u32 {
   if chain.last is some(last) { @chunks[last].next = number } else { chain.first = number }
   chain.last = number
   number
+}
+
+// Frees what a mix no longer needs, now that it has given up its last row.
+inline fn Storage.free_room(edit self, edit pool: Pool, last: Location) {
+  proved require @is_packed_except(last.chunk) and @chunks[last.chunk].handles.size == last.row
+  claim @is_packed() and @has_same_objects(old self) and @keeps_bytes_of(old self)
+  claim (old self).keeps_mixes_of(self) and pool.differs_only_in_chunks(old pool)
+
+  if last.row == 0 {
+    @shorten_chain(edit pool, last.chunk)
+  } else if @chunks[last.chunk].is_sparse() {
+    @chunks[last.chunk].trim()
+  }
 }
 
 // Releases the last chunk of a chain.
