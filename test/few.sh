@@ -1,6 +1,7 @@
 #!/bin/sh
 # Copying a few listed objects mustn't visit the rest. So it has to do exactly as much work in a
-# source of 50,000 objects as in one of 5. The same goes for putting one robot back, among 500 or 4.
+# source of 50,000 objects as in one of 5. The same goes for putting one robot back, among 500 or 4,
+# and for counting the chunks of a million objects or of one.
 # `stet eval` counts the work, so no clock is involved.
 set -eu
 
@@ -26,6 +27,11 @@ restore_work() {
     echo $((with - without))
 }
 
+count_work() {
+  with=$(work "count_chunks($1, true) == $2") && without=$(work "count_chunks($1, false) == 0") &&
+    echo $((with - without))
+}
+
 few=$(copy_work 5)
 many=$(copy_work 50000)
 echo "copying 3 objects took $few units of work among 5, and $many among 50,000"
@@ -34,4 +40,9 @@ echo "copying 3 objects took $few units of work among 5, and $many among 50,000"
 few=$(restore_work 4)
 many=$(restore_work 500)
 echo "putting a robot back took $few units of work among 4, and $many among 500"
-[ "$few" -gt 0 ] && [ "$many" -eq "$few" ]
+[ "$few" -gt 0 ] && [ "$many" -eq "$few" ] || exit 1
+
+few=$(count_work 1 1)
+many=$(count_work 1000000 6623)
+echo "counting chunks took $few units of work for 1 object, and $many for a million"
+[ "$many" -eq "$few" ]

@@ -26,3 +26,11 @@ pub fn restore_one(robot_count: Size, is_restored: Bool) -> Size {
   if is_restored { scene.restore(edit pool, robot, first) }
   parts.count(hinge => scene.mix_of(hinge) == mix)
 }
+
+// It creates objects of 108 bytes, and may then ask for the chunk count. Returns that, or else 0.
+pub fn count_chunks(object_count: Size, is_asked: Bool) -> Int {
+  var pool = Pool.new(), scene = Scene.new()
+  mix = pool.mix([pool.register(size: 108, alignment: 4)])
+  for _ in 0..object_count { scene.create(edit pool, mix) }
+  if is_asked { scene.chunk_count() } else { 0 }
+}
