@@ -2,6 +2,7 @@
 
 part copying, restoring, proofs/scene
 
+import cost
 import ./batch { Batch }
 import ./cells { zeros }
 import ./chunk { lend, show }
@@ -54,11 +55,17 @@ pub fn Scene.new() -> Scene {
 
 pub fn Scene.object_count(self) -> Size {
   claim result == @storage.object_count()
+  claim cost.steps() <= 0
 
   @directory.count
 }
 
-pub fn Scene.chunk_count(self) -> Int { @storage.chunk_count() }
+pub fn Scene.chunk_count(self) -> Int {
+  claim result == @storage.chunks_held()
+  claim cost.steps() <= 0
+
+  @storage.chunk_count()
+}
 
 pub fn Scene.has(self, object: Handle) -> Bool {
   claim result == @holds(object)

@@ -20,7 +20,12 @@ internal spec fn Storage.object_count(self) -> Int { @chunks.sum(chunk => chunk.
 
 internal spec fn Storage.is_blank(self) -> Bool { @chunks.is_empty() }
 
-// The number of the pool's chunks that a mix has.
+// The number of the pool's chunks that are here.
+internal spec fn Storage.chunks_held(self) -> Int {
+  @chunks.count(chunk => not chunk.bytes.is_empty())
+}
+
+// The number of those that a mix has.
 internal spec fn Storage.chunks_in(self, mix: Mix) -> Int { chunks_in(@chunks, mix) }
 
 internal spec fn Storage.objects_in(self, mix: Mix) -> Int { objects_in(@chunks, mix) }
