@@ -63,8 +63,10 @@ internal fn Chunk.new(edit pool: Pool, mix: Mix, previous: u32?, rank: ProofOnly
 internal fn Chunk.release(edit self, edit pool: Pool) {
   @handles = []
   @rank = proof_only(none)
-  if not @bytes.is_empty() { pool.return_chunk(@bytes.take()) }
+  if @has_bytes() { pool.return_chunk(@bytes.take()) }
 }
+
+internal fn Chunk.has_bytes(self) -> Bool { not @bytes.is_empty() }
 
 // Whether most of the rows that it has had are now unused. That doesn't matter after a full chunk,
 // since the mix still has at least as many objects as this one has rows.

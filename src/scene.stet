@@ -64,7 +64,7 @@ pub fn Scene.chunk_count(self) -> Int {
   claim result == @storage.chunks_held()
   claim cost.steps() <= 0
 
-  @storage.chunk_count()
+  @storage.chunk_count
 }
 
 pub fn Scene.has(self, object: Handle) -> Bool {

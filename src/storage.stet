@@ -25,6 +25,8 @@ internal type Storage {
   internal readonly owner: PoolNumber? = none,
   // The chunks of every mix are in one list, so that a Location leads straight to its bytes.
   chunks: List<Chunk> = [],
+  // How many of those have bytes from the pool.
+  internal readonly chunk_count: Int = 0,
   // The numbers of the chunks that have been released.
   vacant: List<u32> = [],
   // A chain for each mix that has been used since the last reset, in the order of their first use.
@@ -32,14 +34,13 @@ internal type Storage {
   // Where a mix's chain is likely to be among those. A hint may be stale, or another mix's.
   hints: [u32; hint_count] = [0; hint_count],
 }
+  claim @chunk_count == @chunks_held()
 
 internal fn Storage.new() -> Storage {
   claim result.is_packed() and result.is_blank() and result.owner is none
 
   Storage {}
 }
-
-internal fn Storage.chunk_count(self) -> Int { @chunks.count(chunk => not chunk.bytes.is_empty()) }
 
 internal fn Storage.mix_at(self, location: Location) -> Mix { @chunks[location.chunk].mix }
 
@@ -302,6 +303,7 @@ fn Storage.extend_chain(edit self, edit pool: Pool, mix: Mix) -> u32 {
     panic("a directory would take this chunk's number for a vacant slot")
   }
 
+  @chunk_count += Int(chunk.has_bytes())
   if number < @chunks.size { @chunks[number] = chunk } else { @chunks.push(chunk) }
 
   if chain.last is some(last) { @chunks[last].next = number } else { chain.first = number }
@@ -332,6 +334,7 @@ fn Storage.shorten_chain(edit self, edit pool: Pool, number: u32) {
   chain.last = @chunks[number].previous
   if chain.last is some(last) { @chunks[last].next = none } else { chain.first = none }
 
+  @chunk_count -= Int(@chunks[number].has_bytes())
   @chunks[number].release(edit pool)
   @vacant.push(number)
 }
@@ -339,11 +342,12 @@ fn Storage.shorten_chain(edit self, edit pool: Pool, number: u32) {
 // Gives every chunk back to the pool, without looking at the rows.
 internal fn Storage.clear(edit self, edit pool: Pool) {
   proved require @is_packed()
-  claim pool.free_chunk_count() == (old pool).free_chunk_count() + (old self).chunk_count()
+  claim pool.free_chunk_count() == (old pool).free_chunk_count() + (old self).chunks_held()
   claim @is_packed() and @is_blank() and pool.differs_only_in_chunks(old pool)
 
   for edit chunk in @chunks { chunk.release(edit pool) }
   @chunks.clear()
+  @chunk_count = 0
   @vacant.clear()
   @chains.clear()
 }

@@ -43,18 +43,18 @@ test "a chunk is taken when the last is full, and returned when it's empty" {
   mix = pool.mix([pool.register(4, 4)])
   for _ in 0..3 {
     _ = storage.fill(edit pool, mix, 1)
-    counts.push(storage.chunk_count())
+    counts.push(storage.chunk_count)
   }
 
   expect counts == [1, 1, 2]
   expect storage.vacate(edit pool, storage.filler_of(Location { chunk: 0, row: 0 })) is none
-  expect storage.chunk_count() == 1 and pool.free_chunk_count() == 1
+  expect storage.chunk_count == 1 and pool.free_chunk_count() == 1
 }
 
 test "rows with no bytes use no chunk" {
   var pool = Pool.new(chunk_size: 8), storage = Storage.new()
   objects = storage.fill(edit pool, pool.mix([pool.register(0, 1)]), 20)
-  expect storage.chunk_count() == 0
+  expect storage.chunk_count == 0
   for _ in 0..20 { _ = storage.vacate(edit pool, objects[0].1) }
   expect pool.free_chunk_count() == 0
 }
