@@ -56,10 +56,10 @@ internal fn Component.new(
   Component { pool: u32(pool), id, size, alignment, stride: size.round_up(alignment) }
 }
 
-fn Component.identity(self) -> Int { Int(@pool) * ids_per_pool + @id }
+fn Component.identity(self) -> u64 { u64(@pool) * ids_per_pool + @id }
 
 // Its size and alignment in one number. An alignment's exponent is under 64.
-fn Component.shape(self) -> Int { @size * 64 + u64(@alignment).trailing_zeros() }
+fn Component.shape(self) -> u64 { u64(@size * 64 + u64(@alignment).trailing_zeros()) }
 
 // One component's array, which starts `offset` bytes into each chunk of its mix.
 internal data Column { component: Component, offset: Size }
@@ -93,7 +93,7 @@ internal type Layout {
   positions: List<u32>,
   internal readonly strips: List<Strip>,
   // Each column's identity and shape. They settle all the rest, and are much quicker to compare.
-  signature: List<Int>,
+  signature: List<u64>,
 }
   claim @capacity == if @object_size() > 0 { some(@chunk_size / @object_size()) } else { none }
   claim @capacity != 0 and @object_size() <= @chunk_size
@@ -240,10 +240,10 @@ fn positions_by_id(columns: [Column]) -> List<u32> {
   positions
 }
 
-fn signature_of(columns: [Column]) -> List<Int> {
+fn signature_of(columns: [Column]) -> List<u64> {
   claim is_signature_of(result, columns)
 
-  var numbers = List<Int>()
+  var numbers = List<u64>()
   numbers.reserve_exact(2 * columns.size)
   for at, column in columns {
     invariant numbers.size == 2 * at and every i in 0..at { lists_column(numbers, i, columns[i]) }
@@ -298,13 +298,13 @@ spec fn is_index_of(positions: [u32], columns: [Column]) -> Bool {
     }
 }
 
-spec fn is_signature_of(numbers: [Int], columns: [Column]) -> Bool {
+spec fn is_signature_of(numbers: [u64], columns: [Column]) -> Bool {
   opaque
   numbers.size == 2 * columns.size
     and every i, column in columns { lists_column(numbers, i, column) }
 }
 
-spec fn lists_column(numbers: [Int], at: Size, column: Column) -> Bool {
+spec fn lists_column(numbers: [u64], at: Size, column: Column) -> Bool {
   numbers.get(2 * at) == column.component.identity()
     and numbers.get(2 * at + 1) == column.component.shape()
 }

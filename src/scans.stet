@@ -61,6 +61,7 @@ internal fn Storage.scan<E>(self, component: Component, visit: fn([u8], Batch) f
     @is_batch(number, component, values, batch)
   } except [visit]
 
+  proof @lists_every_chunk()
   var next = @first_stop(0, component)
   while next is some(stop) {
     invariant every number: u32 {
@@ -91,6 +92,7 @@ internal fn Storage.update<E>(edit self, component: Component, visit: fn(edit [u
     (old self).is_batch(number, component, values, batch)
   } except [visit]
 
+  proof @lists_every_chunk()
   var next = @first_stop(0, component)
   while next is some(stop) {
     invariant if next is some(ahead) { @is_stop(ahead, component) }

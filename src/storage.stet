@@ -242,6 +242,8 @@ internal inline fn Storage.remove(edit self, edit pool: Pool, hole: Location, la
   spec shifted = self
   rows.remove(edit @chunks, pool.layout(mix).value, hole, last)
   proof @bytes_are_ignored(shifted)
+  prove if (old self).spare_rows_are_zeros() { @spare_rows_are_zeros() }
+
   @free_room(edit pool, last)
 }
 

@@ -45,6 +45,13 @@ spec fn Storage.is_behind(self, number: u32, next: Stop?, component: Component) 
   @has_array(number, component) and not @is_ahead(number, next, component)
 }
 
+proof fn Storage.lists_every_chunk(self) {
+  require @is_linked()
+  claim every number: u32 {
+    if number < @chunks.size and @chunks[number].is_in_use() { @is_listed_from(0, number) }
+  }
+}
+
 proof fn Storage.first_comes_first(self, position: Size) {
   spec mix = @chains.keys()[position]
 
