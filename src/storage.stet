@@ -34,7 +34,6 @@ internal type Storage {
   // Where a mix's chain is likely to be among those. A hint may be stale, or another mix's.
   hints: [u32; hint_count] = [0; hint_count],
 }
-  claim @chunk_count == @chunks_held()
 
 internal fn Storage.new() -> Storage {
   claim result.is_packed() and result.is_blank() and result.owner is none

@@ -32,6 +32,7 @@ internal spec fn Storage.is_linked(self) -> Bool {
     and have_ends(links_of(@chunks), @chains)
     and are_vacant(links_of(@chunks), @vacant)
     and @has_one_pool()
+    and @chunk_count == @chunks_held()
 }
 
 // Whether every mix here is the owner's.
