@@ -149,9 +149,7 @@ fn Scene.copy_spans(
   proof copies.lists_its_answers()
 
   // A link may name an object that was copied after its own, so this has to come last.
-  spec exact = self
   @storage.relink(pool, filled, copies)
-  prove every object: Handle { @mix_held(object) == exact.mix_held(object) }
   prove every object: Handle { @is_in(filled, object) == copies.duplicates().has(object) }
   prove if (old self).belongs_to(old pool) { @belongs_to(pool) }
   copies

@@ -101,6 +101,7 @@ internal inline fn Storage.insert_all(
   claim directory.has_only_gained(pool, old directory, old pool)
 
   for row in span.start..span.end {
+    // Each row keeps the claims above, but the chunk isn't packed until it has an object.
     invariant @agrees_with(directory) and differ_only_in_handles(@chunks, old @chunks)
     invariant @is_packed_except(span.chunk) and @chunks[span.chunk].handles.size == row
     invariant row <= @object_count() and pool.extends(old pool)
