@@ -71,7 +71,8 @@ internal fn Chunk.has_bytes(self) -> Bool { not @bytes.is_empty() }
 // Whether most of the rows that it has had are now unused. That doesn't matter after a full chunk,
 // since the mix still has at least as many objects as this one has rows.
 internal inline fn Chunk.is_sparse(self) -> Bool {
-  @ready_rows > 4 * @handles.size + first_handles and @previous is none
+  // Each half is hard to predict, so they share one branch.
+  (@ready_rows > 4 * @handles.size + first_handles) & (@previous is none)
 }
 
 // Frees the room for handles that have gone. The ready rows go too, since they're how `is_sparse`
