@@ -16,6 +16,8 @@
 13. After a restore that succeeds, rule 11 holds of each copy that it was given and its original as it is now, and the copy has kept its handle.
 14. A restore changes no other object's components or bytes, in either scene. One that's refused changes nothing.
 15. A restore is refused with `:no_such_object` if one of its copies has been destroyed, or their scene has been reset. Rules 7 and 9 have no exception for it.
+16. A pool and its scenes never keep more memory for mixes than README.md says, however long objects go on changing.
+17. After any call, a scene's chunk count is exactly the number of the pool's chunks that it holds, and asking visits none of them.
 
 ## Other rules
 - Every value is padded to its alignment, the last of an array included. So 12 bytes aligned to 16 take 16, and a 28-byte chunk holds one of them.
