@@ -11,6 +11,7 @@ fn run(load: Str, numbers: [Size]) -> Report? {
     ("drawn-walk", [seed]) => pools.drawn_walk(seed)
     ("lone-objects", [first, gap]) => scenes.lone_objects(first, gap)
     ("drawn-scenes", [seed]) => scenes.drawn_scenes(seed)
+    ("emptied-mixes", [count]) => scenes.emptied_mixes(count)
     ("crowd", [count]) => scenes.move_crowd(scenes.Crowd { count })
     ("drawn-crowd", [seed]) => scenes.drawn_crowd(seed)
     else => none

@@ -10,7 +10,7 @@ pub fn walk(steps: Size, changing_count: Size, size: Size, kept_count: Size) -> 
   kept = List.filled_by(kept_count, _ => pool.register(12, 4))
   changing = List.filled_by(changing_count, _ => pool.register(size, 4))
   object = scene.create(edit pool, pool.mix(kept))
-  for i, component in kept { scene.set(object, component, [u8(i + 1); 12]) }
+  for i, component in kept { scene.set(object, component, [u8.wrap(i + 1); 12]) }
 
   var met = Tally.new(), member_count: Int = kept_count
   met.add(mix_of(scene, object), member_count)
@@ -31,7 +31,7 @@ pub fn walk(steps: Size, changing_count: Size, size: Size, kept_count: Size) -> 
 
   var intact = 0
   for i, component in kept {
-    intact += Int(scene.get(object, component) == [u8(i + 1); 12])
+    intact += Int(scene.get(object, component) == [u8.wrap(i + 1); 12])
   }
 
   Report {

@@ -32,6 +32,25 @@ pub fn lone_objects(first: Size, gap: Size) -> Report {
   }
 }
 
+// Each of 500 scenes uses this many mixes in turn, and ends up with no objects.
+pub fn emptied_mixes(count: Size) -> Report {
+  var pool = Pool.new()
+  tags = List.filled_by(12, _ => pool.register(0, 4))
+  mixes = name_all(edit pool, tags)
+  before = peak()
+
+  var scenes = List.filled_by(500, _ => Scene.new())
+  for mix in mixes[..count] {
+    for edit scene in scenes { scene.destroy(edit pool, scene.create(edit pool, mix)) }
+  }
+
+  Report {
+    answer: "{scenes.sum(scene => scene.object_count())} objects",
+    taken: peak() - before,
+    allowed: scenes_bound(scenes.map(_ => SceneUse { used_mixes: count, chunks: 1, objects: 1 })),
+  }
+}
+
 // Objects that have `size` bytes each. They move from mix to mix, or else are destroyed in one and
 // replaced in the next.
 pub data Crowd { count: Size, size: Size = 0, left_behind: Size = 1, is_replaced: Bool = false }

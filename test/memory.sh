@@ -49,6 +49,9 @@ done
 
 for seed in $(seq 1 12); do run drawn-scenes "$seed"; done
 
+# A scene has the most spare room just after its map has doubled.
+for count in 513 1025 2049; do run emptied-mixes $count; done
+
 run crowd 50000
 answer_is "50000 objects of 0 bytes"
 
