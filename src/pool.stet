@@ -5,7 +5,6 @@ part proofs/pool
 import ./layout {
   ChunkSize, Component, Layout, PoolNumber, Strip, Transfer, bytes_per_object, have_distinct_ids,
 }
-import cost
 import ./links { Links, are_valid_links }
 import ./problem { Problem }
 
@@ -201,11 +200,7 @@ pub fn Pool.offset(self, mix: Mix, component: Component) -> Size? {
 }
 
 // The number of chunks that scenes have returned, and that are waiting to be used again.
-pub fn Pool.free_chunk_count(self) -> Size {
-  claim cost.steps() <= 0
-
-  @free_chunks.size
-}
+pub fn Pool.free_chunk_count(self) -> Size { @free_chunks.size }
 
 internal inline fn Pool.check_mix(self, mix: Mix) {
   claim mix.pool == @number

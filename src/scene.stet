@@ -2,7 +2,6 @@
 
 part copying, restoring, proofs/scene
 
-import cost
 import ./batch { Batch }
 import ./cells { zeros }
 import ./chunk { lend, show }
@@ -55,14 +54,12 @@ pub fn Scene.new() -> Scene {
 
 pub fn Scene.object_count(self) -> Size {
   claim result == @storage.object_count()
-  claim cost.steps() <= 0
 
   @directory.count
 }
 
 pub fn Scene.chunk_count(self) -> Int {
   claim result == @storage.chunks_held()
-  claim cost.steps() <= 0
 
   @storage.chunk_count
 }

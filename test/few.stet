@@ -27,10 +27,20 @@ pub fn restore_one(robot_count: Size, is_restored: Bool) -> Size {
   parts.count(hinge => scene.mix_of(hinge) == mix)
 }
 
-// It creates objects of 108 bytes, and may then ask for the chunk count. Returns that, or else 0.
+// It creates objects of 108 bytes, and frees as many chunks again as they have. It may then ask for
+// each count. Returns the number of chunks if they all agree, and otherwise 0.
 pub fn count_chunks(object_count: Size, is_asked: Bool) -> Int {
-  var pool = Pool.new(), scene = Scene.new()
+  var pool = Pool.new(), scene = Scene.new(), spare = Scene.new()
   mix = pool.mix([pool.register(size: 108, alignment: 4)])
   for _ in 0..object_count { scene.create(edit pool, mix) }
-  if is_asked { scene.chunk_count() } else { 0 }
+  spare.copy_all(edit pool, scene)
+  spare.reset(edit pool)
+  if not is_asked { return 0 }
+
+  chunks = scene.chunk_count()
+  if scene.object_count() == object_count and pool.free_chunk_count() == chunks {
+    chunks
+  } else {
+    0
+  }
 }
