@@ -144,6 +144,39 @@ test "a scan or an update stops at its closure's first failure" {
   expect calls == 2
 }
 
+test "an update that fails keeps what it has written, and visits no more chunks" {
+  var pool = Pool.new(chunk_size: 2), scene = Scene.new(), calls = 0
+  charge = pool.register(1, 1)
+  for value in 1..=5 {
+    scene.set(scene.create(edit pool, pool.mix([charge])), charge, [u8(value)])
+  }
+
+  expect scene.update(charge, (charges, _) => {
+    charges[0] += 10
+    calls += 1
+    if calls == 2 { fail Enough {} }
+  }) fails Enough {}
+
+  var slices = List<List<u8>>()
+  scene.scan(charge, (charges, _) => slices.push(charges))
+  expect slices == [[11, 2], [13, 4], [5]]
+}
+
+test "an update of a tag gets empty slices, and may ask its batch for that tag" {
+  var pool = Pool.new(chunk_size: 64), scene = Scene.new(), sizes = List<(Int, Int?)>()
+  mass = pool.register(4, 4)
+  tag = pool.register(0, 1)
+  for _ in 0..17 { scene.create(edit pool, pool.mix([mass, tag])) }
+  for _ in 0..100 { scene.create(edit pool, pool.mix([tag])) }
+
+  scene.update(tag, (tags, batch) => {
+    expect tags.is_empty() and batch.values(tag)?.size == 0
+    sizes.push((batch.handles.size, batch.values(mass)?.size))
+  })
+
+  expect sizes == [(16, 64), (1, 4), (100, none)]
+}
+
 test "scenes of one pool can be updated at the same time" {
   var pool = Pool.new(), scenes = List.filled_by(8, _ => Scene.new()), robots = List<Handle>()
   charge = pool.register(1, 1)
@@ -179,6 +212,22 @@ test "a reset hands its chunks to other scenes, and leaves their objects alone" 
   for _ in 0..7 { garage.create(edit pool, mix) }
   expect garage.chunk_count() == 4 and pool.free_chunk_count() == 0
   expect (try garage.get(wrench, mass)) == [4, 5]
+}
+
+test "a scene that's dropped without a reset gives no chunks back to the pool" {
+  var pool = Pool.new(chunk_size: 64), scene = Scene.new()
+  mix = pool.mix([pool.register(4, 4)])
+  for _ in 0..33 { scene.create(edit pool, mix) }
+  scene.reset(edit pool)
+  expect pool.free_chunk_count() == 3
+
+  for _ in 0..17 { scene.create(edit pool, mix) }
+  scene = Scene.new()
+  expect pool.free_chunk_count() == 1
+
+  for _ in 0..17 { scene.create(edit pool, mix) }
+  scene.reset(edit pool)
+  expect pool.free_chunk_count() == 2
 }
 
 test "a handle from before a reset finds nothing after it" {

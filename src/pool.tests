@@ -39,6 +39,20 @@ test "a mix's layout can be looked up" {
   expect pool.offset(mix, sensor) is none and pool.offset(mix, late) is none
 }
 
+test "arrays go from the strictest alignment to the loosest, and ties in the order of registration" {
+  var pool = Pool.new(chunk_size: 100)
+  (a, b) = (pool.register(4, 4), pool.register(12, 4))
+  (c, d) = (pool.register(8, 8), pool.register(1, 1))
+  mix = pool.mix([d, b, c, a])
+  expect pool.capacity(mix) == 4
+  expect [c, a, b, d].map(component => pool.offset(mix, component)) == [0, 32, 48, 96]
+}
+
+test "the last value of an array needs room for its padding too" {
+  var pool = Pool.new(chunk_size: 28)
+  expect pool.capacity(pool.mix([pool.register(12, 16)])) == 1
+}
+
 test "a mix that's too large is refused each time" {
   var pool = Pool.new(chunk_size: 64)
   parts = [pool.register(40, 8), pool.register(25, 1)]

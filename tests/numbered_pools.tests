@@ -202,6 +202,19 @@ test "no object has another pool's component, though it was registered just as i
   expect a.mass != b.mass and a.tag != b.tag
 }
 
+test "a missing object is reported first, and then a wrong size, whatever the component is" {
+  var a = Worker.new(1), b = Worker.new(2)
+  heat = a.pool.register(8, 8)
+  (live, destroyed) = (a.objects[0], a.objects[1])
+  a.scene.destroy(edit a.pool, destroyed)
+
+  expect a.scene.add(edit a.pool, destroyed, b.mass, [1, 2, 3]) fails :no_such_object
+  expect a.scene.add(edit a.pool, live, b.mass, [1, 2, 3]) fails :wrong_size(4, 3)
+  expect a.scene.add(edit a.pool, live, a.mass, [1, 2, 3]) fails :wrong_size(4, 3)
+  expect a.scene.set(live, heat, [1, 2, 3]) fails :wrong_size(8, 3)
+  expect a.scene.set(destroyed, heat, [1, 2, 3]) fails :no_such_object
+}
+
 test "mix and add panic on another pool's component, even along a cached route" {
   expect panic_of((a, b) => _ = b.pool.mix([a.mass])) == foreign_component
 

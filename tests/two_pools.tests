@@ -108,6 +108,26 @@ test "a restore panics rather than take bytes that have another pool's layout" {
   expect runtime.last_stop()?.message == "a scene has to be used with only one pool"
 }
 
+test "a restore goes by the links of the pool that it's given" {
+  var pool = Pool.new(), other = Pool.new(), source = Scene.new(), scene = Scene.new()
+  next = pool.register(8, 8, links: [0])
+  unlinked = other.register(8, 8)
+  mix = pool.mix([next])
+  _ = other.mix([unlinked])
+  expect next == unlinked
+
+  original = source.create(edit pool, mix)
+  source.set(original, next, original.to_bytes())
+  copies = scene.copy_all(edit pool, source)
+  duplicate = try copies.get(original)
+  expect (try scene.get(duplicate, next)) == duplicate.to_bytes()
+
+  scene.restore(edit other, source, copies)
+  expect (try scene.get(duplicate, next)) == original.to_bytes()
+  scene.restore(edit pool, source, copies)
+  expect (try scene.get(duplicate, next)) == duplicate.to_bytes()
+}
+
 // Returns whether a handle from the first episode finds an object in the second.
 fn start_again_with_a_new_pool() -> Bool {
   var pool = Pool.new(), scene = Scene.new()
