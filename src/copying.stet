@@ -18,8 +18,8 @@ pub fn Scene.copy_all(edit self, edit pool: Pool, source: Scene) -> ignorable Co
     @owner() == pool.number
   }
 
-  @storage.check_owner(pool)
-  source.storage.check_owner(pool)
+  @storage.check_pool_number(pool)
+  source.storage.check_pool_number(pool)
   spans = source.storage.spans()
   if spans.is_empty() { return Copies.new(0) }
 
@@ -54,8 +54,8 @@ pub fn Scene.copy_listed(
     @owner() == pool.number
   }
 
-  @storage.check_owner(pool)
-  source.storage.check_owner(pool)
+  @storage.check_pool_number(pool)
+  source.storage.check_pool_number(pool)
   spans = source.spans_of(objects)
   if spans.is_empty() { return Copies.new(0) }
 
@@ -278,6 +278,6 @@ spec fn Scene.has_only_gained(self, pool: Pool, before: Scene, old_pool: Pool) -
     and @directory.has_only_gained(pool, before.directory, old_pool)
     and (if before.belongs_to(old_pool) { @belongs_to(pool) })
     and every object: Handle {
-      if before.holds(object) { @is_exact_copy(object, before, object) }
+      if before.holds(object) { @is_unchanged(object, before) }
     }
 }

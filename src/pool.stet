@@ -137,7 +137,7 @@ pub fn Pool.mix(edit self, components: [Component]) -> Mix fails Problem {
       }
   }
 
-  for component in components { @check_owner(component) }
+  for component in components { @check_component(component) }
   members = in_order(components)
   prove every member in members { components.has(member) and @has_component(member) }
   ids = members.map(component => component.id)
@@ -155,7 +155,7 @@ pub fn Pool.mix(edit self, components: [Component]) -> Mix fails Problem {
 
 // Another pool's component could have the id of one of these, and then they'd share an array or a
 // route.
-fn Pool.check_owner(self, component: Component) {
+fn Pool.check_component(self, component: Component) {
   claim @has_component(component)
 
   if @components.get(component.id) != component { panic("the component is another pool's") }
@@ -228,7 +228,7 @@ internal inline fn Pool.toggled(edit self, mix: Mix, component: Component) -> Mi
   claim if succeeds { @has_route(mix, component, result) }
   claim @has_component(component)
 
-  @check_owner(component)
+  @check_component(component)
   if @mixes[mix.id].exits.get(component.id) is some(exit)
       and @routes.get(exit.route) is some(route)
       and route.is_for(mix, component) {

@@ -21,8 +21,8 @@ pub fn Scene.restore(edit self, edit pool: Pool, source: Scene, copies: Copies) 
   }
 
   proof copies.pairs_are_its_answers()
-  @storage.check_owner(pool)
-  source.storage.check_owner(pool)
+  @storage.check_pool_number(pool)
+  source.storage.check_pool_number(pool)
   for pair in copies.pairs {
     if not (source.has(pair.original) and @has(pair.duplicate)) { fail :no_such_object }
   }
@@ -74,7 +74,7 @@ fn Scene.change_mix(
   claim @directory.location_of(object) == result and @mix_held(object) == mix
   claim @has_changed_only([object], pool, old self, old pool)
 
-  @storage.check_pool(pool, from.chunk)
+  @storage.check_layout(pool, from.chunk)
   to = @storage.make_room(edit pool, mix)
   @storage.insert(to, object)
   prove @storage.keeps_bytes_of(old @storage)
@@ -111,8 +111,6 @@ spec fn Scene.has_changed_only(
     and (if before.belongs_to(old_pool) { @belongs_to(pool) })
     and every object: Handle {
       @holds(object) == before.holds(object)
-        and if before.holds(object) and not changed.has(object) {
-          @is_exact_copy(object, before, object)
-        }
+        and if before.holds(object) and not changed.has(object) { @is_unchanged(object, before) }
     }
 }

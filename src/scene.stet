@@ -116,7 +116,7 @@ pub fn Scene.create(edit self, edit pool: Pool, mix: Mix) -> ignorable Handle {
       }
   }
 
-  @storage.check_owner(pool)
+  @storage.check_pool_number(pool)
   pool.check_mix(mix)
   @storage.set_owner(pool)
   if @directory.is_full() { @storage.grow_directory(edit @directory) }
@@ -134,9 +134,9 @@ pub fn Scene.destroy(edit self, edit pool: Pool, object: Handle) fails Problem {
   claim same_objects_except(self, old self, object) and others_keep_values(self, old self, object)
   claim if fails { identical(self, old self) }
 
-  @storage.check_owner(pool)
+  @storage.check_pool_number(pool)
   hole = @locate(object)
-  @storage.check_pool(pool, hole.chunk)
+  @storage.check_layout(pool, hole.chunk)
   last = @storage.filler_of(hole)
   @directory.place(@storage.handle_at(last), hole)
   @storage.remove(edit pool, hole, last)
@@ -161,7 +161,7 @@ pub fn Scene.add(edit self, edit pool: Pool, object: Handle, component: Componen
     @has_toggled(old self, pool, object, component) and @stores(object, component, bytes)
   }
 
-  @storage.check_owner(pool)
+  @storage.check_pool_number(pool)
   location = @locate(object)
   check_size(component, bytes)
   if @storage.has(location, component) { fail :component_present }
@@ -182,7 +182,7 @@ pub fn Scene.remove(edit self, edit pool: Pool, object: Handle, component: Compo
   claim succeeds == (old self).carries(object, component)
   claim if succeeds { @has_toggled(old self, pool, object, component) }
 
-  @storage.check_owner(pool)
+  @storage.check_pool_number(pool)
   location = @locate(object)
   if not @storage.has(location, component) { fail :component_absent }
 
@@ -205,7 +205,7 @@ fn Scene.toggle(
   claim succeeds == (old self).can_toggle(old pool, object, component)
   claim if succeeds { @has_toggled(old self, pool, object, component) }
 
-  @storage.check_pool(pool, from.chunk)
+  @storage.check_layout(pool, from.chunk)
 
   // Only this can fail, so it comes before any change.
   mix = pool.toggled(@storage.mix_at(from), component)
@@ -288,7 +288,7 @@ pub fn Scene.reset(edit self, edit pool: Pool) {
   claim pool.extends(old pool) and every object: Handle { not @holds(object) }
   claim if (old self).belongs_to(old pool) { @belongs_to(pool) }
 
-  @storage.check_owner(pool)
+  @storage.check_pool_number(pool)
   @storage.clear(edit pool)
   @directory.clear()
 }
@@ -366,6 +366,13 @@ spec fn Scene.has_toggled(
     and before.mix_held(object) is some(from)
     and @mix_held(object) is some(to)
     and pool.differ_by(from, to, component)
+}
+
+// Whether an object is still here, with the mix and the values that it had.
+spec fn Scene.is_unchanged(self, object: Handle, before: Scene) -> Bool {
+  @holds(object)
+    and @mix_held(object) == before.mix_held(object)
+    and every component: Component { @cell(object, component) == before.cell(object, component) }
 }
 
 // Whether every other handle is valid in both scenes or in neither, and has the same mix.

@@ -80,7 +80,7 @@ internal fn Storage.copy_values(edit self, edit pool: Pool, source: Storage, fro
     }
   }
 
-  source.check_pool(pool, from.chunk)
+  source.check_layout(pool, from.chunk)
   to = @make_room(edit pool, source.chunks[from.chunk].mix)
   count = min(from.size(), @chunks[to.chunk].capacity - to.row)
   @chunks[to.chunk].copy_rows(to.row, source.chunks[from.chunk], from.start, count)
@@ -154,8 +154,8 @@ internal fn Storage.overwrite(
     }
   }
 
-  source.check_pool(pool, from.chunk)
-  @check_pool(pool, to.chunk)
+  source.check_layout(pool, from.chunk)
+  @check_layout(pool, to.chunk)
   edit chunk = @chunks[to.chunk]
   chunk.copy_rows(to.row, source.chunks[from.chunk], from.row, 1)
   chunk.relink(pool, to.row, Int(to.row) + 1, copies)

@@ -100,7 +100,7 @@ internal inline fn Storage.write(
   @chunks[location.chunk].write(location.row, component, bytes)
 }
 
-internal inline fn Storage.check_owner(self, pool: Pool) {
+internal inline fn Storage.check_pool_number(self, pool: Pool) {
   claim @accepts(pool)
 
   if @owner is some(owner) and owner != pool.number { panic("the scene is another pool's") }
@@ -114,7 +114,7 @@ internal inline fn Storage.set_owner(edit self, pool: Pool) {
 
 // A pool's routes and new chunks only suit a chunk if it has the same layout for that mix. The
 // owner's number doesn't settle that, since a caller may give two pools the same one.
-internal inline fn Storage.check_pool(self, pool: Pool, number: u32) {
+internal inline fn Storage.check_layout(self, pool: Pool, number: u32) {
   proved require @has_one_pool() and @accepts(pool)
   claim @is_laid_out_at(number, pool)
 
@@ -133,7 +133,7 @@ internal inline fn Storage.make_room(edit self, edit pool: Pool, mix: Mix) -> Lo
   claim result.row <= @object_count() and @is_laid_out_at(result.chunk, pool)
 
   if @last_chunk(mix) is some(last) {
-    @check_pool(pool, last)
+    @check_layout(pool, last)
     row = @chunks[last].handles.size
     if row < @chunks[last].ready_rows { return Location { chunk: last, row: u32(row) } }
   }
@@ -167,7 +167,7 @@ internal fn Storage.insert(edit self, location: Location, object: Handle) {
     @object_at(at) == if at == location { some(object) } else { (old self).object_at(at) }
   }
 
-  claim links_of(@chunks) == links_of(old @chunks)
+  claim nodes_of(@chunks) == nodes_of(old @chunks)
   claim differ_only_in_handles(@chunks, old @chunks)
 
   @chunks[location.chunk].handles.push(object)
@@ -261,7 +261,7 @@ inline fn Storage.shift_handle(edit self, hole: Location, last: Location) {
 
 // Returns where the last object of the same mix is, which would fill this one's hole.
 internal inline fn Storage.filler_of(self, hole: Location) -> Location {
-  proved require @is_linked() and @object_at(hole) is not none
+  proved require @is_chained() and @object_at(hole) is not none
   claim @can_fill(hole, result)
 
   chunk = @last_chunk(@mix_at(hole)) else panic("a mix with an object has a chunk")
@@ -298,7 +298,7 @@ fn Storage.extend_chain(edit self, edit pool: Pool, mix: Mix) -> u32 {
   @list_mix(mix)
   edit chain = @chains[mix]
   chunk =
-    Chunk.new(edit pool, mix, chain.last, proof_only(rank_after(links_of(@chunks), chain.last)))
+    Chunk.new(edit pool, mix, chain.last, proof_only(rank_after(nodes_of(@chunks), chain.last)))
   number = @vacant.pop() else u32(@chunks.size)
   if number == u32.max_value() {
     panic("a directory would take this chunk's number for a vacant slot")

@@ -50,19 +50,34 @@ internal spec fn Storage.agrees_with(self, directory: Directory) -> Bool {
     }
 }
 
-// Whether each mix has one layout and one chain, in which no chunk is empty and all but the last
-// are full.
+// Whether the storage's records are true, and each mix has one layout and one chain, in which no
+// chunk is empty and all but the last are full.
 internal spec fn Storage.is_packed(self) -> Bool {
-  @is_linked() and @has_one_layout_per_mix() and every chunk in @chunks {
+  @has_true_records() and @has_one_layout_per_mix() and every chunk in @chunks {
     chunk.is_sound() and not (chunk.is_in_use() and chunk.handles.is_empty())
   }
 }
 
 // The same, except that one chunk, which is the last of its chain, may be empty.
 spec fn Storage.is_packed_except(self, last: u32) -> Bool {
-  @is_linked() and @has_one_layout_per_mix() and @is_last(last) and every number, chunk in @chunks {
-    chunk.is_sound() and (number == last or not (chunk.is_in_use() and chunk.handles.is_empty()))
-  }
+  @has_true_records()
+    and @has_one_layout_per_mix()
+    and @is_last(last)
+    and every number, chunk in @chunks {
+      chunk.is_sound() and (number == last or not (chunk.is_in_use() and chunk.handles.is_empty()))
+    }
+}
+
+// Whether all that it records about its chunks is right: their chains, their pool and their count.
+spec fn Storage.has_true_records(self) -> Bool {
+  @is_chained() and @has_one_pool() and @chunk_count == @chunks_held()
+}
+
+// Whether every mix here is the owner's.
+internal spec fn Storage.has_one_pool(self) -> Bool {
+  owner = @owner else return @chunks.is_empty() and @chains.is_empty()
+  (every chunk in @chunks { chunk.mix.pool == owner })
+    and every mix, _ in @chains { mix.pool == owner }
 }
 
 spec fn Storage.has_one_layout_per_mix(self) -> Bool {

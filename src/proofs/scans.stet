@@ -5,7 +5,7 @@ spec fn Storage.is_chunk_of(self, number: u32, mix: Mix) -> Bool {
 }
 
 spec fn Storage.rank_of(self, number: u32) -> Int {
-  if number < @chunks.size { link_of(@chunks[number]).rank } else { 0 }
+  if number < @chunks.size { node_of(@chunks[number]).rank } else { 0 }
 }
 
 spec fn Storage.is_listed_from(self, start: Int, number: u32) -> Bool {
@@ -46,7 +46,7 @@ spec fn Storage.is_behind(self, number: u32, next: Stop?, component: Component) 
 }
 
 proof fn Storage.lists_every_chunk(self) {
-  require @is_linked()
+  require @is_chained()
   claim every number: u32 {
     if number < @chunks.size and @chunks[number].is_in_use() { @is_listed_from(0, number) }
   }
@@ -55,7 +55,7 @@ proof fn Storage.lists_every_chunk(self) {
 proof fn Storage.first_comes_first(self, position: Size) {
   spec mix = @chains.keys()[position]
 
-  require @is_linked(), position < @chains.size
+  require @is_chained(), position < @chains.size
 
   claim @chains.has(mix) and if @chains[mix].first is some(first) { @is_chunk_of(first, mix) }
   claim every number: u32 {

@@ -1,11 +1,11 @@
 part of storage
 
-// A chunk's place in its chain. The rules on links read only these, so other edits can't break
+// A chunk's place in its chain. The rules on chains read only these, so other edits can't break
 // them.
-spec data Link { is_used: Bool, mix: Mix, rank: Int, previous: u32?, next: u32? }
+spec data Node { is_used: Bool, mix: Mix, rank: Int, previous: u32?, next: u32? }
 
-spec fn link_of(chunk: Chunk) -> Link {
-  Link {
+spec fn node_of(chunk: Chunk) -> Node {
+  Node {
     is_used: chunk.is_in_use(),
     mix: chunk.mix,
     rank: if chunk.rank is some(rank) { rank.value } else { 0 },
@@ -14,40 +14,32 @@ spec fn link_of(chunk: Chunk) -> Link {
   }
 }
 
-spec fn links_of(chunks: [Chunk]) -> [Link] { chunks.map(chunk => link_of(chunk)) }
+spec fn nodes_of(chunks: [Chunk]) -> [Node] { chunks.map(chunk => node_of(chunk)) }
 
-spec fn rank_after(links: [Link], previous: u32?) -> Rank {
+spec fn rank_after(nodes: [Node], previous: u32?) -> Rank {
   Rank {
-    value: if previous is some(number) and number < links.size {
-      links[number].rank + 1
+    value: if previous is some(number) and number < nodes.size {
+      nodes[number].rank + 1
     } else {
       0
     },
   }
 }
 
-internal spec fn Storage.is_linked(self) -> Bool {
+// Whether the chains and the vacant numbers are right about the chunks.
+spec fn Storage.is_chained(self) -> Bool {
   @chunks.size <= u32.max_value()
-    and are_chained(links_of(@chunks))
-    and have_ends(links_of(@chunks), @chains)
-    and are_vacant(links_of(@chunks), @vacant)
-    and @has_one_pool()
-    and @chunk_count == @chunks_held()
+    and are_chained(nodes_of(@chunks))
+    and have_ends(nodes_of(@chunks), @chains)
+    and are_vacant(nodes_of(@chunks), @vacant)
 }
 
-// Whether every mix here is the owner's.
-internal spec fn Storage.has_one_pool(self) -> Bool {
-  owner = @owner else return @chunks.is_empty() and @chains.is_empty()
-  (every chunk in @chunks { chunk.mix.pool == owner })
-    and every mix, _ in @chains { mix.pool == owner }
-}
-
-// Whether the chunks of each mix are linked both ways in the order of their ranks.
-spec fn are_chained(links: [Link]) -> Bool {
+// Whether the chunks of each mix are chained both ways in the order of their ranks.
+spec fn are_chained(nodes: [Node]) -> Bool {
   opaque
-  every i, a in links {
+  every i, a in nodes {
     if a.is_used {
-      (a.next else 0) < links.size and (a.previous else 0) < links.size and every j, b in links {
+      (a.next else 0) < nodes.size and (a.previous else 0) < nodes.size and every j, b in nodes {
         is_sibling = b.is_used and b.mix == a.mix
         (if a.next is some(next) and next == j { is_sibling and b.rank == a.rank + 1 })
           and (if a.previous is some(previous) and previous == j {
@@ -62,34 +54,34 @@ spec fn are_chained(links: [Link]) -> Bool {
 }
 
 // Whether each chain knows the first and the last chunk of its mix.
-spec fn have_ends(links: [Link], chains: Map<Mix, Chain>) -> Bool {
+spec fn have_ends(nodes: [Node], chains: Map<Mix, Chain>) -> Bool {
   opaque
-  (every link in links {
-    if link.is_used { chains.get(link.mix)?.last is not none }
+  (every node in nodes {
+    if node.is_used { chains.get(node.mix)?.last is not none }
   })
     and every mix, chain in chains {
       (chain.first is none) == (chain.last is none)
         and (if chain.first is some(first) {
-          is_of_mix(links, first, mix) and links[first].previous is none
+          is_of_mix(nodes, first, mix) and nodes[first].previous is none
         })
-        and if chain.last is some(last) { is_of_mix(links, last, mix) and links[last].next is none }
+        and if chain.last is some(last) { is_of_mix(nodes, last, mix) and nodes[last].next is none }
     }
 }
 
-spec fn is_of_mix(links: [Link], number: u32, mix: Mix) -> Bool {
-  number < links.size and links[number].is_used and links[number].mix == mix
+spec fn is_of_mix(nodes: [Node], number: u32, mix: Mix) -> Bool {
+  number < nodes.size and nodes[number].is_used and nodes[number].mix == mix
 }
 
-spec fn are_vacant(links: [Link], vacant: [u32]) -> Bool {
+spec fn are_vacant(nodes: [Node], vacant: [u32]) -> Bool {
   opaque
   every i, number in vacant {
-    number < links.size and not links[number].is_used and every j in 0..i { vacant[j] != number }
+    number < nodes.size and not nodes[number].is_used and every j in 0..i { vacant[j] != number }
   }
 }
 
 proof fn Storage.bytes_are_ignored(self, before: Storage) {
   require differ_only_in_bytes(@chunks, before.chunks)
-  claim links_of(@chunks) == links_of(before.chunks) and @has_same_objects(before)
+  claim nodes_of(@chunks) == nodes_of(before.chunks) and @has_same_objects(before)
 }
 
 // Whether a directory has just those of the earlier one's objects that come before this row.
