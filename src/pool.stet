@@ -2,18 +2,13 @@
 
 part proofs/pool
 
-import ./layout {
-  ChunkSize, Component, Layout, PoolNumber, Strip, Transfer, bytes_per_object, have_distinct_ids,
-}
+import ./layout { ChunkSize, Component, Layout, PoolNumber, bytes_per_object, have_distinct_ids }
 import ./links { Links, are_valid_links }
 import ./problem { Problem }
+import ./routes { Route, Routes }
 
 // A chunk this size fits in a processor's first-level cache, with room to spare.
 const default_chunk_size = 16 * 1024
-
-// Each mix can have a route for every component, and each route lists all of the mix's arrays. So a
-// pool keeps only this many, and plans any other again when it's needed.
-const max_routes = 4096
 
 // Each object has a number that its pool never gives again.
 internal type Serial = Int where it >= 0
@@ -35,9 +30,7 @@ pub unique type Pool {
   links: List<Links> = [],
   mixes: List<KnownMix> = [],
   mix_by_component_ids: Map<List<u32>, Mix> = Map(),
-  routes: List<Route> = [],
-  // Where the next route goes. Once the list is full, that's in place of the oldest.
-  next_route: u32 = 0,
+  routes: Routes = Routes.new(),
   free_chunks: List<List<u8>> = [],
   internal readonly next_serial: Serial,
 }
@@ -48,38 +41,18 @@ pub unique type Pool {
   claim every known in @mixes { known.is_made_from(@components, @chunk_size) }
   claim is_index_of(@mix_by_component_ids, @mixes)
   claim every _, mix in @mix_by_component_ids { mix.pool == @number }
-  claim every from, known in @mixes {
-    known.exits.size <= @components.size and every id, exit in known.exits {
-      exit.to == from or are_neighbors(from, @components[id], exit.to, @mixes)
+  claim every from, exits in @routes.exits {
+    exits.size <= @components.size and every id, exit in exits {
+      if exit is some(known) { are_neighbors(from, @components[id], known.to, @mixes) }
     }
   }
-  claim @next_route <= @routes.size <= max_routes and @next_route < max_routes
-  claim every route in @routes { route.is_right(@components, @mixes) }
+  claim every route in @routes.slots { is_planned_right(route, @mixes) }
   claim every method { @extends(old self) }
-
-// How an object's values go when it gains or loses a component. The first three fields are ids.
-internal data Route {
-  from: u32,
-  component: u32,
-  to: u32,
-  kept: List<Transfer>,
-  dropped: List<Strip>,
-}
-
-fn Route.is_for(self, mix: Mix, component: Component) -> Bool {
-  @from == mix.id and @component == component.id
-}
-
-// The id of the mix that adding or removing a component leads to, and where that route was last
-// put. Another may have taken its place since.
-data Exit { to: u32, route: u32 }
 
 type KnownMix {
   layout: Frozen<Layout>,
   // Its components, in the order of their ids.
   members: ProofOnly<List<Component>>,
-  // Each component's exit, by its id. One that isn't known yet leads back to this mix.
-  exits: List<Exit> = [],
 }
 
 // Give each of a program's pools its own number.
@@ -225,63 +198,19 @@ internal inline fn Pool.toggled(edit self, mix: Mix, component: Component) -> Mi
   proved require mix.pool == @number
   claim (old self).layout_of(mix) is not none and if succeeds { result != mix }
   claim succeeds == (old self).can_toggle(mix, component)
-  claim if succeeds { @has_route(mix, component, result) }
+  claim if succeeds { @leads_to(mix, component, result) }
   claim @has_component(component)
 
   @check_component(component)
-  if @mixes[mix.id].exits.get(component.id) is some(exit)
-      and @routes.get(exit.route) is some(route)
-      and route.is_for(mix, component) {
-    return Mix { ..mix, id: route.to }
-  }
-
-  @add_route(mix, component)
+  if @routes.exit(mix.id, component.id) is some(exit) { return Mix { ..mix, id: exit.to } }
+  @work_out_toggled(mix, component)
 }
 
-// Returns the route that `toggled` has just found or planned.
-internal inline fn Pool.route(self, mix: Mix, component: Component) -> read Route {
-  proved require @route_of(mix, component) is not none
-  claim @route_of(mix, component) == result
-
-  @routes[@mixes[mix.id].exits[component.id].route]
-}
-
-fn Pool.add_route(edit self, mix: Mix, component: Component) -> Mix fails Problem {
+fn Pool.work_out_toggled(edit self, mix: Mix, component: Component) -> Mix fails Problem {
   proved require mix.pool == @number and @has_component(component)
   claim (old self).layout_of(mix) is not none and if succeeds { result != mix }
   claim succeeds == (old self).can_toggle(mix, component)
-  claim if succeeds { @has_route(mix, component, result) }
-
-  neighbor = @neighbor(mix, component)
-  (kept, dropped) = @layout(mix).plan_move(@layout(neighbor))
-  route = Route { from: mix.id, component: component.id, to: neighbor.id, kept, dropped }
-  if @next_route < @routes.size { @routes[@next_route] = route } else { @routes.push(route) }
-
-  edit exits = @mixes[mix.id].exits
-  if component.id >= exits.size {
-    // The list doubles as any other would, but gets no room for components that don't exist.
-    size = (2 * exits.size).clamp(Int(component.id) + 1, @components.size)
-    exits.reserve_exact(size - exits.size)
-    exits.grow_to(size, Exit { to: mix.id, route: 0 })
-  }
-
-  exits[component.id] = Exit { to: neighbor.id, route: @next_route }
-  @next_route = (@next_route + 1) % max_routes
-  neighbor
-}
-
-// Returns what `toggled` does, but plans no route.
-fn Pool.neighbor(edit self, mix: Mix, component: Component) -> Mix fails Problem {
-  proved require mix.pool == @number and @has_component(component)
-  claim (old self).layout_of(mix) is not none and if succeeds { result != mix }
-  claim succeeds == (old self).can_toggle(mix, component)
-  claim if succeeds {
-    result.pool == @number and are_neighbors(mix.id, component, result.id, @mixes)
-  }
-
-  if @mixes[mix.id].exits.get(component.id) is some(exit) and exit.to != mix.id {
-    return Mix { ..mix, id: exit.to }
-  }
+  claim if succeeds { @leads_to(mix, component, result) }
 
   var members = @layout(mix).columns.map(column => column.component)
   spec from = @layout(mix).value
@@ -295,6 +224,32 @@ fn Pool.neighbor(edit self, mix: Mix, component: Component) -> Mix fails Problem
 
   prove bytes_per_object(members) == from.toggled_size(component)
   @mix(members)
+}
+
+// Calls `follow` with the route from one mix to the other, which it plans if it has to.
+internal inline fn Pool.with_route(
+  edit self,
+  from: Mix,
+  component: Component,
+  to: Mix,
+  follow: fn(Route),
+) {
+  proved require @leads_to(from, component, to)
+
+  slot = @routes.slot_of(from.id, component.id, to.id) else @plan_route(from, component, to)
+  route = @routes.slots[slot]
+  prove @suits(route, from, to)
+  follow(route)
+}
+
+// Returns the new route's slot.
+fn Pool.plan_route(edit self, from: Mix, component: Component, to: Mix) -> u16 {
+  proved require @leads_to(from, component, to)
+  claim @routes.slots.get(result) is some(route) and @suits(route, from, to)
+  claim @differs_only_in_caches(old self)
+
+  (kept, dropped) = @layout(from).plan_move(@layout(to))
+  @routes.add(component.id, Route { from: from.id, to: to.id, kept, dropped }, @components.size)
 }
 
 // Returns the first of `count` unused numbers in a row.
@@ -363,14 +318,16 @@ internal spec fn Pool.extends(self, earlier: Pool) -> Bool {
     }
 }
 
-internal spec fn Pool.route_of(self, mix: Mix, component: Component) -> Route? {
-  route = try @routes.get((try (try @mixes.get(mix.id)).exits.get(component.id)).route)
-  if route.is_for(mix, component) { route } else { none }
+// Whether adding or removing the component takes an object from one mix to the other.
+internal spec fn Pool.leads_to(self, from: Mix, component: Component, to: Mix) -> Bool {
+  from.pool == @number
+    and to.pool == @number
+    and @has_component(component)
+    and are_neighbors(from.id, component, to.id, @mixes)
 }
 
-// Whether the pool has the route that takes an object from one mix to the other.
-internal spec fn Pool.has_route(self, from: Mix, component: Component, to: Mix) -> Bool {
-  @layout_of(from) is not none and to.pool == @number and @route_of(from, component)?.to == to.id
+spec fn Pool.suits(self, route: Route, from: Mix, to: Mix) -> Bool {
+  @layout_of(from) is some(a) and @layout_of(to) is some(b) and route.suits(a, b)
 }
 
 // Whether an object would still fit in a chunk once it had gained or lost a component.
@@ -379,22 +336,20 @@ internal spec fn Pool.can_toggle(self, mix: Mix, component: Component) -> Bool {
 }
 
 internal spec fn Pool.differs_only_in_chunks(self, earlier: Pool) -> Bool {
+  @differs_only_in_caches(earlier) and identical(@routes, earlier.routes)
+}
+
+// Whether nothing has changed but its free chunks and its routes.
+internal spec fn Pool.differs_only_in_caches(self, earlier: Pool) -> Bool {
   @chunk_size == earlier.chunk_size
     and @number == earlier.number
     and @components == earlier.components
     and @links == earlier.links
     and identical(@mixes, earlier.mixes)
-    and @routes == earlier.routes
     and @next_serial == earlier.next_serial
 }
 
 // Whether this component is in just one of two mixes, and they're otherwise the same.
 internal spec fn Pool.differ_by(self, a: Mix, b: Mix, component: Component) -> Bool {
   @layout_of(a) is some(from) and @layout_of(b) is some(to) and from.differs_by(to, component)
-}
-
-// Whether its plan is the one for these layouts.
-internal spec fn Route.suits(self, from: Layout, to: Layout) -> Bool {
-  opaque
-  @kept == from.kept_in(to) and @dropped == from.dropped_by(to)
 }

@@ -1,5 +1,7 @@
 import sim
 import tasks
+import ./layout { Strip }
+import ./routes { max_routes }
 
 test "a pool's number is 0 unless it's given" {
   expect Pool.new().number == 0 and Pool.new(64).number == 0
@@ -99,13 +101,19 @@ test "a pool has 2^52 serial numbers, and panics rather than use the next pool's
 test "a new route replaces the oldest, which is planned again when it's needed" {
   var pool = Pool.new()
   parts = List.filled_by(65, _ => pool.register(1, 1))
-  for from in parts {
-    for component in parts { _ = pool.toggled(pool.mix([from]), component) }
+  for part in parts {
+    from = pool.mix([part])
+    for component in parts {
+      pool.with_route(from, component, pool.toggled(from, component), _ => {})
+    }
   }
 
-  first = pool.mix([parts[0]])
-  expect pool.routes.size == max_routes and not pool.routes.any(route => route.from == first.id)
-  expect pool.toggled(first, parts[0]) == pool.mix([])
-  route = pool.route(first, parts[0])
-  expect route.kept.is_empty() and route.dropped == [Strip { offset: 0, stride: 1 }]
+  (first, empty) = (pool.mix([parts[0]]), pool.mix([]))
+  expect pool.routes.slots.size == max_routes
+  expect not pool.routes.slots.any(route => route.from == first.id)
+  expect pool.toggled(first, parts[0]) == empty
+
+  var found: Route? = none
+  pool.with_route(first, parts[0], empty, route => found = route)
+  expect (try found).kept.is_empty() and (try found).dropped == [Strip { offset: 0, stride: 1 }]
 }

@@ -7,7 +7,7 @@ import ./cells { cell_is_inside, cell_of, one_cell_changes, with_cell, zeros }
 import ./chunk { Chunk, cell_at, differ_only_in_bytes }
 import ./directory { Location }
 import ./layout { Component, Layout, Strip, Transfer }
-import ./pool { Route }
+import ./routes { Route }
 import ./values { shift, shift_both }
 
 // Sends an object's remaining values to `to`, and fills its hole.

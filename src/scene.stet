@@ -209,7 +209,6 @@ fn Scene.toggle(
 
   // Only this can fail, so it comes before any change.
   mix = pool.toggled(@storage.mix_at(from), component)
-  proof pool.route_is_right(@storage.mix_at(from), component, mix)
 
   to = @storage.make_room(edit pool, mix)
   last = @storage.filler_of(from)

@@ -186,10 +186,9 @@ internal inline fn Storage.move(
 ) {
   proved require @has_room_at(to) and @can_fill(from, last) and @mix_at(to) != @mix_at(from)
   proved require @is_laid_out_at(from.chunk, pool) and @is_laid_out_at(to.chunk, pool)
-  proved require pool.has_component(component)
-    and pool.has_route(@mix_at(from), component, @mix_at(to))
+  proved require pool.leads_to(@mix_at(from), component, @mix_at(to))
   claim @is_packed() and @object_count() == (old self).object_count()
-  claim (old self).keeps_mixes_of(self) and pool.differs_only_in_chunks(old pool)
+  claim (old self).keeps_mixes_of(self) and pool.differs_only_in_caches(old pool)
   claim every at: Location {
     @object_at(at)
       == if at == to { some(object) } else { (old self).object_after_fill(at, from, last) }
@@ -198,19 +197,18 @@ internal inline fn Storage.move(
   claim @has_moved_values(old self, from, to, last)
   claim if (old self).spare_rows_are_zeros() { @spare_rows_are_zeros() }
 
-  mix = @mix_at(from)
+  (old_mix, new_mix) = (@mix_at(from), @mix_at(to))
   @insert(to, object)
   @shift_handle(from, last)
 
   // The bytes come last. They're seldom in the cache, and the caller can run on while they load.
-  route = pool.route(mix, component)
   spec shifted = self
   spec fill = Fill { chunks: @chunks, hole: from, last }
-  prove fill.is_sound() and fill.can_send(route, to) by {
-    pool.route_is_right(mix, component, @mix_at(to))
-  }
+  pool.with_route(old_mix, component, new_mix, route => {
+    prove fill.is_sound() and fill.can_send(route, to)
+    rows.move(edit @chunks, route, to, from, last)
+  })
 
-  rows.move(edit @chunks, route, to, from, last)
   proof @bytes_are_ignored(shifted)
   prove @has_moved_values(old self, from, to, last)
   prove if (old self).spare_rows_are_zeros() { @spare_rows_are_zeros() }

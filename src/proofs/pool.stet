@@ -57,17 +57,8 @@ spec fn are_neighbors(from: Int, component: Component, to: Int, mixes: [KnownMix
     and a.layout.value.differs_by(b.layout.value, component)
 }
 
-spec fn Route.is_right(self, components: [Component], mixes: [KnownMix]) -> Bool {
-  @component < components.size
-    and are_neighbors(@from, components[@component], @to, mixes)
-    and @suits(mixes[@from].layout.value, mixes[@to].layout.value)
-}
-
-internal proof fn Pool.route_is_right(self, from: Mix, component: Component, to: Mix) {
-  require @has_component(component), @has_route(from, component, to)
-  claim @differ_by(from, to, component)
-  claim @layout_of(from) is some(a)
-    and @layout_of(to) is some(b)
-    and @route_of(from, component) is some(route)
-    and route.suits(a, b)
+spec fn is_planned_right(route: Route, mixes: [KnownMix]) -> Bool {
+  mixes.get(route.from) is some(from)
+    and mixes.get(route.to) is some(to)
+    and route.suits(from.layout.value, to.layout.value)
 }
