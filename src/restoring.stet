@@ -74,22 +74,9 @@ fn Scene.change_mix(
   claim @directory.location_of(object) == result and @mix_held(object) == mix
   claim @has_changed_only([object], pool, old self, old pool)
 
-  @storage.check_layout(pool, from.chunk)
+  hole = @storage.hole_at(pool, from)
   to = @storage.make_room(edit pool, mix)
-  @storage.insert(to, object)
-  prove @storage.keeps_bytes_of(old @storage)
-  last = @storage.filler_of(from)
-  @directory.place(@storage.handle_at(last), from)
-  @storage.remove(edit pool, from, last)
-  @directory.place(object, to)
-
-  // The only other object that has moved is the one that filled the hole.
-  prove every other: Handle {
-    before = (old @directory).location_of(other)
-    other == object
-      or @directory.location_of(other) == if before == last { some(from) } else { before }
-  }
-
+  @storage.remove(edit @directory, edit pool, object, hole, to)
   prove every other: Handle {
     other == object or @mix_held(other) == (old self).mix_held(other)
   }

@@ -135,12 +135,8 @@ pub fn Scene.destroy(edit self, edit pool: Pool, object: Handle) fails Problem {
   claim if fails { identical(self, old self) }
 
   @storage.check_pool_number(pool)
-  hole = @locate(object)
-  @storage.check_layout(pool, hole.chunk)
-  last = @storage.filler_of(hole)
-  @directory.place(@storage.handle_at(last), hole)
-  @storage.remove(edit pool, hole, last)
-  @directory.remove(object)
+  hole = @storage.hole_at(pool, @locate(object))
+  @storage.remove(edit @directory, edit pool, object, hole, to: none)
   @recent_changes += 1
 }
 
@@ -205,16 +201,13 @@ fn Scene.toggle(
   claim succeeds == (old self).can_toggle(old pool, object, component)
   claim if succeeds { @has_toggled(old self, pool, object, component) }
 
-  @storage.check_layout(pool, from.chunk)
+  hole = @storage.hole_at(pool, from)
 
   // Only this can fail, so it comes before any change.
   mix = pool.toggled(@storage.mix_at(from), component)
 
   to = @storage.make_room(edit pool, mix)
-  last = @storage.filler_of(from)
-  @directory.place(@storage.handle_at(last), from)
-  @storage.move(edit pool, object, component, from, to, last)
-  @directory.place(object, to)
+  @storage.move(edit @directory, edit pool, object, hole, to, component)
   @recent_changes += 1
   to
 }

@@ -20,6 +20,10 @@ const hint_count = 64
 // The numbers of a mix's first and last chunks, which are none while it has no objects.
 type Chain { first: u32? = none, last: u32? = none }
 
+// A row that an object is about to leave, and the last row of its mix, whose object will fill it.
+// They may be the same row.
+internal data Hole { at: Location, last: Location }
+
 internal type Storage {
   // The pool of the first object. It's kept for good, even by `clear`.
   internal readonly owner: PoolNumber? = none,
@@ -173,97 +177,116 @@ internal fn Storage.insert(edit self, location: Location, object: Handle) {
   @chunks[location.chunk].handles.push(object)
 }
 
-// Moves an object that gains or loses a component. Its old mix's last object, which may be the same
-// one, takes its place.
+// Begins taking an object out of its row, which `move` or `remove` finishes. It changes nothing, so
+// the caller can still be refused.
+internal inline fn Storage.hole_at(self, pool: Pool, at: Location) -> Hole {
+  proved require @is_packed() and @accepts(pool) and @object_at(at) is not none
+  claim result.at == at and @can_fill(at, result.last) and @is_laid_out_at(at.chunk, pool)
+
+  @check_layout(pool, at.chunk)
+  chunk = @last_chunk(@mix_at(at)) else panic("a mix with an object has a chunk")
+  Hole { at, last: Location { chunk, row: u32(@chunks[chunk].handles.size - 1) } }
+}
+
+// Takes an object that gains or loses a component out of its row, and sends its values to `to`.
 internal inline fn Storage.move(
   edit self,
+  edit directory: Directory,
   edit pool: Pool,
   object: Handle,
-  component: Component,
-  from: Location,
+  hole: Hole,
   to: Location,
-  last: Location,
+  component: Component,
 ) {
-  proved require @has_room_at(to) and @can_fill(from, last) and @mix_at(to) != @mix_at(from)
-  proved require @is_laid_out_at(from.chunk, pool) and @is_laid_out_at(to.chunk, pool)
-  proved require pool.leads_to(@mix_at(from), component, @mix_at(to))
-  claim @is_packed() and @object_count() == (old self).object_count()
+  proved require @can_take_out(directory, object, hole, to)
+  proved require @is_laid_out_at(hole.at.chunk, pool) and @is_laid_out_at(to.chunk, pool)
+  proved require pool.leads_to(@mix_at(hole.at), component, @mix_at(to))
+  claim @is_packed() and @has_taken_out(old self, object, hole, to)
+  claim @agrees_with(directory) and has_followed(directory, old directory, hole, to)
   claim (old self).keeps_mixes_of(self) and pool.differs_only_in_caches(old pool)
-  claim every at: Location {
-    @object_at(at)
-      == if at == to { some(object) } else { (old self).object_after_fill(at, from, last) }
-  }
-
-  claim @has_moved_values(old self, from, to, last)
+  claim @has_moved_values(old self, hole.at, to, hole.last)
   claim if (old self).spare_rows_are_zeros() { @spare_rows_are_zeros() }
 
-  (old_mix, new_mix) = (@mix_at(from), @mix_at(to))
-  @insert(to, object)
-  @shift_handle(from, last)
+  (old_mix, new_mix) = (@mix_at(hole.at), @mix_at(to))
+  @fill_hole(edit directory, object, hole, to)
 
   // The bytes come last. They're seldom in the cache, and the caller can run on while they load.
   spec shifted = self
-  spec fill = Fill { chunks: @chunks, hole: from, last }
+  spec fill = Fill { chunks: @chunks, hole: hole.at, last: hole.last }
   pool.with_route(old_mix, component, new_mix, route => {
     prove fill.is_sound() and fill.can_send(route, to)
-    rows.move(edit @chunks, route, to, from, last)
+    rows.move(edit @chunks, route, to, hole.at, hole.last)
   })
 
   proof @bytes_are_ignored(shifted)
-  prove @has_moved_values(old self, from, to, last)
+  prove @has_moved_values(old self, hole.at, to, hole.last)
   prove if (old self).spare_rows_are_zeros() { @spare_rows_are_zeros() }
 
-  @free_room(edit pool, last)
+  @free_room(edit pool, hole.last)
 }
 
-// Removes an object. Its mix's last object, which may be the same one, takes its place.
-internal inline fn Storage.remove(edit self, edit pool: Pool, hole: Location, last: Location) {
-  proved require @is_packed() and @can_fill(hole, last) and @is_laid_out_at(hole.chunk, pool)
-  claim @is_packed() and @object_count() == (old self).object_count() - 1
+// Takes an object out of its row, and drops its values. It goes to `to` without them, or is
+// destroyed if that's none.
+internal inline fn Storage.remove(
+  edit self,
+  edit directory: Directory,
+  edit pool: Pool,
+  object: Handle,
+  hole: Hole,
+  to: Location?,
+) {
+  proved require @can_take_out(directory, object, hole, to) and @is_laid_out_at(hole.at.chunk, pool)
+  claim @is_packed() and @has_taken_out(old self, object, hole, to)
+  claim @agrees_with(directory) and has_followed(directory, old directory, hole, to)
   claim (old self).keeps_mixes_of(self) and pool.differs_only_in_chunks(old pool)
-  claim every at: Location {
-    @object_at(at) == (old self).object_after_fill(at, hole, last)
-  }
-
   claim if (old self).spare_rows_are_zeros() { @spare_rows_are_zeros() }
   claim every at: Location {
     every component: Component {
       if @object_at(at) is not none {
-        @cell(at, component) == (old self).cell(if at == hole { last } else { at }, component)
+        @cell(at, component)
+          == (old self).cell(if at == hole.at { hole.last } else { at }, component)
       }
     }
   }
 
-  mix = @mix_at(hole)
-  @shift_handle(hole, last)
+  mix = @mix_at(hole.at)
+  @fill_hole(edit directory, object, hole, to)
   spec shifted = self
-  rows.remove(edit @chunks, pool.layout(mix).value, hole, last)
+  rows.remove(edit @chunks, pool.layout(mix).value, hole.at, hole.last)
   proof @bytes_are_ignored(shifted)
   prove if (old self).spare_rows_are_zeros() { @spare_rows_are_zeros() }
 
-  @free_room(edit pool, last)
+  @free_room(edit pool, hole.last)
 }
 
-inline fn Storage.shift_handle(edit self, hole: Location, last: Location) {
-  proved require @is_packed() and @can_fill(hole, last)
+// Gives an object's row to its mix's last object, both here and in the directory. The object itself
+// goes to `to`, or is forgotten if that's none. The caller has to move the bytes.
+inline fn Storage.fill_hole(
+  edit self,
+  edit directory: Directory,
+  object: Handle,
+  hole: Hole,
+  to: Location?,
+) {
+  proved require @can_take_out(directory, object, hole, to)
   claim differ_only_in_handles(@chunks, old @chunks)
-  claim @is_packed_except(last.chunk) and @chunks[last.chunk].handles.size == last.row
-  claim @object_count() == (old self).object_count() - 1
-  claim every at: Location {
-    @object_at(at) == (old self).object_after_fill(at, hole, last)
+  claim @is_packed_except(hole.last.chunk)
+    and @chunks[hole.last.chunk].handles.size == hole.last.row
+  claim @has_taken_out(old self, object, hole, to)
+  claim @agrees_with(directory) and has_followed(directory, old directory, hole, to)
+
+  // The filler may be the object itself. So it's placed first, and the object's entry then wins.
+  filler = @handle_at(hole.last)
+  directory.place(filler, hole.at)
+  if to is some(location) {
+    directory.place(object, location)
+    @insert(location, object)
+  } else {
+    directory.remove(object)
   }
 
-  @chunks[hole.chunk].handles[hole.row] = @handle_at(last)
-  @chunks[last.chunk].handles.pop()
-}
-
-// Returns where the last object of the same mix is, which would fill this one's hole.
-internal inline fn Storage.filler_of(self, hole: Location) -> Location {
-  proved require @is_chained() and @object_at(hole) is not none
-  claim @can_fill(hole, result)
-
-  chunk = @last_chunk(@mix_at(hole)) else panic("a mix with an object has a chunk")
-  Location { chunk, row: u32(@chunks[chunk].handles.size - 1) }
+  @chunks[hole.at.chunk].handles[hole.at.row] = filler
+  @chunks[hole.last.chunk].handles.pop()
 }
 
 // Every create, destroy and move asks this, so it tries the mix's hint before it hashes.

@@ -162,13 +162,60 @@ internal spec fn Storage.keeps_bytes_of(self, before: Storage) -> Bool {
   }
 }
 
-internal spec fn Storage.object_after_fill(
+// Whether an object is in the hole, and any row that it's going to is the next of another mix.
+internal spec fn Storage.can_take_out(
   self,
-  at: Location,
-  hole: Location,
-  last: Location,
-) -> Handle? {
-  if at == last { none } else if at == hole { @object_at(last) } else { @object_at(at) }
+  directory: Directory,
+  object: Handle,
+  hole: Hole,
+  to: Location?,
+) -> Bool {
+  @agrees_with(directory)
+    and @object_at(hole.at) == object
+    and @can_fill(hole.at, hole.last)
+    and if to is some(at) {
+      @has_room_at(at) and at.row <= @object_count() and @mix_at(at) != @mix_at(hole.at)
+    } else {
+      @is_packed()
+    }
+}
+
+// Whether an object has gone to `to` or been destroyed, its hole is filled, and no other has moved.
+internal spec fn Storage.has_taken_out(
+  self,
+  before: Storage,
+  object: Handle,
+  hole: Hole,
+  to: Location?,
+) -> Bool {
+  @object_count() == before.object_count() - Int(to is none) and every at: Location {
+    @object_at(at) == if at == to { some(object) } else { before.object_after_fill(at, hole) }
+  }
+}
+
+spec fn Storage.object_after_fill(self, at: Location, hole: Hole) -> Handle? {
+  if at == hole.last {
+    none
+  } else if at == hole.at {
+    @object_at(hole.last)
+  } else {
+    @object_at(at)
+  }
+}
+
+// Whether the directory has that hole's object at `to`, its filler in its place, and no other
+// change.
+internal spec fn has_followed(
+  now: Directory,
+  before: Directory,
+  hole: Hole,
+  to: Location?,
+) -> Bool {
+  now.has_same_numbers(before) and every object: Handle {
+    at = before.location_of(object)
+    now.location_of(object)
+      == if at == hole.at { to } else if at == hole.last { hole.at } else { at }
+  }
 }
 
 internal spec fn Storage.has_moved_values(
