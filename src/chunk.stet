@@ -16,6 +16,11 @@ internal const max_rows = 1 << 32
 // The fewest handles that a chunk makes room for.
 const first_handles = 16
 
+// A chunk keeps its room for handles until it has had over this many times as many as it has left.
+// That room doubles as it grows, so it can come to 64 bytes an object. README.md's bound of 112
+// bytes an object rests on this.
+const max_peak_ratio = 4
+
 // Rows are zeroed in batches, which start small so that a mix of one object stays cheap.
 const min_batch = 2
 const max_batch = 64
@@ -26,6 +31,9 @@ internal data Chunk {
   layout: Frozen<Layout>,
   // Each row's handle. They're kept apart, so that they take no room from components.
   handles: List<Handle> = [],
+  // The most handles that it has had since it was made or trimmed, which tells how much room it
+  // keeps for them. It only catches up with the list when a handle goes.
+  peak_handles: Size = 0,
   capacity: Size,
   // The unused rows before this one hold zeros. Later ones hold whatever the pool gave.
   ready_rows: Size = 0,
@@ -68,18 +76,22 @@ internal fn Chunk.release(edit self, edit pool: Pool) {
 
 internal fn Chunk.has_bytes(self) -> Bool { not @bytes.is_empty() }
 
-// Whether most of the rows that it has had are now unused. That doesn't matter after a full chunk,
-// since the mix still has at least as many objects as this one has rows.
-internal inline fn Chunk.is_sparse(self) -> Bool {
-  // Each half is hard to predict, so they share one branch.
-  (@ready_rows > 4 * @handles.size + first_handles) & (@previous is none)
+internal inline fn Chunk.pop_handle(edit self) {
+  @peak_handles = max(@peak_handles, @handles.size)
+  @handles.pop()
 }
 
-// Frees the room for handles that have gone. The ready rows go too, since they're how `is_sparse`
-// knows of that room.
+// Whether most of its room for handles is now unused. That doesn't matter after a full chunk, since
+// the mix still has at least as many objects as this one has rows.
+internal inline fn Chunk.is_sparse(self) -> Bool {
+  // Each half is hard to predict, so they share one branch.
+  (@peak_handles > max_peak_ratio * @handles.size + first_handles) & (@previous is none)
+}
+
+// Frees the room for handles that have gone.
 internal fn Chunk.trim(edit self) {
   @handles.shrink_to_fit()
-  @ready_rows = @handles.size
+  @peak_handles = @handles.size
 }
 
 internal fn Chunk.is_full(self) -> Bool { @handles.size == @capacity }
@@ -343,7 +355,8 @@ internal spec fn differ_only_in_bytes(now: [Chunk], before: [Chunk]) -> Bool {
 
 internal spec fn differ_only_in_handles(now: [Chunk], before: [Chunk]) -> Bool {
   now.size == before.size and every number in 0..now.size {
-    identical(now[number], Chunk { ..before[number], handles: now[number].handles })
+    (handles, peak_handles) = (now[number].handles, now[number].peak_handles)
+    identical(now[number], Chunk { ..before[number], handles, peak_handles })
   }
 }
 

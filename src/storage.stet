@@ -286,7 +286,7 @@ inline fn Storage.fill_hole(
   }
 
   @chunks[hole.at.chunk].handles[hole.at.row] = filler
-  @chunks[hole.last.chunk].handles.pop()
+  @chunks[hole.last.chunk].pop_handle()
 }
 
 // Every create, destroy and move asks this, so it tries the mix's hint before it hashes.

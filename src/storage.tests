@@ -67,6 +67,21 @@ test "rows with no bytes use no chunk" {
   expect pool.free_chunk_count() == 0
 }
 
+test "a chunk is trimmed each time that its crowd goes, and keeps its ready rows" {
+  var pool = Pool.new(), storage = Storage.new(), directory = Directory.new()
+  mix = pool.mix([pool.register(4, 4)])
+  first = Location { chunk: 0, row: 0 }
+  for _ in 0..2 {
+    _ = storage.fill(edit directory, edit pool, mix, 1000 - directory.count)
+    ready_rows = storage.chunks[0].ready_rows
+    while directory.count > 246 { _ = storage.vacate(edit directory, edit pool, first) }
+    expect storage.chunks[0].peak_handles == 1000
+
+    _ = storage.vacate(edit directory, edit pool, first)
+    expect storage.chunks[0].peak_handles == 245 and storage.chunks[0].ready_rows == ready_rows
+  }
+}
+
 test "mixes that share a hint keep their own chains, even after a reset" {
   var pool = Pool.new(chunk_size: 8), storage = Storage.new(), directory = Directory.new()
   mixes = List.filled_by(hint_count + 1, _ => pool.mix([pool.register(1, 1)]))
