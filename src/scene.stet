@@ -204,7 +204,7 @@ fn Scene.toggle(
   hole = @storage.hole_at(pool, from)
 
   // Only this can fail, so it comes before any change.
-  mix = pool.toggled(@storage.mix_at(from), component)
+  mix = pool.toggled(hole.mix, component)
 
   to = @storage.make_room(edit pool, mix)
   @storage.move(edit @directory, edit pool, object, hole, to, component)

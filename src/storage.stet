@@ -22,7 +22,7 @@ type Chain { first: u32? = none, last: u32? = none }
 
 // A row that an object is about to leave, and the last row of its mix, whose object will fill it.
 // They may be the same row.
-internal data Hole { at: Location, last: Location }
+internal data Hole { mix: Mix, at: Location, last: Location }
 
 internal type Storage {
   // The pool of the first object. It's kept for good, even by `clear`.
@@ -181,11 +181,12 @@ internal fn Storage.insert(edit self, location: Location, object: Handle) {
 // the caller can still be refused.
 internal inline fn Storage.hole_at(self, pool: Pool, at: Location) -> Hole {
   proved require @is_packed() and @accepts(pool) and @object_at(at) is not none
-  claim result.at == at and @can_fill(at, result.last) and @is_laid_out_at(at.chunk, pool)
+  claim result.at == at and @can_fill(result) and @is_laid_out_at(at.chunk, pool)
 
   @check_layout(pool, at.chunk)
-  chunk = @last_chunk(@mix_at(at)) else panic("a mix with an object has a chunk")
-  Hole { at, last: Location { chunk, row: u32(@chunks[chunk].handles.size - 1) } }
+  mix = @mix_at(at)
+  chunk = @last_chunk(mix) else panic("a mix with an object has a chunk")
+  Hole { mix, at, last: Location { chunk, row: u32(@chunks[chunk].handles.size - 1) } }
 }
 
 // Takes an object that gains or loses a component out of its row, and sends its values to `to`.
@@ -200,20 +201,19 @@ internal inline fn Storage.move(
 ) {
   proved require @can_take_out(directory, object, hole, to)
   proved require @is_laid_out_at(hole.at.chunk, pool) and @is_laid_out_at(to.chunk, pool)
-  proved require pool.leads_to(@mix_at(hole.at), component, @mix_at(to))
+  proved require pool.leads_to(hole.mix, component, @mix_at(to))
   claim @is_packed() and @has_taken_out(old self, object, hole, to)
   claim @agrees_with(directory) and has_followed(directory, old directory, hole, to)
   claim (old self).keeps_mixes_of(self) and pool.differs_only_in_caches(old pool)
   claim @has_moved_values(old self, hole.at, to, hole.last)
   claim if (old self).spare_rows_are_zeros() { @spare_rows_are_zeros() }
 
-  (old_mix, new_mix) = (@mix_at(hole.at), @mix_at(to))
   @fill_hole(edit directory, object, hole, to)
 
   // The bytes come last. They're seldom in the cache, and the caller can run on while they load.
   spec shifted = self
   spec fill = Fill { chunks: @chunks, hole: hole.at, last: hole.last }
-  pool.with_route(old_mix, component, new_mix, route => {
+  pool.with_route(hole.mix, component, @mix_at(to), route => {
     prove fill.is_sound() and fill.can_send(route, to)
     rows.move(edit @chunks, route, to, hole.at, hole.last)
   })
@@ -249,10 +249,9 @@ internal inline fn Storage.remove(
     }
   }
 
-  mix = @mix_at(hole.at)
   @fill_hole(edit directory, object, hole, to)
   spec shifted = self
-  rows.remove(edit @chunks, pool.layout(mix).value, hole.at, hole.last)
+  rows.remove(edit @chunks, pool.layout(hole.mix).value, hole.at, hole.last)
   proof @bytes_are_ignored(shifted)
   prove if (old self).spare_rows_are_zeros() { @spare_rows_are_zeros() }
 

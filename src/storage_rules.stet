@@ -128,12 +128,13 @@ internal spec fn Storage.has_room_at(self, at: Location) -> Bool {
     and at.row < @chunks[at.chunk].ready_rows
 }
 
-// Whether `last` is the last object of the mix that has one at `hole`.
-internal spec fn Storage.can_fill(self, hole: Location, last: Location) -> Bool {
-  @object_at(hole) is not none
-    and @is_last(last.chunk)
-    and @chunks[last.chunk].mix == @chunks[hole.chunk].mix
-    and @chunks[last.chunk].handles.size == last.row + 1
+// Whether a hole has an object of its mix, and names that mix's last one.
+internal spec fn Storage.can_fill(self, hole: Hole) -> Bool {
+  @object_at(hole.at) is not none
+    and @is_last(hole.last.chunk)
+    and @chunks[hole.at.chunk].mix == hole.mix
+    and @chunks[hole.last.chunk].mix == hole.mix
+    and @chunks[hole.last.chunk].handles.size == hole.last.row + 1
 }
 
 internal spec fn Storage.has_same_objects(self, other: Storage) -> Bool {
@@ -172,9 +173,9 @@ internal spec fn Storage.can_take_out(
 ) -> Bool {
   @agrees_with(directory)
     and @object_at(hole.at) == object
-    and @can_fill(hole.at, hole.last)
+    and @can_fill(hole)
     and if to is some(at) {
-      @has_room_at(at) and at.row <= @object_count() and @mix_at(at) != @mix_at(hole.at)
+      @has_room_at(at) and at.row <= @object_count() and @mix_at(at) != hole.mix
     } else {
       @is_packed()
     }
