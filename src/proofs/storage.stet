@@ -14,7 +14,13 @@ spec fn node_of(chunk: Chunk) -> Node {
   }
 }
 
-spec fn nodes_of(chunks: [Chunk]) -> [Node] { chunks.map(chunk => node_of(chunk)) }
+spec fn nodes_of(chunks: [Chunk]) -> [Node] {
+  opaque
+
+  claim result.size == chunks.size and every i, node in result { node == node_of(chunks[i]) }
+
+  chunks.map(chunk => node_of(chunk))
+}
 
 spec fn rank_after(nodes: [Node], previous: u32?) -> Rank {
   Rank {
