@@ -1,29 +1,27 @@
-import entities { Pool, Scene }
+import entities { Scene }
+import ./workshop { Workshop }
 
 test "the chunk count follows every kind of call" {
-  var pool = Pool.new(chunk_size: 64), scene = Scene.new(), twin = Scene.new()
-  mass = pool.register(4, 4)
-  heat = pool.register(8, 8)
-  tag = pool.register(0, 4)
-  objects = List.filled_by(17, _ => scene.create(edit pool, pool.mix([mass])))
+  var shop = Workshop.new(), scene = Scene.new(), twin = Scene.new()
+  objects = List.filled_by(17, _ => scene.create(edit shop.pool, shop.pool.mix([shop.mass])))
   expect scene.chunk_count() == 2
-  scene.add(edit pool, objects[0], heat, u64(1).le_bytes())
+  scene.add(edit shop.pool, objects[0], shop.heat, u64(1).le_bytes())
   expect scene.chunk_count() == 2
-  scene.add(edit pool, objects[1], tag, [])
+  scene.add(edit shop.pool, objects[1], shop.tag, [])
   expect scene.chunk_count() == 3
-  scene.remove(edit pool, objects[1], mass)
+  scene.remove(edit shop.pool, objects[1], shop.mass)
   expect scene.chunk_count() == 2
 
-  copies = twin.copy_all(edit pool, scene)
+  copies = twin.copy_all(edit shop.pool, scene)
   expect twin.chunk_count() == 2
-  twin.add(edit pool, try copies.get(objects[1]), mass, u32(1).le_bytes())
+  twin.add(edit shop.pool, try copies.get(objects[1]), shop.mass, u32(1).le_bytes())
   expect twin.chunk_count() == 3
-  twin.restore(edit pool, scene, copies)
+  twin.restore(edit shop.pool, scene, copies)
   expect twin.chunk_count() == 2
-  twin.destroy(edit pool, try copies.get(objects[0]))
+  twin.destroy(edit shop.pool, try copies.get(objects[0]))
   expect twin.chunk_count() == 1
-  expect twin.restore(edit pool, scene, copies) fails :no_such_object
+  expect twin.restore(edit shop.pool, scene, copies) fails :no_such_object
   expect twin.chunk_count() == 1
-  twin.reset(edit pool)
+  twin.reset(edit shop.pool)
   expect twin.chunk_count() == 0 and scene.chunk_count() == 2
 }

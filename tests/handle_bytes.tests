@@ -1,11 +1,8 @@
-import entities { Component, Handle, Pool, Scene }
+import entities { Handle, Pool, Scene }
+import ./workshop { Workshop }
 
 fn finds(scene: Scene, link: [u8]) -> Bool {
   Handle.from_bytes(link) is some(object) and scene.has(object)
-}
-
-fn linked_mass(scene: Scene, link: [u8], mass: Component) -> u32? {
-  (try scene.get(try Handle.from_bytes(link), mass)).load_le32(0)
 }
 
 // Returns a scene with one object, and that object's bytes.
@@ -17,34 +14,27 @@ fn scene_of_one(take pool: Pool) -> (Scene, [u8; 8]) {
 }
 
 test "a joint finds its bodies through their moves, and nothing once they're gone" {
-  var pool = Pool.new(number: each(0, 1023)), scene = Scene.new()
-  mass = pool.register(4, 4)
-  joint = pool.register(16, 8)
-  sensor = pool.register(1, 1)
-  body = pool.mix([mass])
-  first = scene.create(edit pool, body)
-  second = scene.create(edit pool, body)
-  hinge = scene.create(edit pool, pool.mix([joint]))
-  scene.set(first, mass, u32(3).le_bytes())
-  scene.set(second, mass, u32(5).le_bytes())
-  scene.set(hinge, joint, concat([first.to_bytes(), second.to_bytes()]))
-  for object in [first, hinge] { scene.add(edit pool, object, sensor, [1]) }
+  var shop = Workshop.of_three_parts(number: each(0, 1023))
+  (first, second, hinge) = (shop.parts[0], shop.parts[1], shop.parts[2])
+  sensor = shop.pool.register(1, 1)
+  body = shop.pool.mix([shop.mass])
+  for object in [first, hinge] { shop.robot.add(edit shop.pool, object, sensor, [1]) }
 
   var masses = List<u32?>()
-  scene.scan(joint, (joints, _) => {
-    for link in joints.chunks(8) { masses.push(linked_mass(scene, link, mass)) }
+  shop.robot.scan(shop.joint, (joints, _) => {
+    for link in joints.chunks(8) { masses.push(shop.linked_mass(shop.robot, link)) }
   })
 
   expect masses == [3, 5]
 
-  scene.destroy(edit pool, second)
-  for _ in 0..1000 { scene.create(edit pool, body) }
-  saved = copy (try scene.get(hinge, joint))
-  expect linked_mass(scene, saved[..8], mass) == 3 and not finds(scene, saved[8..])
+  shop.robot.destroy(edit shop.pool, second)
+  for _ in 0..1000 { shop.robot.create(edit shop.pool, body) }
+  ends = shop.ends_of(shop.robot, hinge)
+  expect shop.linked_mass(shop.robot, ends[0]) == 3 and not finds(shop.robot, ends[1])
 
-  scene.reset(edit pool)
-  for _ in 0..1000 { scene.create(edit pool, body) }
-  expect not finds(scene, saved[..8]) and not finds(scene, saved[8..])
+  shop.robot.reset(edit shop.pool)
+  for _ in 0..1000 { shop.robot.create(edit shop.pool, body) }
+  expect not finds(shop.robot, ends[0]) and not finds(shop.robot, ends[1])
 }
 
 test "a joint that was never set links nothing, not even the first object ever" {

@@ -40,6 +40,18 @@ fn PlainScene.rows(self) -> List<Row> { @mixes.values().flat_map(rows => rows) }
 // made.
 data Copied { copies: Copies, handles: Map<Handle, Handle> }
 
+// Each shape is a component's size and alignment.
+data Setup { shapes: List<(Int, Int)>, chunk_size: Int, seed: Int }
+
+data Shape { size: Int, shift: Int } where 0 <= size <= 300 and 0 <= shift <= 6
+
+// Its chunks have room for an object with every component, and some to spare.
+fn Setup.generated(drawn: [Shape], spare: u8, seed: u32) -> Setup {
+  shapes = drawn.map(shape => (shape.size, 1 << shape.shift))
+  largest = shapes.sum(((size, alignment)) => size.round_up(alignment))
+  Setup { shapes, chunk_size: 1 + largest + 7 * Int(spare), seed }
+}
+
 // The two versions, side by side.
 type Pair {
   pool: Pool,
@@ -54,6 +66,15 @@ type Pair {
 
 // The scene that isn't being changed at the moment, which copies come from.
 type Source { scene: Scene, plain: PlainScene = PlainScene {}, live: List<Handle> = [] }
+
+fn Pair.new(setup: Setup, has_links: Bool) -> Pair {
+  var pool = Pool.new(setup.chunk_size)
+  components = setup.shapes.map(((size, alignment)) => {
+    pool.register(size, alignment, if has_links { links_in(size) } else { [] })
+  })
+
+  Pair { pool, components, scene: Scene.new(), rng: random.new(setup.seed) }
+}
 
 fn Pair.create(edit self) {
   var values = Map<Int, List<u8>>()
@@ -224,13 +245,10 @@ fn Pair.expect_same(self) {
   }
 }
 
-// Each shape is a size and an alignment.
-fn compare(shapes: [(Int, Int)], chunk_size: Int, turns: Int, seed: Int) {
-  var pool = Pool.new(chunk_size)
-  components = shapes.map(((size, alignment)) => pool.register(size, alignment))
-  var pair = Pair { pool, components, scene: Scene.new(), rng: random.new(seed) }
+fn compare(setup: Setup, turns: Int) {
+  var pair = Pair.new(setup, has_links: false)
   for turn in 1..=turns {
-    kind = pair.rng.below(shapes.size)
+    kind = pair.rng.below(pair.components.size)
     match if pair.live.is_empty() { 0 } else { pair.rng.below(20) } {
       0..=6 => pair.create()
       7..=10 => pair.destroy()
@@ -245,29 +263,23 @@ fn compare(shapes: [(Int, Int)], chunk_size: Int, turns: Int, seed: Int) {
 
 test "a scene agrees with the plain version on a robot's components" {
   shapes = [(12, 4), (12, 4), (4, 4), (96, 32), (256, 64), (0, 1), (40, 16), (1, 1)]
-  compare(shapes, chunk_size: each(1024, 16 * 1024), turns: 2000, seed: 1)
+  compare(Setup { shapes, chunk_size: each(1024, 16 * 1024), seed: 1 }, turns: 2000)
 }
 
 test "it agrees on values of every small size" {
   size = each(0..=70)
-  compare([(size, 1), (1, 1)], chunk_size: 5 * size + 7, turns: 100, seed: size)
+  compare(Setup { shapes: [(size, 1), (1, 1)], chunk_size: 5 * size + 7, seed: size }, turns: 100)
 }
 
-data Shape { size: Int, shift: Int } where 0 <= size <= 300 and 0 <= shift <= 6
-
 test "it agrees on generated components" (drawn: [Shape; 3], spare: u8, seed: u32) {
-  shapes = drawn.map(shape => (shape.size, 1 << shape.shift))
-  largest = shapes.sum(((size, alignment)) => size.round_up(alignment))
-  compare(shapes, chunk_size: 1 + largest + 7 * Int(spare), turns: 200, seed)
+  compare(Setup.generated(drawn, spare, seed), turns: 200)
 }
 
 // Two scenes take turns, and copy each other's objects among their other changes.
-fn compare_copies(shapes: [(Int, Int)], chunk_size: Int, turns: Int, seed: Int) {
-  var pool = Pool.new(chunk_size), source = Source { scene: Scene.new() }
-  components = shapes.map(((size, alignment)) => pool.register(size, alignment, links_in(size)))
-  var pair = Pair { pool, components, scene: Scene.new(), rng: random.new(seed) }
+fn compare_copies(setup: Setup, turns: Int) {
+  var pair = Pair.new(setup, has_links: true), source = Source { scene: Scene.new() }
   for _ in 0..turns {
-    kind = pair.rng.below(shapes.size)
+    kind = pair.rng.below(pair.components.size)
     match pair.rng.below(if pair.live.is_empty() { 9 } else { 20 }) {
       0..=3 => pair.create()
       4..=5 => pair.copy_all(source)
@@ -284,23 +296,22 @@ fn compare_copies(shapes: [(Int, Int)], chunk_size: Int, turns: Int, seed: Int) 
   }
 }
 
+fn linked_robot(chunk_size: Int) -> Setup {
+  Setup { shapes: [(16, 8), (4, 4), (0, 1), (12, 16), (41, 8), (1, 1)], chunk_size, seed: 1 }
+}
+
 test "copies agree with the plain version on a robot's components" {
-  shapes = [(16, 8), (4, 4), (0, 1), (12, 16), (41, 8), (1, 1)]
-  compare_copies(shapes, chunk_size: each(100, 300, 16 * 1024), turns: 500, seed: 1)
+  compare_copies(linked_robot(chunk_size: each(100, 300, 16 * 1024)), turns: 500)
 }
 
 test "they agree on generated components" (drawn: [Shape; 3], spare: u8, seed: u32) {
   set_time_limit(120s)
-  shapes = drawn.map(shape => (shape.size, 1 << shape.shift))
-  largest = shapes.sum(((size, alignment)) => size.round_up(alignment))
-  compare_copies(shapes, chunk_size: 1 + largest + 7 * Int(spare), turns: 80, seed)
+  compare_copies(Setup.generated(drawn, spare, seed), turns: 80)
 }
 
 // A few copies of a robot share a scene. Both they and the robot change, and they're put back.
-fn compare_restores(shapes: [(Int, Int)], chunk_size: Int, turns: Int, seed: Int) {
-  var pool = Pool.new(chunk_size), source = Source { scene: Scene.new() }
-  components = shapes.map(((size, alignment)) => pool.register(size, alignment, links_in(size)))
-  var pair = Pair { pool, components, scene: Scene.new(), rng: random.new(seed) }
+fn compare_restores(setup: Setup, turns: Int) {
+  var pair = Pair.new(setup, has_links: true), source = Source { scene: Scene.new() }
   for _ in 0..6 { pair.create() }
   pair.trade_places(edit source)
 
@@ -311,7 +322,7 @@ fn compare_restores(shapes: [(Int, Int)], chunk_size: Int, turns: Int, seed: Int
 
     is_source_changed = pair.rng.below(4) == 0
     if is_source_changed { pair.trade_places(edit source) }
-    kind = pair.rng.below(shapes.size)
+    kind = pair.rng.below(pair.components.size)
     match if pair.live.is_empty() { 0 } else { pair.rng.below(25) } {
       0 => pair.create()
       1 => pair.destroy()
@@ -328,13 +339,10 @@ fn compare_restores(shapes: [(Int, Int)], chunk_size: Int, turns: Int, seed: Int
 }
 
 test "restores agree with the plain version on a robot's components" {
-  shapes = [(16, 8), (4, 4), (0, 1), (12, 16), (41, 8), (1, 1)]
-  compare_restores(shapes, chunk_size: each(100, 300, 16 * 1024), turns: 500, seed: 1)
+  compare_restores(linked_robot(chunk_size: each(100, 300, 16 * 1024)), turns: 500)
 }
 
 test "restores agree on generated components" (drawn: [Shape; 3], spare: u8, seed: u32) {
   set_time_limit(120s)
-  shapes = drawn.map(shape => (shape.size, 1 << shape.shift))
-  largest = shapes.sum(((size, alignment)) => size.round_up(alignment))
-  compare_restores(shapes, chunk_size: 1 + largest + 7 * Int(spare), turns: 50, seed)
+  compare_restores(Setup.generated(drawn, spare, seed), turns: 50)
 }

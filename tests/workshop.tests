@@ -1,4 +1,4 @@
-// The robot that the tests of copies use, and ways to look at it.
+// The robot that several files of tests share, and ways to look at it.
 
 import entities { Component, Copies, Handle, Pool, PoolNumber, Scene }
 
@@ -63,8 +63,12 @@ pub fn Workshop.ends_of(self, scene: Scene, hinge: Handle) -> List<List<u8>> {
   (scene.get(hinge, @joint) else panic("a hinge has a joint")).chunks(8).map(link => copy link)
 }
 
+pub fn Workshop.linked_mass(self, scene: Scene, link: [u8]) -> u32? {
+  @mass_of(scene, try Handle.from_bytes(link))
+}
+
 pub fn Workshop.linked_masses(self, scene: Scene, ends: [List<u8>]) -> List<u32?> {
-  ends.map(link => @mass_of(scene, try Handle.from_bytes(link)))
+  ends.map(link => @linked_mass(scene, link))
 }
 
 pub fn link_to(object: Handle) -> List<u8> { copy object.to_bytes()[..] }
