@@ -1,9 +1,9 @@
-// The episode whose work reset.sh counts.
+// The reset whose work test/work.sh counts.
 import entities { Pool, Scene }
 
 // It fills six chunks, whatever their size, and has as many objects again that need no chunk.
-// Returns the number of free chunks at the end.
-pub fn episode(chunk_size: Size, ends_in_reset: Bool) -> Size {
+// It may then reset the scene. Returns the number of free chunks at the end.
+pub fn fill_and_reset(chunk_size: Size, is_reset: Bool) -> Size {
   var pool = Pool.new(chunk_size), scene = Scene.new()
   charge = pool.register(size: 1, alignment: 1)
   asleep = pool.register(size: 0, alignment: 1)
@@ -13,6 +13,6 @@ pub fn episode(chunk_size: Size, ends_in_reset: Bool) -> Size {
     scene.create(edit pool, pool.mix([asleep]))
   }
 
-  if ends_in_reset { scene.reset(edit pool) }
+  if is_reset { scene.reset(edit pool) }
   pool.free_chunk_count()
 }

@@ -1,4 +1,4 @@
-// The calls whose work few.sh counts.
+// The copy and the restore whose work test/work.sh counts.
 import entities { Pool, Scene }
 
 // It builds a scene of hinges, and may then copy three of them. Returns the number of copies.
@@ -25,22 +25,4 @@ pub fn restore_one(robot_count: Size, is_restored: Bool) -> Size {
   scene.remove(edit pool, parts[0], joint)
   if is_restored { scene.restore(edit pool, robot, first) }
   parts.count(hinge => scene.mix_of(hinge) == mix)
-}
-
-// It creates objects of 108 bytes, and frees as many chunks again as they have. It may then ask for
-// each count. Returns the number of chunks if they all agree, and otherwise 0.
-pub fn count_chunks(object_count: Size, is_asked: Bool) -> Int {
-  var pool = Pool.new(), scene = Scene.new(), spare = Scene.new()
-  mix = pool.mix([pool.register(size: 108, alignment: 4)])
-  for _ in 0..object_count { scene.create(edit pool, mix) }
-  spare.copy_all(edit pool, scene)
-  spare.reset(edit pool)
-  if not is_asked { return 0 }
-
-  chunks = scene.chunk_count()
-  if scene.object_count() == object_count and pool.free_chunk_count() == chunks {
-    chunks
-  } else {
-    0
-  }
 }
