@@ -1,6 +1,7 @@
 // Loads whose memory is nearly all their pool's. Each reports the whole program's peak.
 import entities { Component, Handle, Mix, Pool, Scene }
 import random { Rng }
+import ./changes { toggle }
 import ./measure { Report, Tally, peak }
 
 // One object keeps some components of 12 bytes, and gains and loses others at random. The answer
@@ -17,15 +18,8 @@ pub fn walk(steps: Size, changing_count: Size, size: Size, kept_count: Size) -> 
   for step in 0..steps {
     x = 48_271 * x % 2_147_483_647
     component = changing[x / 7 % changing_count]
-    if scene.get(object, component) is some(value) {
-      if size > 0 { sum += value.load_le32(0) }
-      scene.remove(edit pool, object, component)
-      member_count -= 1
-    } else {
-      scene.add(edit pool, object, component, u32(step).le_bytes()[..size])
-      member_count += 1
-    }
-
+    if size > 0 and scene.get(object, component) is some(value) { sum += value.load_le32(0) }
+    member_count += toggle(edit scene, edit pool, object, component, u32(step).le_bytes()[..size])
     met.add(mix_of(scene, object), member_count)
   }
 
@@ -65,14 +59,8 @@ pub fn drawn_walk(seed: Size) -> Report {
     }
 
     component = changing[rng.below(changing.size)]
-    if scene.get(object, component) is none {
-      scene.add(edit pool, object, component, List.filled(component.size, u8(1)))
-      member_count += 1
-    } else {
-      scene.remove(edit pool, object, component)
-      member_count -= 1
-    }
-
+    bytes = List.filled(component.size, u8(1))
+    member_count += toggle(edit scene, edit pool, object, component, bytes)
     met.add(mix_of(scene, object), member_count)
   }
 

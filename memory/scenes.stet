@@ -1,14 +1,25 @@
 // Loads that name their mixes first. Each reports only the memory that its scenes then add.
-import entities { Component, Handle, Mix, Pool, Scene }
+import entities { Component, Mix, Pool, Scene }
 import random { Rng }
+import ./changes { toggle }
 import ./measure { Report, SceneUse, peak, scenes_bound }
 
-// Names every mix of these components. The bits of a mix's place say which it has.
-fn name_all(edit pool: Pool, components: [Component]) -> List<Mix> {
-  List.filled_by(1 << components.size, place => {
-    var members = List<Component>()
-    for i, component in components {
-      if ((place >> i) & 1) == 1 { members.push(component) }
+// A pool that has named every mix of some tags. The bits of a mix's place say which it has.
+type Catalog { pool: Pool, tags: List<Component>, mixes: List<Mix> }
+
+fn Catalog.new(tag_count: Size) -> Catalog {
+  var pool = Pool.new()
+  tags = List.filled_by(tag_count, _ => pool.register(0, 4))
+  mixes = name_all(edit pool, tags, common: [])
+  Catalog { pool, tags, mixes }
+}
+
+// Names a mix for each subset of the tags. Every one has the common components too.
+fn name_all(edit pool: Pool, tags: [Component], common: [Component]) -> List<Mix> {
+  List.filled_by(1 << tags.size, place => {
+    var members = copy common
+    for i, tag in tags {
+      if ((place >> i) & 1) == 1 { members.push(tag) }
     }
 
     pool.mix(members)
@@ -18,13 +29,14 @@ fn name_all(edit pool: Pool, components: [Component]) -> List<Mix> {
 // Gives each of 1,000 scenes an object. Scene i's has the mix of 16 tags in place
 // `first + gap * i`.
 pub fn lone_objects(first: Size, gap: Size) -> Report {
-  var pool = Pool.new()
-  tags = List.filled_by(16, _ => pool.register(0, 4))
-  mixes = name_all(edit pool, tags)
+  var catalog = Catalog.new(16)
   before = peak()
 
   var scenes = List.filled_by(1000, _ => Scene.new())
-  for i, edit scene in scenes { scene.create(edit pool, mixes[first + gap * i]) }
+  for i, edit scene in scenes {
+    scene.create(edit catalog.pool, catalog.mixes[first + gap * i])
+  }
+
   Report {
     answer: "{scenes.sum(scene => scene.object_count())} objects",
     taken: peak() - before,
@@ -34,14 +46,14 @@ pub fn lone_objects(first: Size, gap: Size) -> Report {
 
 // Each of 500 scenes uses this many mixes in turn, and ends up with no objects.
 pub fn emptied_mixes(count: Size) -> Report {
-  var pool = Pool.new()
-  tags = List.filled_by(12, _ => pool.register(0, 4))
-  mixes = name_all(edit pool, tags)
+  var catalog = Catalog.new(12)
   before = peak()
 
   var scenes = List.filled_by(500, _ => Scene.new())
-  for mix in mixes[..count] {
-    for edit scene in scenes { scene.destroy(edit pool, scene.create(edit pool, mix)) }
+  for mix in catalog.mixes[..count] {
+    for edit scene in scenes {
+      scene.destroy(edit catalog.pool, scene.create(edit catalog.pool, mix))
+    }
   }
 
   Report {
@@ -57,10 +69,9 @@ pub data Crowd { count: Size, size: Size = 0, left_behind: Size = 1, is_replaced
 
 // A crowd goes through each mix of 8 tags, and leaves a few of its objects behind in each.
 pub fn move_crowd(crowd: Crowd) -> Report {
-  var pool = Pool.new(), scene = Scene.new(), place = 0
-  tags = List.filled_by(8, _ => pool.register(0, 4))
-  body = pool.register(crowd.size, 1)
-  mixes = name_all(edit pool, tags + [body]).filter(mix => pool.offset(mix, body) is not none)
+  var catalog = Catalog.new(8), scene = Scene.new(), place = 0
+  edit pool = catalog.pool
+  mixes = name_all(edit pool, catalog.tags, common: [pool.register(crowd.size, 1)])
   before = peak()
 
   var moving = List.filled_by(crowd.count, _ => scene.create(edit pool, mixes[place]))
@@ -75,7 +86,7 @@ pub fn move_crowd(crowd: Crowd) -> Report {
         scene.destroy(edit pool, object)
         object = scene.create(edit pool, mixes[place])
       } else {
-        toggle(edit scene, edit pool, object, tags[bit])
+        toggle(edit scene, edit pool, object, catalog.tags[bit])
       }
     }
   }
@@ -106,9 +117,8 @@ pub fn drawn_crowd(seed: Size) -> Report {
 
 // Small scenes go through a few episodes, in which they come by drawn mixes in every way there is.
 pub fn drawn_scenes(seed: Size) -> Report {
-  var pool = Pool.new(), rng = random.new(seed)
-  tags = List.filled_by(12 + rng.below(5), _ => pool.register(0, 4))
-  mixes = name_all(edit pool, tags)
+  var rng = random.new(seed)
+  var catalog = Catalog.new(12 + rng.below(5))
   (objects, episodes) = (1 + rng.below(1 << rng.below(7)), 1 + rng.below(20))
   before = peak()
 
@@ -116,11 +126,9 @@ pub fn drawn_scenes(seed: Size) -> Report {
   for edit scene in scenes {
     var used_mixes: Size = 0
     for _ in 0..episodes {
-      scene.reset(edit pool)
+      scene.reset(edit catalog.pool)
       var used = Set<Mix>()
-      for _ in 0..objects {
-        used.extend(gain_object(edit scene, edit pool, tags, mixes, edit rng))
-      }
+      for _ in 0..objects { used.extend(gain_object(edit scene, edit catalog, edit rng)) }
 
       used_mixes = max(used_mixes, used.size)
     }
@@ -129,7 +137,7 @@ pub fn drawn_scenes(seed: Size) -> Report {
   }
 
   Report {
-    answer: "{mixes.size} mixes, {scenes.size} scenes of {objects}, {episodes} episodes",
+    answer: "{catalog.mixes.size} mixes, {scenes.size} scenes of {objects}, {episodes} episodes",
     taken: peak() - before,
     allowed: scenes_bound(usage),
   }
@@ -138,13 +146,9 @@ pub fn drawn_scenes(seed: Size) -> Report {
 type Way = create | toggle | copy_all | restore
 
 // Gives a scene one more object, and returns the mixes that it has had there.
-fn gain_object(
-  edit scene: Scene,
-  edit pool: Pool,
-  tags: [Component],
-  mixes: [Mix],
-  edit rng: Rng,
-) -> List<Mix> {
+fn gain_object(edit scene: Scene, edit catalog: Catalog, edit rng: Rng) -> List<Mix> {
+  edit pool = catalog.pool
+  (tags, mixes) = (catalog.tags[..], catalog.mixes[..])
   (place, bit) = (rng.below(mixes.size), rng.below(tags.size))
   (mix, neighbor) = (mixes[place], mixes[place ^ (1 << bit)])
   var source = Scene.new()
@@ -169,13 +173,5 @@ fn gain_object(
       scene.restore(edit pool, source, copies)
       [mix, neighbor]
     }
-  }
-}
-
-fn toggle(edit scene: Scene, edit pool: Pool, object: Handle, tag: Component) {
-  if scene.get(object, tag) is none {
-    scene.add(edit pool, object, tag, [])
-  } else {
-    scene.remove(edit pool, object, tag)
   }
 }
