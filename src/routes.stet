@@ -3,7 +3,7 @@
 //
 // An exit says which mix that leads to. It's small, so it's kept for good. A route says how an
 // object's values get there, and lists all of the mix's arrays. So only the latest `max_routes` are
-// kept: a new route takes the oldest one's slot, which then has to be planned again if it's needed.
+// kept. A new route takes the oldest one's slot, and that one is planned again if it's needed.
 
 import ./layout { Layout, Strip, Transfer }
 

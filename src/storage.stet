@@ -127,7 +127,7 @@ internal inline fn Storage.check_layout(self, pool: Pool, number: u32) {
   }
 }
 
-// Returns where a mix's next object goes. The caller has to put one there, by insert or move.
+// Returns where a mix's next object goes. The caller has to put one there.
 internal inline fn Storage.make_room(edit self, edit pool: Pool, mix: Mix) -> Location {
   proved require @is_packed() and @owner == pool.number and mix.pool == pool.number
   claim @has_room_at(result) and @mix_at(result) == mix and @has_same_objects(old self)
